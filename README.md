@@ -1,0 +1,2 @@
+# Satellite imaging plan drafts
+A planning server that fits picture requests into a satellite's timeline.
