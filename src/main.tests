@@ -26,6 +26,18 @@ fn sign_in(connection: Str, seller: Str) {
   expect send(connection, "LOGIN {token(seller)}") == "OK {seller}"
 }
 
+// Sends each request in turn, and expects a plain OK.
+fn send_all(connection: Str, requests: [Str]) {
+  for request in requests {
+    expect (request, send(connection, request)) == (request, "OK")
+  }
+}
+
+// A scene begins on this day, just after 09:00.
+fn at(time_of_day: Str) -> Text { "2027-03-01T{time_of_day}Z" }
+
+fn between(from: Str, to: Str) -> Text { "{at(from)} {at(to)}" }
+
 test "a client that doesn't sign in is cut off, and its later lines aren't run" {
   with_server(() => {
     for first_line in ["LOGIN {token("eve")}", "SATELLITE", ""] {
@@ -44,13 +56,53 @@ test "a typing mistake keeps the connection, and an endless line closes it" {
   })
 }
 
-test "the satellite's figures survive a power failure" {
+test "a draft is private until it's committed, and then survives a power failure" {
   with_server(() => {
-    sign_in("ann", "ann")
-    expect send("ann", "SATELLITE {figures}") == "OK"
+    for seller in ["ann", "bob"] { sign_in(seller, seller) }
+    expect send("ann", "SATELLITE {figures}") == "ERR no-draft"
+    send_all("ann", ["BEGIN", "SATELLITE {figures}"])
+    expect send("ann", "BEGIN") == "ERR in-draft"
+    expect send("ann", "SATELLITE") == "OK {figures}"
+    expect send("bob", "SATELLITE").starts_with("OK battery=0 ")
+
+    send_all("ann", ["COMMIT"])
     power_loss()
     start([])
-    sign_in("bob", "bob")
-    expect send("bob", "SATELLITE") == "OK {figures}"
+    sign_in("later", "bob")
+    expect send("later", "SATELLITE") == "OK {figures}"
+  })
+}
+
+test "a refused commit saves nothing, and its draft can be mended or given up" {
+  with_server(() => {
+    for seller in ["ann", "bob"] { sign_in(seller, seller) }
+    send_all("ann", [
+      "BEGIN",
+      "CONTACT late {between("10:05:00", "10:15:00")} 1",
+      "CONTACT early {between("10:00:00", "10:05:01")} 1",
+    ])
+    expect send("ann", "CHECK") == "ERR overlap early late"
+    expect send("ann", "COMMIT") == "ERR overlap early late"
+    send_all("bob", ["BEGIN"])
+    expect send("bob", "DROP CONTACT late") == "ERR missing late"
+
+    send_all("ann", ["CONTACT early {between("10:00:00", "10:05:00")} 1", "COMMIT"])
+    send_all("bob", ["DROP CONTACT late", "ROLLBACK", "BEGIN", "DROP CONTACT late"])
+  })
+}
+
+test "when two people change the same thing, the second has to look again" {
+  with_server(() => {
+    for i, seller in ["ann", "bob"] {
+      sign_in(seller, seller)
+      send_all(seller, ["BEGIN", "SUN day {between("09:00:00", "12:00:00")} 5{i}"])
+      send_all(seller, ["SATELLITE {figures}"])
+    }
+
+    send_all("ann", ["COMMIT"])
+    expect send("bob", "COMMIT") == "ERR conflict satellite"
+    send_all("bob", ["SATELLITE {figures}"])
+    expect send("bob", "COMMIT") == "ERR conflict day"
+    send_all("bob", ["UNDO SUN day", "COMMIT"])
   })
 }

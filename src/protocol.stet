@@ -1,9 +1,12 @@
 // Reads a line as a request. README.md describes the protocol.
+import ./draft { Edit, Kind }
+import ./plan { Aim }
 import ./refusal { Refusal }
 import ./satellite { DegreesPerMinute, Satellite, SettleSeconds }
-import ./units { ByteCount, Joules, Watts }
+import ./spans { Span }
+import ./units { ByteCount, ByteRate, Joules, Name, Roll, Second, Watts }
 
-pub type Request = set_satellite(Satellite) | show_satellite
+pub type Request = begin | change(Edit) | check | commit | rollback | show_satellite
 
 // Returns the token, if the line is a LOGIN.
 pub fn parse_login(line: [u8]) -> Text? {
@@ -16,10 +19,50 @@ pub fn parse(line: [u8]) -> Request {
   words = text.words().list()
   match words {
     ["SATELLITE"] => :show_satellite
-    ["SATELLITE", ..] => :set_satellite(parse_satellite(words[1..]))
+    ["BEGIN"] => :begin
+    ["CHECK"] => :check
+    ["COMMIT"] => :commit
+    ["ROLLBACK"] => :rollback
+    else => :change(parse_edit(words))
+  }
+}
+
+fn parse_edit(words: [Str]) -> Edit {
+  match words {
+    ["SATELLITE", ..] => :satellite(parse_satellite(words[1..]))
+    ["SUN", name, from, to, watts] =>
+      :sun(window(name, from, to, Watts.of(number(watts, "watts")) else fail bad("watts")))
+    ["CONTACT", name, from, to, rate] =>
+      :contact(window(name, from, to, ByteRate.of(number(rate, "rate")) else fail bad("rate")))
+    ["TARGET", name, from, to, target, roll] =>
+      :target(window(name, from, to, parse_aim(target, roll)))
+    ["DROP", kind, name] => :drop(parse_kind(kind), parse_name(name, "name"))
+    ["UNDO", kind, name] => :undo(parse_kind(kind), parse_name(name, "name"))
     else => fail Refusal.unknown
   }
 }
+
+fn window<T>(name: Str, from: Str, to: Str, take what: T) -> Span<T> {
+  start = parse_time(from, "from")
+  end = parse_time(to, "to")
+  if end <= start { fail bad("to") }
+  Span { name: parse_name(name, "name"), start, end, what }
+}
+
+fn parse_aim(target: Str, roll: Str) -> Aim {
+  Aim {
+    target: parse_name(target, "target"),
+    roll: Roll.of(number(roll, "roll")) else fail bad("roll"),
+  }
+}
+
+fn parse_kind(word: Str) -> Kind {
+  Kind.all.first_where(kind => kind.name.upper_ascii() == word) else fail bad("kind")
+}
+
+fn parse_name(word: Str, field: Str) -> Name { Name.of(word) else fail bad(field) }
+
+fn parse_time(word: Str, field: Str) -> Second { units.parse_time(word) else fail bad(field) }
 
 fn bad(field: Str) -> Refusal { :bad(field) }
 

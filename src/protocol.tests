@@ -1,7 +1,7 @@
 const figures = "battery=9 reserve=1 storage=2 idle=3 camera=4 wheels=5 radio=6 turn=7 settle=8"
 
 test "the satellite's figures read back as they're written" (given: Satellite) {
-  expect parse("SATELLITE {satellite_text(given)}") == :set_satellite(given)
+  expect parse("SATELLITE {satellite_text(given)}") == :change(:satellite(given))
 }
 
 expect parse("SATELLITE {figures.replace("reserve=1", "reserve=10")}") fails :bad("reserve")
@@ -9,6 +9,25 @@ expect parse("SATELLITE {figures.replace("turn=7", "turn=0")}") fails :bad("turn
 expect parse("SATELLITE {figures.replace("radio=6", "idle=6")}") fails :bad("radio")
 expect parse("SATELLITE {figures} idle=1") fails :unknown
 expect parse("") fails :unknown
+
+test "a time reads back as it's written" (at: Second) {
+  expect units.parse_time(units.time_text(at)) == at
+}
+
+expect parse("TARGET w 1970-01-01T01:00:10+01:00 1970-01-01T00:00:20Z oslo -5")
+  == :change(:target(Span {
+    name: "w",
+    start: 10,
+    end: 20,
+    what: Aim { target: "oslo", roll: -5 },
+  }))
+
+expect parse("SUN s 2027-03-01T10:00:00Z 2027-03-01T10:00:00Z 5") fails :bad("to")
+expect parse("SUN s 2027-03-01T10:00:00.5Z 2027-03-01T11:00:00Z 5") fails :bad("from")
+expect parse("SUN s 1969-03-01T10:00:00Z 2027-03-01T11:00:00Z 5") fails :bad("from")
+expect parse("CONTACT c 2027-03-01T10:00:00Z 2027-03-01T11:00:00Z 0") fails :bad("rate")
+expect parse("DROP MOON m") fails :bad("kind")
+expect parse("DROP SUN a/b") fails :bad("name")
 
 test "no line makes the parser panic" (line: List<u8>) {
   _ = parse_login(line)

@@ -1,13 +1,25 @@
 // Why a request was refused. The client gets "ERR" and this text.
+import ./units { Name }
+
 pub type Refusal =
-  | unknown    // There's no such command, or it has the wrong number of arguments.
-  | bad(Text)  // The argument for this field is malformed or out of range.
+  | unknown         // There's no such command, or it has the wrong number of arguments.
+  | bad(Text)       // The argument for this field is malformed or out of range.
+  | no_draft        // The command needs a BEGIN first.
+  | in_draft        // A draft is open already.
+  | missing(Name)   // Nothing of that kind has this name.
+  | conflict(Name)  // This has changed in the committed plan since the draft touched it.
+  | full            // The plan or the draft holds as much as it may.
 
 pub Refusal is Shown {
   fn text(self) -> Text {
     match self {
       :unknown => "unknown"
       :bad(field) => "bad {field}"
+      :no_draft => "no-draft"
+      :in_draft => "in-draft"
+      :missing(name) => "missing {name}"
+      :conflict(name) => "conflict {name}"
+      :full => "full"
     }
   }
 }

@@ -1,9 +1,11 @@
-// The stored data, and the rules that every change to it has to follow.
+// The stored data, and the one way to change it.
 import server/saved_state
 import server/store
-import ./satellite { Satellite }
+import ./draft { Draft }
+import ./layout
+import ./plan { Plan }
 
-pub type State { pub satellite: Satellite = satellite.blank }
+pub type State { pub readonly plan: Plan = Plan {} }
 
 pub State is store.Tables
 
@@ -11,4 +13,10 @@ pub const database = saved_state.Database<State>.new()
 
 pub State is saved_state.Stored {
   fn rules(_before: State, _after: State, edit _tx: saved_state.Tx) {}
+}
+
+pub fn State.commit(edit self, proposed: Draft) {
+  proposal = proposed.proposal(@plan)
+  layout.check(proposal)
+  @plan = proposal
 }

@@ -4,14 +4,15 @@ import net
 import server/auth_throttle
 import server/config
 import server/listener
-import server/rules
+import ./fault { Fault }
 import ./protocol
 import ./refusal { Refusal }
-import ./state { database }
+import ./session { Session }
 
 const max_line_size = 1_024
 
 pub const options: listener.Options = listener.Options {
+  idle_timeout: 1h,  // A draft ends with its connection, so leave time for a call to a customer.
   request_read_timeout: 30s,
   shutdown_timeout: 4s,
   files_per_connection: 0,
@@ -19,12 +20,14 @@ pub const options: listener.Options = listener.Options {
 
 pub fn handle_connection(edit connection: listener.Connection, tokens: config.Tokens) {
   if sign_in(edit connection, tokens) is none { return }
+  var session = Session.new()
   loop {
     connection.mark_idle()  // A shutdown doesn't wait for a connection that is between requests.
     line = connection.read_line(max_line_size)
-    reply = respond(line) catch e {
+    reply = session.respond(protocol.parse(line)) catch e {
       match e {
         Refusal(reason) => "ERR {reason}"
+        Fault(reason) => "ERR {reason}"
         error.Error(failure) => {
           Log.line("can't save a change: {failure}")
           return connection.send("ERR down\n")
@@ -54,16 +57,6 @@ fn sign_in(edit connection: listener.Connection, tokens: config.Tokens) -> Text?
   }
 
   none
-}
-
-fn respond(line: [u8]) -> Text {
-  match protocol.parse(line) {
-    :show_satellite => "OK {protocol.satellite_text(database.state().satellite)}"
-    :set_satellite(figures) => {
-      database.change(rules.no_caller(), (state, _) => { state.satellite = figures })
-      "OK"
-    }
-  }
 }
 
 // The listener calls this whenever a connection ends, unless handle_connection returned normally.
