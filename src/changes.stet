@@ -2,7 +2,7 @@
 // be laid over whatever has been committed since.
 import ./refusal { Refusal }
 import ./spans { Span }
-import ./units { Name }
+import ./units { Name, Second }
 
 // The most spans of one kind in a plan. That's nearly two years of sunlight in a low orbit.
 pub const max_spans = 10_000
@@ -49,19 +49,30 @@ fn Changes.set<T: Copy + Owned>(edit self, committed: [Span<T>], name: Name, aft
 }
 
 // Returns the list with these changes made, in order of time. Fails if one of them would overwrite
-// something that the draft's owner hasn't seen.
-pub fn Changes.laid_over<T: Copy + Equal>(self, committed: [Span<T>]) -> List<Span<T>> {
+// something that the draft's owner hasn't seen. Spans that are over by `now` don't count.
+pub fn Changes.laid_over<T: Copy + Equal>(
+  self,
+  committed: [Span<T>],
+  now: Second,
+) -> List<Span<T>> {
   var list = List<Span<T>>(), replaced = Map<Name, Span<T>>()
   for span in committed {
     if @by_name.has(span.name) { replaced[span.name] = span } else { list.push(span) }
   }
 
   for name, change in @by_name {
-    if replaced.get(name) != change.before { fail Refusal.conflict(name) }
-    if change.after is some(span) { list.push(span) }
+    if unless_over(replaced.get(name), now) != unless_over(change.before, now) {
+      fail Refusal.conflict(name)
+    }
+
+    if unless_over(change.after, now) is some(span) { list.push(span) }
   }
 
   if list.size > max_spans { fail Refusal.full }
   list.sort_by_int(span => span.start)
   list
+}
+
+fn unless_over<T: Copy>(span: Span<T>?, now: Second) -> Span<T>? {
+  if span is some(it) and it.end > now { it } else { none }
 }

@@ -1,16 +1,18 @@
 // One seller's proposed changes. A draft may be in any state while it's being edited, so windows
 // can be loaded in any order. It's checked as a whole when it's committed.
 import ./changes { Changes }
-import ./plan { Aim, Plan }
+import ./history
+import ./plan { Aim, Level, Plan }
+import ./refusal { Refusal }
 import ./satellite { Satellite }
 import ./spans { Span }
-import ./units { ByteRate, Name, Watts }
-import ./refusal { Refusal }
+import ./units { ByteRate, Joules, Name, Second, Watts }
 
 pub type Kind = sun | contact | target
 
 pub type Edit =
   | satellite(Satellite)
+  | charge(Joules)
   | sun(Span<Watts>)
   | contact(Span<ByteRate>)
   | target(Span<Aim>)
@@ -21,6 +23,7 @@ data Refit { before: Satellite, after: Satellite }
 
 pub type Draft {
   refit: Refit? = none,
+  charge: Joules? = none,
   sunlight: Changes<Watts> = Changes.new(),
   contacts: Changes<ByteRate> = Changes.new(),
   views: Changes<Aim> = Changes.new(),
@@ -32,6 +35,7 @@ pub fn Draft.new() -> Draft { Draft {} }
 pub fn Draft.apply(edit self, committed: Plan, change: Edit) {
   match change {
     :satellite(after) => @refit = Refit { before: committed.satellite, after }
+    :charge(joules) => @charge = joules
     :sun(window) => @sunlight.put(committed.sunlight, window)
     :contact(window) => @contacts.put(committed.contacts, window)
     :target(window) => @views.put(committed.views, window)
@@ -44,16 +48,20 @@ pub fn Draft.apply(edit self, committed: Plan, change: Edit) {
   }
 }
 
-// Returns the plan as it would be if the draft were committed. It has yet to be checked.
-pub fn Draft.proposal(self, committed: Plan) -> Plan {
-  if @refit is some(refit) and refit.before != committed.satellite {
+// Returns the plan as it would be if the draft were committed now. It has yet to be checked.
+pub fn Draft.proposal(self, committed: Plan, now: Second) -> Plan {
+  current = history.as_of(committed, now)
+  if @refit is some(refit) and refit.before != current.satellite {
     fail Refusal.conflict("satellite")
   }
 
+  opens = current.opening.at
   Plan {
-    satellite: @refit?.after else committed.satellite,
-    sunlight: @sunlight.laid_over(committed.sunlight),
-    contacts: @contacts.laid_over(committed.contacts),
-    views: @views.laid_over(committed.views),
+    satellite: @refit?.after else current.satellite,
+    opening: Level { ..current.opening, charge: @charge else current.opening.charge },
+    is_charge_known: current.is_charge_known or @charge is not none,
+    sunlight: @sunlight.laid_over(current.sunlight, opens),
+    contacts: @contacts.laid_over(current.contacts, opens),
+    views: @views.laid_over(current.views, opens),
   }
 }

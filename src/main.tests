@@ -1,5 +1,5 @@
 // These tests run the real main on a simulated network, disk and clock.
-import server/scenarios { power_loss, start, write_bytes }
+import server/scenarios { power_loss, start, wait, write_bytes }
 
 with scenarios
 
@@ -38,6 +38,17 @@ fn at(time_of_day: Str) -> Text { "2027-03-01T{time_of_day}Z" }
 
 fn between(from: Str, to: Str) -> Text { "{at(from)} {at(to)}" }
 
+// Commits the satellite with a full battery, in sunlight until 10:00.
+fn set_up(connection: Str) {
+  send_all(connection, [
+    "BEGIN",
+    "SATELLITE {figures}",
+    "CHARGE 100000",
+    "SUN morning {between("09:00:00", "10:00:00")} 60",
+    "COMMIT",
+  ])
+}
+
 test "a client that doesn't sign in is cut off, and its later lines aren't run" {
   with_server(() => {
     for first_line in ["LOGIN {token("eve")}", "SATELLITE", ""] {
@@ -65,7 +76,8 @@ test "a draft is private until it's committed, and then survives a power failure
     expect send("ann", "SATELLITE") == "OK {figures}"
     expect send("bob", "SATELLITE").starts_with("OK battery=0 ")
 
-    send_all("ann", ["COMMIT"])
+    expect send("ann", "COMMIT") == "ERR no-charge"
+    send_all("ann", ["CHARGE 100000", "COMMIT"])
     power_loss()
     start([])
     sign_in("later", "bob")
@@ -76,6 +88,7 @@ test "a draft is private until it's committed, and then survives a power failure
 test "a refused commit saves nothing, and its draft can be mended or given up" {
   with_server(() => {
     for seller in ["ann", "bob"] { sign_in(seller, seller) }
+    set_up("ann")
     send_all("ann", [
       "BEGIN",
       "CONTACT late {between("10:05:00", "10:15:00")} 1",
@@ -96,7 +109,7 @@ test "when two people change the same thing, the second has to look again" {
     for i, seller in ["ann", "bob"] {
       sign_in(seller, seller)
       send_all(seller, ["BEGIN", "SUN day {between("09:00:00", "12:00:00")} 5{i}"])
-      send_all(seller, ["SATELLITE {figures}"])
+      send_all(seller, ["SATELLITE {figures}", "CHARGE 100000"])
     }
 
     send_all("ann", ["COMMIT"])
@@ -104,5 +117,27 @@ test "when two people change the same thing, the second has to look again" {
     send_all("bob", ["SATELLITE {figures}"])
     expect send("bob", "COMMIT") == "ERR conflict day"
     send_all("bob", ["UNDO SUN day", "COMMIT"])
+  })
+}
+
+test "a night that would drain the battery is refused" {
+  with_server(() => {
+    sign_in("ann", "ann")
+    set_up("ann")
+    send_all("ann", ["BEGIN", "SUN noon {between("12:13:21", "13:00:00")} 60"])
+    expect send("ann", "COMMIT") == "ERR battery {at("12:13:21")}"
+    send_all("ann", ["SUN noon {between("12:13:20", "13:00:00")} 60", "COMMIT"])
+  })
+}
+
+test "once the windows have run out, the charge has to be given again" {
+  with_server(() => {
+    sign_in("before", "ann")
+    set_up("before")
+    wait(2h)
+    sign_in("after", "ann")
+    send_all("after", ["BEGIN", "SUN noon {between("12:00:00", "13:00:00")} 60"])
+    expect send("after", "COMMIT") == "ERR no-charge"
+    send_all("after", ["CHARGE 60000", "COMMIT"])
   })
 }

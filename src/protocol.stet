@@ -30,6 +30,7 @@ pub fn parse(line: [u8]) -> Request {
 fn parse_edit(words: [Str]) -> Edit {
   match words {
     ["SATELLITE", ..] => :satellite(parse_satellite(words[1..]))
+    ["CHARGE", joules] => :charge(Joules.of(number(joules, "joules")) else fail bad("joules"))
     ["SUN", name, from, to, watts] =>
       :sun(window(name, from, to, Watts.of(number(watts, "watts")) else fail bad("watts")))
     ["CONTACT", name, from, to, rate] =>

@@ -12,3 +12,10 @@ pub fn find_overlap<T>(spans: [Span<T>]) -> Size? {
 
   none
 }
+
+// Returns what's happening at a time, and when that next changes, or `limit` if that's sooner. The
+// spans have to be in order and apart.
+pub fn steady<T: Copy>(spans: [Span<T>], time: Second, limit: Second) -> (T?, Second) {
+  next = spans.get(spans.partition_point(span => span.end <= time)) else return (none, limit)
+  if time < next.start { (none, min(next.start, limit)) } else { (next.what, min(next.end, limit)) }
+}

@@ -2,8 +2,9 @@
 import server/saved_state
 import server/store
 import ./draft { Draft }
-import ./layout
 import ./plan { Plan }
+import ./projection
+import ./units { Second }
 
 pub type State { pub readonly plan: Plan = Plan {} }
 
@@ -15,8 +16,8 @@ pub State is saved_state.Stored {
   fn rules(_before: State, _after: State, edit _tx: saved_state.Tx) {}
 }
 
-pub fn State.commit(edit self, proposed: Draft) {
-  proposal = proposed.proposal(@plan)
-  layout.check(proposal)
+pub fn State.commit(edit self, proposed: Draft, now: Second) {
+  proposal = proposed.proposal(@plan, now)
+  _ = projection.check(proposal)
   @plan = proposal
 }

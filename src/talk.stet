@@ -4,6 +4,7 @@ import net
 import server/auth_throttle
 import server/config
 import server/listener
+import ./clock { PlanClock }
 import ./fault { Fault }
 import ./protocol
 import ./refusal { Refusal }
@@ -18,9 +19,13 @@ pub const options: listener.Options = listener.Options {
   files_per_connection: 0,
 }
 
-pub fn handle_connection(edit connection: listener.Connection, tokens: config.Tokens) {
+pub fn handle_connection(
+  edit connection: listener.Connection,
+  tokens: config.Tokens,
+  clock: PlanClock,
+) {
   if sign_in(edit connection, tokens) is none { return }
-  var session = Session.new()
+  var session = Session.new(clock)
   loop {
     connection.mark_idle()  // A shutdown doesn't wait for a connection that is between requests.
     line = connection.read_line(max_line_size)
