@@ -57,6 +57,7 @@ pub fn Draft.proposal(self, committed: Plan, now: Second) -> Plan {
 
   opens = current.opening.at
   Plan {
+    ..current,
     satellite: @refit?.after else current.satellite,
     opening: Level { ..current.opening, charge: @charge else current.opening.charge },
     is_charge_known: current.is_charge_known or @charge is not none,

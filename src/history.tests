@@ -1,4 +1,4 @@
-import ./samples { empty_plan, span }
+import ./samples { empty_plan, picture, span, sunny_plan }
 
 fn two_days() -> Plan {
   Plan { ..empty_plan(), sunlight: [span("first", 0, 100, 11), span("second", 500, 600, 11)] }
@@ -19,4 +19,18 @@ test "a clock that's set back doesn't bring back the past" {
 test "after the last window, the charge is unknown" {
   expect as_of(two_days(), 600).is_charge_known
   expect not as_of(two_days(), 601).is_charge_known
+}
+
+test "a picture is retired when it has arrived, and one that's half sent keeps its progress" {
+  plan = Plan {
+    ..sunny_plan(),
+    contacts: [span("pass", 500, 600, 2)],
+    pictures: [picture("a", 100, roll: 10), picture("b", 200)],
+  }
+
+  later = as_of(plan, 507)
+  expect later.pictures.map(picture => picture.name) == ["b"]
+  expect later.opening == Level { at: 507, charge: 1_000, captured: 20, delivered: 14, aboard: 6 }
+  expect later.retired_roll == 10
+  expect projection.check(later).arrival(0) == 510
 }

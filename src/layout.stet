@@ -1,15 +1,40 @@
 // Checks that the things in a plan fit together in time.
 import ./fault { Fault }
-import ./plan { Plan }
+import ./plan { Picture, Plan }
 import ./spans { Span }
 
 pub fn check(plan: Plan) {
   check_apart(plan.sunlight)
   check_apart(plan.contacts)
+  check_turns(plan)
+  check_views(plan)
 }
 
 fn check_apart<T>(windows: [Span<T>]) {
   if spans.find_overlap(windows) is some(i) {
     fail Fault.overlap(windows[i - 1].name, windows[i].name)
   }
+}
+
+fn check_turns(plan: Plan) {
+  for i in 1..plan.pictures.size {
+    if plan.turn_start(i) < plan.pictures[i - 1].end {
+      fail Fault.turn(plan.pictures[i - 1].name, plan.pictures[i].name)
+    }
+  }
+}
+
+// A picture that has been taken no longer needs its window.
+fn check_views(plan: Plan) {
+  for picture in plan.pictures {
+    if picture.end > plan.opening.at and not is_in_view(plan, picture) {
+      fail Fault.unseen(picture.name)
+    }
+  }
+}
+
+fn is_in_view(plan: Plan, picture: Span<Picture>) -> Bool {
+  plan.views.any(view => {
+    view.start <= picture.start and picture.end <= view.end and view.what == picture.what.aim
+  })
 }

@@ -1,13 +1,22 @@
 // A plan, whether committed or proposed. Nothing here says that it can be flown.
 import ./satellite { Satellite }
 import ./spans { Span }
-import ./units { ByteRate, Joules, Name, Roll, Second, Watts }
+import ./units { ByteRate, Joules, Name, PictureSize, Roll, Second, Watts }
 
 // What the camera points at, and how the satellite has to lean to see it.
 pub data Aim { target: Name, roll: Roll }
 
-// The state of the satellite at one time.
-pub data Level { at: Second = 0, charge: Joules = 0 }
+// `due` is when the customer has been promised that it will be on the ground.
+pub data Picture { seller: Name, aim: Aim, bytes: PictureSize, due: Second }
+
+// The state of the satellite at one time. Bytes are counted from the very first picture.
+pub data Level {
+  at: Second = 0,
+  charge: Joules = 0,
+  captured: Int = 0,
+  delivered: Int = 0,
+  aboard: Int = 0,
+}
 
 // Each list is in order of time, and has its own names.
 pub data Plan {
@@ -17,9 +26,25 @@ pub data Plan {
   sunlight: List<Span<Watts>> = [],     // with what the panels give
   contacts: List<Span<ByteRate>> = [],  // with the speed of the link
   views: List<Span<Aim>> = [],          // when each target can be seen
+  pictures: List<Span<Picture>> = [],
+
+  // A picture is retired from the plan once it has reached the ground.
+  retired_bytes: Int = 0,
+  retired_roll: Roll = 0,  // how the last of them left the satellite leaning
 }
 
 // The plan ends with its last sunlight or contact window, since nothing is known after that.
 pub fn Plan.horizon(self) -> Second {
   max(@opening.at, max(@sunlight.last()?.end else 0, @contacts.last()?.end else 0))
+}
+
+// How the satellite leans before it turns for the picture at this position.
+pub fn Plan.roll_before(self, index: Size) -> Roll {
+  if index == 0 { @retired_roll } else { @pictures[index - 1].what.aim.roll }
+}
+
+// The satellite turns as late as it can, and has settled just as the picture starts.
+pub fn Plan.turn_start(self, index: Size) -> Int {
+  picture = @pictures[index]
+  picture.start - @satellite.turn_seconds(@roll_before(index), picture.what.aim.roll)
 }

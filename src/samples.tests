@@ -1,8 +1,8 @@
 // Small plans for tests, with figures that are easy to work out by hand.
-import ./plan { Level, Plan }
+import ./plan { Aim, Level, Picture, Plan }
 import ./satellite { Satellite }
 import ./spans { Span }
-import ./units { Name, Second }
+import ./units { Name, PictureSize, Roll, Second }
 
 // A turn takes 2 s, and 1 s more for each degree.
 pub const craft = Satellite {
@@ -24,4 +24,26 @@ pub fn span<T>(name: Name, start: Second, end: Second, take what: T) -> Span<T> 
 // Opens at time 0 with a full battery, and has no windows.
 pub fn empty_plan() -> Plan {
   Plan { satellite: craft, opening: Level { at: 0, charge: craft.battery }, is_charge_known: true }
+}
+
+// Is in sunlight until 2,000, with every target always in view. A target is named after its roll.
+pub fn sunny_plan() -> Plan {
+  Plan {
+    ..empty_plan(),
+    sunlight: [span("day", 0, 2_000, 30)],
+    views: [Roll(0), 10, -10].map(roll => span("view{roll}", 0, 2_000, aim(roll))),
+  }
+}
+
+pub fn aim(roll: Roll) -> Aim { Aim { target: "at{roll}", roll } }
+
+// Takes five seconds.
+pub fn picture(
+  name: Name,
+  start: Second,
+  bytes: PictureSize = 10,
+  due: Second = 2_000,
+  roll: Roll = 0,
+) -> Span<Picture> {
+  span(name, start, start + 5, Picture { seller: "ann", aim: aim(roll), bytes, due })
 }

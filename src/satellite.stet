@@ -1,5 +1,5 @@
 // The satellite's own figures.
-import ./units { ByteCount, Joules, Watts }
+import ./units { ByteCount, Joules, Roll, Watts }
 
 pub type DegreesPerMinute = Int where 1 <= it <= 21_600
 pub type SettleSeconds = Int where 0 <= it <= 3_600
@@ -15,6 +15,10 @@ pub data Satellite {
   turn: DegreesPerMinute,
   settle: SettleSeconds,  // added to every turn, for the shaking to stop
 } where reserve <= battery
+
+pub fn Satellite.turn_seconds(self, from: Roll, to: Roll) -> Int {
+  @settle + (60 * (to - from).abs()).ceil_div(@turn)
+}
 
 // Stands in until someone gives the real figures. It has no storage, so no picture fits.
 pub const blank = Satellite {

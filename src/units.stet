@@ -5,7 +5,8 @@ import time
 pub type Watts = Int where 0 <= it <= 1_000_000
 pub type Joules = Int where 0 <= it <= 1_000_000_000_000
 pub type ByteCount = Int where 0 <= it <= 1_000_000_000_000_000
-pub type ByteRate = Int where 1 <= it <= 1_000_000_000_000  // per second
+pub type PictureSize = Int where 1 <= it <= 1_000_000_000_000  // in bytes
+pub type ByteRate = Int where 1 <= it <= 1_000_000_000_000     // per second
 
 // How far the satellite leans to one side, in degrees. 0 is straight down.
 pub type Roll = Int where -90 <= it <= 90
