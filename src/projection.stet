@@ -22,6 +22,11 @@ pub fn Forecast.arrival(self, index: Size) -> Second {
   @stops[@stops.partition_point(stop => stop.arrived <= index)].level.at
 }
 
+// Returns the last stop that's no later than this time, which can't be before the opening.
+pub fn Forecast.stop_by(self, time: Int) -> Stop {
+  @stops[@stops.partition_point(stop => stop.level.at <= time) - 1]
+}
+
 pub fn opening_stop(plan: Plan) -> Stop {
   Stop { level: plan.opening, arrived: 0, arrived_bytes: plan.retired_bytes }
 }
@@ -42,7 +47,7 @@ fn check_opening(plan: Plan) {
 }
 
 // Returns the stops from this one to the horizon.
-fn run(plan: Plan, from: Stop) -> List<Stop> {
+pub fn run(plan: Plan, from: Stop) -> List<Stop> {
   var stop = from, stops: List<Stop> = [from]
   while stop.level.at < plan.horizon() {
     stop = step(plan, stop, plan.horizon())

@@ -1,0 +1,124 @@
+// Finds a time for a new picture, without moving any other.
+import ./fault { Fault }
+import ./plan { Aim, Picture, Plan }
+import ./projection { Forecast }
+import ./spans { Span }
+import ./units { Name, PictureSize, Second }
+
+// A new picture's turn begins at least this many seconds from now, to leave time to commit it.
+const notice = 600
+
+pub type PictureSeconds = Int where 1 <= it <= 86_400
+
+pub data Order {
+  name: Name,
+  target: Name,
+  seconds: PictureSeconds,
+  bytes: PictureSize,
+  due: Second,
+  not_before: Second = 0,
+}
+
+pub data Placed { picture: Span<Picture>, arrival: Second }
+
+// Why an order can't be placed. The client gets "ERR" and this text.
+pub type NoFit =
+  | window        // No window of the target has enough of the time that the order allows.
+  | turn          // Other pictures and the turns between them take up every such window.
+  | fault(Fault)  // Every free time has a fault, and this is the first one's.
+
+pub NoFit is Shown {
+  fn text(self) -> Text {
+    match self {
+      :window => "no-fit window"
+      :turn => "no-fit turn"
+      :fault(reason) => "no-fit {reason}"
+    }
+  }
+}
+
+// The times at which a picture could start, both included.
+data Starts { first: Int, last: Int }
+
+// Uses the earliest second that works, in the first window of the target that has one. Fails with a
+// Fault if the plan has one already.
+pub fn place(plan: Plan, order: Order, seller: Name) -> Placed {
+  forecast = projection.check(plan)
+  var trial = plan, obstacle = NoFit.window
+  for view in plan.views {
+    if view.what.target != order.target { continue }
+    allowed = starts_in_view(plan, order, view)
+    if allowed.first > allowed.last { continue }
+    if obstacle is :window { obstacle = :turn }
+
+    what = Picture { seller, aim: view.what, bytes: order.bytes, due: order.due }
+    for index in position(plan, allowed.first)..=position(plan, allowed.last) {
+      starts = starts_in_gap(plan, order, view.what, index, allowed)
+      if starts.first > starts.last { continue }
+
+      picture = Span {
+        name: order.name,
+        start: starts.first,
+        end: starts.first + order.seconds,
+        what,
+      }
+
+      trial.pictures.insert(index, picture)
+      slide(edit trial, index, starts.last, forecast) catch first_fault {
+        if obstacle is :turn { obstacle = :fault(first_fault) }
+        _ = trial.pictures.remove(index)
+        continue
+      }
+
+      return Placed {
+        picture: trial.pictures[index],
+        arrival: projection.check(trial).arrival(index),
+      }
+    }
+  }
+
+  fail obstacle
+}
+
+// Where a picture that starts at this time would go in the plan's list.
+fn position(plan: Plan, start: Int) -> Size {
+  plan.pictures.partition_point(picture => picture.start < start)
+}
+
+fn starts_in_view(plan: Plan, order: Order, view: Span<Aim>) -> Starts {
+  Starts {
+    first: max(max(view.start, order.not_before), plan.opening.at + notice),
+    last: min(view.end, order.due) - order.seconds,
+  }
+}
+
+// Narrows `allowed` to the starts that leave time to turn from the picture before this position,
+// and on to the one that's there now.
+fn starts_in_gap(plan: Plan, order: Order, aim: Aim, index: Size, allowed: Starts) -> Starts {
+  free_from = max(plan.opening.at + notice, plan.pictures.get(index - 1)?.end else 0)
+  turn_in = plan.satellite.turn_seconds(plan.roll_before(index), aim.roll)
+  first = max(allowed.first, free_from + turn_in)
+
+  next = plan.pictures.get(index) else return Starts { first, last: allowed.last }
+  turn_out = plan.satellite.turn_seconds(aim.roll, next.what.aim.roll)
+  Starts { first, last: min(allowed.last, next.start - turn_out - order.seconds) }
+}
+
+// Moves the new picture later, a second at a time, until the plan has no fault. If there's no such
+// time, fails with the fault where it began. `without` is the forecast before it was added.
+fn slide(edit trial: Plan, index: Size, last_start: Int, without: Forecast) {
+  first_fault = fault_in(trial, index, without) else return
+  while trial.pictures[index].start < last_start {
+    trial.pictures[index].end += 1
+    trial.pictures[index].start += 1
+    if fault_in(trial, index, without) is none { return }
+  }
+
+  fail first_fault
+}
+
+// Nothing differs until the new picture's turn begins, so only the rest is projected again.
+fn fault_in(trial: Plan, index: Size, without: Forecast) -> Fault? {
+  _ = projection.run(trial, without.stop_by(trial.turn_start(index))) catch fault { return fault }
+  none
+}
