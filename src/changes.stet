@@ -49,11 +49,11 @@ fn Changes.set<T: Copy + Owned>(edit self, committed: [Span<T>], name: Name, aft
 }
 
 // Returns the list with these changes made, in order of time. Fails if one of them would overwrite
-// something that the draft's owner hasn't seen. Spans that are over by `now` don't count.
+// something that the draft's owner hasn't seen. Spans that end by `over_by` don't count.
 pub fn Changes.laid_over<T: Copy + Equal>(
   self,
   committed: [Span<T>],
-  now: Second,
+  over_by: Second = 0,
 ) -> List<Span<T>> {
   var list = List<Span<T>>(), replaced = Map<Name, Span<T>>()
   for span in committed {
@@ -61,11 +61,11 @@ pub fn Changes.laid_over<T: Copy + Equal>(
   }
 
   for name, change in @by_name {
-    if unless_over(replaced.get(name), now) != unless_over(change.before, now) {
+    if unless_over(replaced.get(name), over_by) != unless_over(change.before, over_by) {
       fail Refusal.conflict(name)
     }
 
-    if unless_over(change.after, now) is some(span) { list.push(span) }
+    if unless_over(change.after, over_by) is some(span) { list.push(span) }
   }
 
   if list.size > max_spans { fail Refusal.full }
@@ -73,6 +73,6 @@ pub fn Changes.laid_over<T: Copy + Equal>(
   list
 }
 
-fn unless_over<T: Copy>(span: Span<T>?, now: Second) -> Span<T>? {
-  if span is some(it) and it.end > now { it } else { none }
+fn unless_over<T: Copy>(span: Span<T>?, over_by: Second) -> Span<T>? {
+  if span is some(it) and it.end > over_by { it } else { none }
 }

@@ -7,7 +7,7 @@ test "changes are laid over what others have committed since, in order of time" 
   changes.put(committed, span("c", 3))
   changes.remove(committed, "b")
   expect changes.remove(committed, "b") fails :missing("b")
-  expect changes.laid_over([span("a", 1), span("b", 2), span("d", 5)], 0)
+  expect changes.laid_over([span("a", 1), span("b", 2), span("d", 5)])
     == [span("c", 3), span("d", 5), span("a", 9)]
 }
 
@@ -18,27 +18,27 @@ test "a name that someone else has added, changed or removed is a conflict until
   var changes = Changes<Int>.new()
   changes.put(seen, span("a", 7))
   if seen == latest {
-    expect changes.laid_over(latest, 0) == [span("a", 7)]
+    expect changes.laid_over(latest) == [span("a", 7)]
   } else {
-    expect changes.laid_over(latest, 0) fails :conflict("a")
+    expect changes.laid_over(latest) fails :conflict("a")
   }
 
   changes.undo("a")
-  expect changes.laid_over(latest, 0) == latest
+  expect changes.laid_over(latest) == latest
 }
 
 test "removing what the draft added leaves someone else's span of that name alone" {
   var changes = Changes<Int>.new()
   changes.put([], span("a", 1))
   changes.remove([span("a", 2)], "a")
-  expect changes.laid_over([span("a", 2)], 0) == [span("a", 2)]
+  expect changes.laid_over([span("a", 2)]) == [span("a", 2)]
 }
 
 test "neither a list nor a draft grows without limit" {
   var changes = Changes<Int>.new()
   for i in 0..max_spans { changes.put([], span("{i}", 1)) }
-  expect changes.laid_over([], 0).size == max_spans
-  expect changes.laid_over([span("a", 1)], 0) fails :full
+  expect changes.laid_over([]).size == max_spans
+  expect changes.laid_over([span("a", 1)]) fails :full
 
   for i in max_spans..2 * max_spans { changes.put([], span("{i}", 1)) }
   expect changes.put([], span("a", 1)) fails :full
@@ -48,5 +48,5 @@ test "a span that's over is left out, and isn't a conflict" {
   var changes = Changes<Int>.new()
   changes.put([span("a", 1)], span("a", 5))
   changes.put([], span("b", 1))
-  expect changes.laid_over([], 2) == [span("a", 5)]
+  expect changes.laid_over([], over_by: 2) == [span("a", 5)]
 }

@@ -1,14 +1,16 @@
 // One seller's proposed changes. A draft may be in any state while it's being edited, so windows
 // can be loaded in any order. It's checked as a whole when it's committed.
 import ./changes { Changes }
+import ./fault { Fault }
 import ./history
-import ./plan { Aim, Level, Plan }
+import ./plan { Aim, Level, Picture, Plan }
+import ./projection
 import ./refusal { Refusal }
 import ./satellite { Satellite }
 import ./spans { Span }
 import ./units { ByteRate, Joules, Name, Second, Watts }
 
-pub type Kind = sun | contact | target
+pub type Kind = sun | contact | target | picture
 
 pub type Edit =
   | satellite(Satellite)
@@ -22,17 +24,19 @@ pub type Edit =
 data Refit { before: Satellite, after: Satellite }
 
 pub type Draft {
+  seller: Name,
   refit: Refit? = none,
   charge: Joules? = none,
   sunlight: Changes<Watts> = Changes.new(),
   contacts: Changes<ByteRate> = Changes.new(),
   views: Changes<Aim> = Changes.new(),
+  pictures: Changes<Picture> = Changes.new(),
 }
 
-pub fn Draft.new() -> Draft { Draft {} }
+pub fn Draft.new(seller: Name) -> Draft { Draft { seller } }
 
 // An edit that's refused leaves the draft as it was.
-pub fn Draft.apply(edit self, committed: Plan, change: Edit) {
+pub fn Draft.apply(edit self, committed: Plan, change: Edit, now: Second) {
   match change {
     :satellite(after) => @refit = Refit { before: committed.satellite, after }
     :charge(joules) => @charge = joules
@@ -40,12 +44,51 @@ pub fn Draft.apply(edit self, committed: Plan, change: Edit) {
     :contact(window) => @contacts.put(committed.contacts, window)
     :target(window) => @views.put(committed.views, window)
     :drop(:sun, name) => @sunlight.remove(committed.sunlight, name)
-    :drop(:contact, name) => @contacts.remove(committed.contacts, name)
+    :drop(:contact, name) => @drop_contact(committed, name, now)
     :drop(:target, name) => @views.remove(committed.views, name)
+    :drop(:picture, name) => @drop_picture(history.as_of(committed, now), name)
     :undo(:sun, name) => @sunlight.undo(name)
     :undo(:contact, name) => @contacts.undo(name)
     :undo(:target, name) => @views.undo(name)
+    :undo(:picture, name) => @pictures.undo(name)
   }
+}
+
+// Refuses at once if pictures depend on the contact. Another fault can hide that, or a picture can
+// be committed later, and then it's the commit that's refused.
+fn Draft.drop_contact(edit self, committed: Plan, name: Name, now: Second) {
+  var without = self
+  without.contacts.remove(committed.contacts, name)
+  if without.fault(committed, now) is some(fault) and fault is :late(_) | :storage(_) {
+    if @fault(committed, now) != fault { fail fault }
+  }
+
+  self = without
+}
+
+// Returns none if there's no fault, or if a conflict leaves no plan to check.
+fn Draft.fault(self, committed: Plan, now: Second) -> Fault? {
+  proposal = @proposal(committed, now) catch _ { return none }
+  _ = projection.check(proposal) catch fault { return fault }
+  none
+}
+
+fn Draft.drop_picture(edit self, current: Plan, name: Name) {
+  picture = @pictures.get(current.pictures, name) else fail Refusal.missing(name)
+  if picture.what.seller != @seller { fail Refusal.not_yours(name) }
+  if history.has_begun(current, picture) { fail Refusal.past(name) }
+  @pictures.remove(current.pictures, name)
+}
+
+// Adds a picture that has been placed in this draft's proposal.
+pub fn Draft.add_picture(edit self, proposal: Plan, picture: Span<Picture>) {
+  check_room_for(proposal, picture.name)
+  @pictures.put(proposal.pictures, picture)
+}
+
+pub fn check_room_for(proposal: Plan, name: Name) {
+  if proposal.pictures.any(picture => picture.name == name) { fail Refusal.exists(name) }
+  if proposal.pictures.size >= changes.max_spans { fail Refusal.full }
 }
 
 // Returns the plan as it would be if the draft were committed now. It has yet to be checked.
@@ -56,7 +99,7 @@ pub fn Draft.proposal(self, committed: Plan, now: Second) -> Plan {
   }
 
   opens = current.opening.at
-  Plan {
+  proposal = Plan {
     ..current,
     satellite: @refit?.after else current.satellite,
     opening: Level { ..current.opening, charge: @charge else current.opening.charge },
@@ -64,5 +107,10 @@ pub fn Draft.proposal(self, committed: Plan, now: Second) -> Plan {
     sunlight: @sunlight.laid_over(current.sunlight, opens),
     contacts: @contacts.laid_over(current.contacts, opens),
     views: @views.laid_over(current.views, opens),
+    // A picture whose time has passed is refused below, and not quietly left out like a window.
+    pictures: @pictures.laid_over(current.pictures),
   }
+
+  history.check_same_past(current, proposal)
+  proposal
 }

@@ -12,7 +12,7 @@ import server/saved_state
 import ./clock { PlanClock }
 import ./state { database }
 import ./talk
-import ./units
+import ./units { Name }
 
 data Options is cli.Cli {
   listen: net.Address,  // where clients connect
@@ -39,11 +39,20 @@ fn read_clock(now: Text?) -> PlanClock {
   PlanClock { fixed }
 }
 
+fn read_tokens() -> config.Tokens {
+  tokens = config.tokens_from_env("TOKENS")
+  if tokens.names().any(name => Name.of(name) is none) {
+    fail cli.invalid("planner", "a name in TOKENS can have up to 64 letters, digits, -, _ and .")
+  }
+
+  tokens
+}
+
 fn main() {
   system.private_file_modes()  // so that this machine's other users can't read what it saves
   options = cli.read<Options>("planner")
   clock = read_clock(options.now)
-  tokens = config.tokens_from_env("TOKENS")
+  tokens = read_tokens()
   data: Path = options.data?.path() else "data"
   with saved_state.Store = database.open_in(data) {
     database.upkeep().run(() => run_listener(options.listen, tokens, clock))

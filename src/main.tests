@@ -1,4 +1,5 @@
 // These tests run the real main on a simulated network, disk and clock.
+import tasks
 import server/scenarios { power_loss, start, wait, write_bytes }
 
 with scenarios
@@ -139,5 +140,128 @@ test "once the windows have run out, the charge has to be given again" {
     send_all("after", ["BEGIN", "SUN noon {between("12:00:00", "13:00:00")} 60"])
     expect send("after", "COMMIT") == "ERR no-charge"
     send_all("after", ["CHARGE 60000", "COMMIT"])
+  })
+}
+
+// ## Pictures
+
+// Signs both sellers in, on connections named after them, and commits a day's windows.
+fn with_windows(scenario: fn()) {
+  with_server(() => {
+    for seller in ["ann", "bob"] { sign_in(seller, seller) }
+    set_up("ann")
+    send_all("ann", [
+      "BEGIN",
+      "TARGET oslo-1 {between("09:30:00", "09:32:00")} oslo 10",
+      "TARGET lima-1 {between("09:40:00", "09:42:00")} lima -20",
+      "CONTACT first {between("09:50:00", "09:55:00")} 10",
+      "CONTACT second {between("10:50:00", "10:55:00")} 10",
+      "COMMIT",
+    ])
+    scenario()
+  })
+}
+
+// Asks for a picture of ten seconds.
+fn order(connection: Str, name: Str, target: Str, bytes: Int, due: Str = "11:00:00") -> Text {
+  send(connection, "PICTURE {name} {target} 10 {bytes} {at(due)}")
+}
+
+fn sell(connection: Str, name: Str, target: Str, bytes: Int, due: Str = "11:00:00") {
+  send_all(connection, ["BEGIN"])
+  expect order(connection, name, target, bytes, due).starts_with("OK ")
+  send_all(connection, ["COMMIT"])
+}
+
+test "a seller is told when each picture will be taken and when it will arrive" {
+  with_windows(() => {
+    send_all("ann", ["BEGIN"])
+    expect order("ann", "a", "oslo", 600) == "OK {between("09:30:00", "09:51:00")}"
+    expect order("ann", "b", "oslo", 300) == "OK {between("09:30:15", "09:51:30")}"
+    expect order("ann", "b", "lima", 1) == "ERR exists b"
+    expect order("ann", "c", "lima", 101) == "ERR no-fit storage {at("09:40:01")}"
+    expect order("ann", "c", "lima", 100, due: "09:51:39") == "ERR no-fit late c"
+    expect order("ann", "c", "rome", 100) == "ERR no-fit window"
+    expect send("ann", "PICTURE c lima 10 100 {at("11:00:00")} {at("09:41:00")}")
+      == "OK {between("09:41:00", "09:51:40")}"
+  })
+}
+
+test "a contact can be removed only if every promised picture still arrives in time" {
+  with_windows(() => {
+    sell("ann", "a", "oslo", 600, due: "10:50:59")
+    send_all("bob", ["BEGIN"])
+    expect send("bob", "DROP CONTACT first") == "ERR late a"
+    send_all("bob", ["CHECK", "CONTACT second {between("10:50:00", "10:55:00")} 11"])
+    send_all("bob", ["DROP CONTACT first", "COMMIT", "BEGIN"])
+    expect send("bob", "DROP CONTACT second") == "ERR late a"
+
+    // Shortening it is no way around that.
+    send_all("bob", ["CONTACT second {between("10:50:00", "10:50:01")} 11"])
+    expect send("bob", "COMMIT") == "ERR late a"
+  })
+}
+
+test "only its seller can remove a picture, which frees its storage" {
+  with_windows(() => {
+    sell("ann", "a", "oslo", 1_000)
+    send_all("bob", ["BEGIN"])
+    expect send("bob", "DROP PICTURE a") == "ERR not-yours a"
+    expect order("bob", "b", "lima", 1).starts_with("ERR no-fit storage")
+    send_all("ann", ["BEGIN", "DROP PICTURE a", "COMMIT"])
+    expect order("bob", "b", "lima", 1).starts_with("OK ")
+  })
+}
+
+test "a picture whose turn has begun can be neither added nor removed" {
+  with_windows(() => {
+    sell("ann", "a", "oslo", 100)
+    send_all("ann", ["BEGIN", "DROP PICTURE a"])
+    send_all("bob", ["BEGIN"])
+    expect order("bob", "b", "lima", 100).starts_with("OK ")
+
+    wait(45m)
+    expect send("ann", "COMMIT") == "ERR past a"
+    expect send("bob", "COMMIT") == "ERR past b"
+    send_all("ann", ["UNDO PICTURE a"])
+    expect send("ann", "DROP PICTURE a") == "ERR past a"
+
+    wait(10m)
+    expect send("bob", "COMMIT") == "ERR past b"
+    send_all("bob", ["DROP PICTURE b", "COMMIT"])
+  })
+}
+
+// Commits both sellers' drafts at the same time, and returns the replies in sorted order.
+fn commit_together() -> List<Text> {
+  simulate(only: [], () => tasks.map(["ann", "bob"], seller => send(seller, "COMMIT"))).sorted()
+}
+
+test "of two drafts that each fit alone, only one is committed if together they don't" {
+  with_windows(() => {
+    for seller in ["ann", "bob"] { send_all(seller, ["BEGIN"]) }
+    expect order("ann", "a", "oslo", 600).starts_with("OK ")
+    expect order("bob", "b", "lima", 600).starts_with("OK ")
+    expect commit_together() == ["ERR storage {at("09:40:01")}", "OK"]
+  })
+}
+
+test "two drafts that fit together are both committed" {
+  with_windows(() => {
+    for seller in ["ann", "bob"] { send_all(seller, ["BEGIN"]) }
+    expect order("ann", "a", "oslo", 500).starts_with("OK ")
+    expect order("bob", "b", "lima", 500).starts_with("OK ")
+    expect commit_together() == ["OK", "OK"]
+    send_all("ann", ["BEGIN"])
+    expect order("ann", "c", "lima", 1).starts_with("ERR no-fit storage")
+  })
+}
+
+test "a contact isn't removed while someone else commits a picture that needs it" {
+  with_windows(() => {
+    send_all("bob", ["BEGIN", "DROP CONTACT first"])
+    send_all("ann", ["BEGIN"])
+    expect order("ann", "a", "oslo", 600, due: "10:00:00").starts_with("OK ")
+    expect commit_together() == ["ERR late a", "OK"]
   })
 }

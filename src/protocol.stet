@@ -1,12 +1,20 @@
 // Reads a line as a request. README.md describes the protocol.
 import ./draft { Edit, Kind }
+import ./placement { Order, PictureSeconds }
 import ./plan { Aim }
 import ./refusal { Refusal }
 import ./satellite { DegreesPerMinute, Satellite, SettleSeconds }
 import ./spans { Span }
-import ./units { ByteCount, ByteRate, Joules, Name, Roll, Second, Watts }
+import ./units { ByteCount, ByteRate, Joules, Name, PictureSize, Roll, Second, Watts }
 
-pub type Request = begin | change(Edit) | check | commit | rollback | show_satellite
+pub type Request =
+  | begin
+  | change(Edit)
+  | picture(Order)
+  | check
+  | commit
+  | rollback
+  | show_satellite
 
 // Returns the token, if the line is a LOGIN.
 pub fn parse_login(line: [u8]) -> Text? {
@@ -23,6 +31,12 @@ pub fn parse(line: [u8]) -> Request {
     ["CHECK"] => :check
     ["COMMIT"] => :commit
     ["ROLLBACK"] => :rollback
+    ["PICTURE", name, target, seconds, bytes, due] =>
+      :picture(parse_order(name, target, seconds, bytes, due))
+    ["PICTURE", name, target, seconds, bytes, due, not_before] => :picture(Order {
+      ..parse_order(name, target, seconds, bytes, due),
+      not_before: parse_time(not_before, "not-before"),
+    })
     else => :change(parse_edit(words))
   }
 }
@@ -40,6 +54,16 @@ fn parse_edit(words: [Str]) -> Edit {
     ["DROP", kind, name] => :drop(parse_kind(kind), parse_name(name, "name"))
     ["UNDO", kind, name] => :undo(parse_kind(kind), parse_name(name, "name"))
     else => fail Refusal.unknown
+  }
+}
+
+fn parse_order(name: Str, target: Str, seconds: Str, bytes: Str, due: Str) -> Order {
+  Order {
+    name: parse_name(name, "name"),
+    target: parse_name(target, "target"),
+    seconds: PictureSeconds.of(number(seconds, "seconds")) else fail bad("seconds"),
+    bytes: PictureSize.of(number(bytes, "bytes")) else fail bad("bytes"),
+    due: parse_time(due, "due"),
   }
 }
 

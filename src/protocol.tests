@@ -26,6 +26,8 @@ expect parse("SUN s 2027-03-01T10:00:00Z 2027-03-01T10:00:00Z 5") fails :bad("to
 expect parse("SUN s 2027-03-01T10:00:00.5Z 2027-03-01T11:00:00Z 5") fails :bad("from")
 expect parse("SUN s 1969-03-01T10:00:00Z 2027-03-01T11:00:00Z 5") fails :bad("from")
 expect parse("CONTACT c 2027-03-01T10:00:00Z 2027-03-01T11:00:00Z 0") fails :bad("rate")
+expect parse("PICTURE p oslo 0 1 2027-03-01T10:00:00Z") fails :bad("seconds")
+expect parse("PICTURE p oslo 1 0 2027-03-01T10:00:00Z") fails :bad("bytes")
 expect parse("DROP MOON m") fails :bad("kind")
 expect parse("DROP SUN a/b") fails :bad("name")
 

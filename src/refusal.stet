@@ -2,13 +2,17 @@
 import ./units { Name }
 
 pub type Refusal =
-  | unknown         // There's no such command, or it has the wrong number of arguments.
-  | bad(Text)       // The argument for this field is malformed or out of range.
-  | no_draft        // The command needs a BEGIN first.
-  | in_draft        // A draft is open already.
-  | missing(Name)   // Nothing of that kind has this name.
-  | conflict(Name)  // This has changed in the committed plan since the draft touched it.
-  | full            // The plan or the draft holds as much as it may.
+  | unknown          // There's no such command, or it has the wrong number of arguments.
+  | bad(Text)        // The argument for this field is malformed or out of range.
+  | no_draft         // The command needs a BEGIN first.
+  | in_draft         // A draft is open already.
+  | missing(Name)    // Nothing of that kind has this name.
+  | exists(Name)     // A picture already has this name.
+  | not_yours(Name)  // Someone else sold this picture.
+  | past(Name)       // This picture, or the turn for it, would have to change after it has begun.
+  | timeout          // The search for a time to take a picture took too long.
+  | conflict(Name)   // This has changed in the committed plan since the draft touched it.
+  | full             // The plan or the draft holds as much as it may.
 
 pub Refusal is Shown {
   fn text(self) -> Text {
@@ -18,6 +22,10 @@ pub Refusal is Shown {
       :no_draft => "no-draft"
       :in_draft => "in-draft"
       :missing(name) => "missing {name}"
+      :exists(name) => "exists {name}"
+      :not_yours(name) => "not-yours {name}"
+      :past(name) => "past {name}"
+      :timeout => "timeout"
       :conflict(name) => "conflict {name}"
       :full => "full"
     }

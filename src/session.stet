@@ -1,18 +1,23 @@
 // What one signed-in connection holds, and what each request does. The draft is kept here and
 // nowhere else, which is what makes it private.
+import cores
+import tasks
 import server/rules
 import ./clock { PlanClock }
 import ./draft { Draft }
+import ./placement { Order }
 import ./plan { Plan }
 import ./projection
 import ./protocol { Request }
 import ./refusal { Refusal }
 import ./state { database }
-import ./units { Second }
+import ./units { Name, Second, time_text }
 
-pub type Session { clock: PlanClock, draft: Draft? = none }
+const max_search_time = 10s
 
-pub fn Session.new(clock: PlanClock) -> Session { Session { clock } }
+pub type Session { seller: Name, clock: PlanClock, draft: Draft? = none }
+
+pub fn Session.new(seller: Name, clock: PlanClock) -> Session { Session { seller, clock } }
 
 // Returns the reply.
 pub fn Session.respond(edit self, request: Request) -> Text {
@@ -21,9 +26,10 @@ pub fn Session.respond(edit self, request: Request) -> Text {
   match request {
     :begin => {
       if @draft is not none { fail Refusal.in_draft }
-      @draft = Draft.new()
+      @draft = Draft.new(@seller)
     }
-    :change(change) => @open_draft().apply(saved.plan, change)
+    :change(change) => @open_draft().apply(saved.plan, change, now)
+    :picture(order) => return @add_picture(saved.plan, order, now)
     :check => _ = projection.check(@visible_plan(saved.plan, now))
     :commit => {
       commit(@draft else fail Refusal.no_draft, @clock)
@@ -37,6 +43,20 @@ pub fn Session.respond(edit self, request: Request) -> Text {
   "OK"
 }
 
+// The search runs on another thread, so that a long one doesn't hold up the other sellers.
+fn Session.add_picture(edit self, committed: Plan, order: Order, now: Second) -> Text {
+  seller = @seller
+  edit open = @open_draft()
+  proposal = open.proposal(committed, now)
+  draft.check_room_for(proposal, order.name)
+  placed = tasks.limit_waits(max_search_time, () => {
+    cores.compute(() => placement.place(proposal, order, seller))
+  }) else fail Refusal.timeout
+
+  open.add_picture(proposal, placed.picture)
+  "OK {time_text(placed.picture.start)} {time_text(placed.arrival)}"
+}
+
 fn Session.open_draft(edit self) -> edit Draft fails Refusal {
   edit open = @draft else fail Refusal.no_draft
   open
@@ -44,7 +64,7 @@ fn Session.open_draft(edit self) -> edit Draft fails Refusal {
 
 // The committed plan, with this session's draft laid over it if there is one.
 fn Session.visible_plan(self, committed: Plan, now: Second) -> Plan {
-  (@draft else Draft.new()).proposal(committed, now)
+  (@draft else Draft.new(@seller)).proposal(committed, now)
 }
 
 // Returns once the new plan is on disk. The check and the write are one change to the store, so no

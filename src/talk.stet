@@ -6,9 +6,11 @@ import server/config
 import server/listener
 import ./clock { PlanClock }
 import ./fault { Fault }
+import ./placement { NoFit }
 import ./protocol
 import ./refusal { Refusal }
 import ./session { Session }
+import ./units { Name }
 
 const max_line_size = 1_024
 
@@ -24,8 +26,8 @@ pub fn handle_connection(
   tokens: config.Tokens,
   clock: PlanClock,
 ) {
-  if sign_in(edit connection, tokens) is none { return }
-  var session = Session.new(clock)
+  seller = sign_in(edit connection, tokens) else return
+  var session = Session.new(seller, clock)
   loop {
     connection.mark_idle()  // A shutdown doesn't wait for a connection that is between requests.
     line = connection.read_line(max_line_size)
@@ -33,6 +35,7 @@ pub fn handle_connection(
       match e {
         Refusal(reason) => "ERR {reason}"
         Fault(reason) => "ERR {reason}"
+        NoFit(reason) => "ERR {reason}"
         error.Error(failure) => {
           Log.line("can't save a change: {failure}")
           return connection.send("ERR down\n")
@@ -45,7 +48,7 @@ pub fn handle_connection(
 }
 
 // Returns the seller's name, or none if the connection should be closed.
-fn sign_in(edit connection: listener.Connection, tokens: config.Tokens) -> Text? {
+fn sign_in(edit connection: listener.Connection, tokens: config.Tokens) -> Name? {
   connection.mark_idle()
   token = protocol.parse_login(connection.read_line(max_line_size)) else {
     connection.send("ERR login\n")
@@ -55,7 +58,7 @@ fn sign_in(edit connection: listener.Connection, tokens: config.Tokens) -> Text?
   match auth_throttle.verify_token_text(connection.socket, token, tokens) {
     :valid(seller) => {
       connection.send("OK {seller}\n")
-      return seller
+      return Name.of(seller) else panic("main has checked the sellers' names")
     }
     :invalid => connection.send("ERR login\n")
     :try_later => connection.send("ERR busy\n")
