@@ -265,3 +265,64 @@ test "a contact isn't removed while someone else commits a picture that needs it
     expect commit_together() == ["ERR late a", "OK"]
   })
 }
+
+// ## The timeline
+
+// Returns the names of the pictures that the cursor has still to show.
+fn pictures_left(connection: Str) -> List<Text> {
+  reply = send(connection, "FETCH 1000")
+  expect reply.starts_with("OK ")
+  reply.lines().filter_map(row => match row.words().list() {
+    [_, "picture", name, ..] => some("{name}")
+    else => none
+  })
+}
+
+fn pictures_shown(connection: Str) -> List<Text> {
+  expect send(connection, "TIMELINE").starts_with("OK ")
+  pictures_left(connection)
+}
+
+test "a cursor shows the seller's own draft, and nobody else's" {
+  with_windows(() => {
+    expect send("ann", "FETCH 1") == "ERR no-cursor"
+    sell("ann", "a", "oslo", 100)
+    send_all("ann", ["BEGIN"])
+    expect order("ann", "b", "lima", 100).starts_with("OK ")
+    sign_in("ann again", "ann")
+    expect pictures_shown("ann") == ["a", "b"]
+    expect pictures_shown("bob") == ["a"]
+    expect pictures_shown("ann again") == ["a"]
+
+    expect send("ann", "TIMELINE {at("09:50:11")}") == "OK 6"
+    expect send("ann", "FETCH 1")
+      == "OK 1 5\n{at("09:50:20")} arrival b charge=100000 captured=200 delivered=200 aboard=0"
+  })
+}
+
+test "an open cursor isn't changed by a commit, and a refused one shows nothing" {
+  with_windows(() => {
+    sell("ann", "a", "oslo", 100)
+    expect send("bob", "TIMELINE").starts_with("OK ")
+    sell("ann", "b", "lima", 100)
+    expect pictures_left("bob") == ["a"]
+
+    send_all("bob", ["BEGIN", "DROP TARGET lima-1"])
+    expect send("bob", "TIMELINE") == "ERR unseen b"
+    expect send("bob", "FETCH 1") == "ERR no-cursor"
+  })
+}
+
+// This runs many times, each with a crash, a power loss or a disk fault at a different step.
+test "whatever fails, a draft is saved whole or not at all, and a confirmed one is kept" {
+  with_windows(() => {
+    sell("ann", "old", "oslo", 100)
+    send_all("ann", ["BEGIN", "DROP PICTURE old"])
+    for name in ["a", "b"] { expect order("ann", name, "lima", 100).starts_with("OK ") }
+    reply = simulate(() => send("ann", "COMMIT"))
+
+    sign_in("reader", "bob")
+    shown = pictures_shown("reader")
+    expect shown == ["a", "b"] or (shown == ["old"] and reply != "OK")
+  })
+}

@@ -7,6 +7,9 @@ import ./satellite { DegreesPerMinute, Satellite, SettleSeconds }
 import ./spans { Span }
 import ./units { ByteCount, ByteRate, Joules, Name, PictureSize, Roll, Second, Watts }
 
+// How many rows one FETCH may ask for.
+pub type PageSize = Int where 1 <= it <= 1_000
+
 pub type Request =
   | begin
   | change(Edit)
@@ -15,6 +18,8 @@ pub type Request =
   | commit
   | rollback
   | show_satellite
+  | timeline(from: Second)
+  | fetch(PageSize)
 
 // Returns the token, if the line is a LOGIN.
 pub fn parse_login(line: [u8]) -> Text? {
@@ -31,6 +36,9 @@ pub fn parse(line: [u8]) -> Request {
     ["CHECK"] => :check
     ["COMMIT"] => :commit
     ["ROLLBACK"] => :rollback
+    ["TIMELINE"] => :timeline(0)
+    ["TIMELINE", from] => :timeline(parse_time(from, "from"))
+    ["FETCH", count] => :fetch(PageSize.of(number(count, "count")) else fail bad("count"))
     ["PICTURE", name, target, seconds, bytes, due] =>
       :picture(parse_order(name, target, seconds, bytes, due))
     ["PICTURE", name, target, seconds, bytes, due, not_before] => :picture(Order {

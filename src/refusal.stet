@@ -6,6 +6,7 @@ pub type Refusal =
   | bad(Text)        // The argument for this field is malformed or out of range.
   | no_draft         // The command needs a BEGIN first.
   | in_draft         // A draft is open already.
+  | no_cursor        // FETCH needs a TIMELINE first.
   | missing(Name)    // Nothing of that kind has this name.
   | exists(Name)     // A picture already has this name.
   | not_yours(Name)  // Someone else sold this picture.
@@ -21,6 +22,7 @@ pub Refusal is Shown {
       :bad(field) => "bad {field}"
       :no_draft => "no-draft"
       :in_draft => "in-draft"
+      :no_cursor => "no-cursor"
       :missing(name) => "missing {name}"
       :exists(name) => "exists {name}"
       :not_yours(name) => "not-yours {name}"

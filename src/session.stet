@@ -11,11 +11,12 @@ import ./projection
 import ./protocol { Request }
 import ./refusal { Refusal }
 import ./state { database }
+import ./timeline { Cursor }
 import ./units { Name, Second, time_text }
 
 const max_search_time = 10s
 
-pub type Session { seller: Name, clock: PlanClock, draft: Draft? = none }
+pub type Session { seller: Name, clock: PlanClock, draft: Draft? = none, cursor: Cursor? = none }
 
 pub fn Session.new(seller: Name, clock: PlanClock) -> Session { Session { seller, clock } }
 
@@ -38,6 +39,8 @@ pub fn Session.respond(edit self, request: Request) -> Text {
     :rollback => if @draft.take() is none { fail Refusal.no_draft }
     :show_satellite =>
       return "OK {protocol.satellite_text(@visible_plan(saved.plan, now).satellite)}"
+    :timeline(from) => return @open_cursor(saved.plan, from, now)
+    :fetch(count) => return @fetch(count)
   }
 
   "OK"
@@ -55,6 +58,22 @@ fn Session.add_picture(edit self, committed: Plan, order: Order, now: Second) ->
 
   open.add_picture(proposal, placed.picture)
   "OK {time_text(placed.picture.start)} {time_text(placed.arrival)}"
+}
+
+fn Session.open_cursor(edit self, committed: Plan, from: Second, now: Second) -> Text {
+  @cursor = none  // If this is refused, a FETCH mustn't pass off an older plan as the answer.
+  cursor = Cursor.open(@visible_plan(committed, now), from)
+  reply = "OK {cursor.remaining()}"
+  @cursor = cursor
+  reply
+}
+
+fn Session.fetch(edit self, count: Size) -> Text {
+  edit cursor = @cursor else fail Refusal.no_cursor
+  rows = cursor.fetch(count)
+  var reply = "OK {rows.size} {cursor.remaining()}"
+  for row in rows { reply.add("\n{row}") }
+  reply
 }
 
 fn Session.open_draft(edit self) -> edit Draft fails Refusal {
