@@ -1,0 +1,342 @@
+// A slow, plain satellite that flies a plan one second at a time, and the tests that compare the
+// planner with it. It's written from README.md's rules, and calls none of the planner's code.
+import random
+import ./draft { Draft, Edit }
+import ./history
+import ./placement { Order }
+import ./plan { Aim, Level, Picture, Plan }
+import ./projection
+import ./satellite { Satellite }
+import ./samples { craft, empty_plan, span }
+import ./spans { Span }
+import ./state { State }
+import ./units { Name, Second }
+
+data File { name: Name, unsent: Int, due: Int }
+
+data Flight {
+  now: Int = 0,
+  charge: Int,
+  roll: Int = 0,
+  turned_for: Int = 0,  // seconds spent on the present turn
+  files: List<File> = [],
+  captured: Int = 0,
+  delivered: Int = 0,
+  arrivals: Map<Name, Int> = Map(),
+}
+
+type Harm = battery | storage | late | turn | unseen
+
+fn covers<T>(window: Span<T>, now: Int) -> Bool { window.start <= now and now < window.end }
+
+fn Flight.turn_needed(self, plan: Plan, to: Int) -> Int {
+  var seconds = 0
+  while seconds * plan.satellite.turn < 60 * (to - @roll).abs() { seconds += 1 }
+  seconds + plan.satellite.settle
+}
+
+fn Flight.fly_one_second(edit self, plan: Plan) {
+  figures = plan.satellite
+  var watts = -figures.idle, link = 0
+  for window in plan.sunlight {
+    if covers(window, @now) { watts += window.what }
+  }
+
+  for window in plan.contacts {
+    if covers(window, @now) {
+      watts -= figures.radio
+      link = window.what
+    }
+  }
+
+  if plan.pictures.count(picture => covers(picture, @now)) > 1 { fail Harm.turn }
+  if plan.pictures.first_where(picture => covers(picture, @now)) is some(picture) {
+    @take_picture(plan, picture)
+    watts -= figures.camera
+    link = 0
+  } else if plan.pictures.filter(it => it.start > @now).min_by(it => it.start) is some(next) {
+    if next.start - @now <= @turn_needed(plan, next.what.aim.roll) {
+      watts -= figures.wheels
+      @turned_for += 1
+    }
+  }
+
+  @now += 1
+  @charge = min(@charge + watts, figures.battery)
+  for _ in 0..link { @send_one_byte() }
+
+  if @charge < figures.reserve { fail Harm.battery }
+  if @files.sum(file => file.unsent) > figures.storage { fail Harm.storage }
+  if @files.any(file => file.due <= @now) { fail Harm.late }
+}
+
+fn Flight.take_picture(edit self, plan: Plan, picture: Span<Picture>) {
+  is_in_view = plan.views.any(view => {
+    view.what == picture.what.aim and covers(view, picture.start) and covers(view, picture.end - 1)
+  })
+
+  if not is_in_view { fail Harm.unseen }
+  if picture.start != @now { return }
+  if @turned_for < @turn_needed(plan, picture.what.aim.roll) { fail Harm.turn }
+
+  @turned_for = 0
+  @roll = picture.what.aim.roll
+  @captured += picture.what.bytes
+  @files.push(File { name: picture.name, unsent: picture.what.bytes, due: picture.what.due })
+}
+
+fn Flight.send_one_byte(edit self) {
+  if @files.is_empty() { return }
+  @delivered += 1
+  @files[0].unsent -= 1
+  if @files[0].unsent == 0 { @arrivals[@files.remove(0).name] = @now }
+}
+
+fn Flight.level(self) -> Level {
+  aboard = @files.sum(file => file.unsent)
+  Level { at: @now, charge: @charge, captured: @captured, delivered: @delivered, aboard }
+}
+
+fn last_window_end(plan: Plan) -> Int {
+  (plan.sunlight.map(it => Int(it.end)) + plan.contacts.map(it => Int(it.end))).max() else 0
+}
+
+// Flies from wherever the flight has got to, to the end of the plan.
+fn finish(take flight: Flight, plan: Plan) -> Flight {
+  while flight.now < last_window_end(plan) { flight.fly_one_second(plan) }
+  if plan.pictures.any(picture => not flight.arrivals.has(picture.name)) { fail Harm.late }
+  flight
+}
+
+fn harm_in(flight: Flight, plan: Plan) -> Harm? {
+  _ = finish(flight, plan) catch harm { return harm }
+  none
+}
+
+// ## Random plans
+
+// Everything happens in the 150 s after the notice that a new picture needs, with sunlight before.
+const busy_from = 600
+const busy_until = 750
+
+fn random_windows(edit rng: random.Rng, prefix: Str, max_gap: Int) -> List<Span<Int>> {
+  var windows = List<Span<Int>>(), free_from = busy_from
+  while free_from < busy_until {
+    start = free_from + rng.below(max_gap)
+    free_from = start + 1 + rng.below(30)
+    windows.push(span("{prefix}{windows.size}", start, free_from, 1 + rng.below(8)))
+  }
+
+  windows
+}
+
+fn random_aim(edit rng: random.Rng) -> Aim {
+  Aim { target: "t{rng.below(2)}", roll: rng.below(11) - 5 }
+}
+
+fn random_view(edit rng: random.Rng, name: Name) -> Span<Aim> {
+  start = busy_from + rng.below(100)
+  span(name, start, start + 1 + rng.below(50), random_aim(edit rng))
+}
+
+fn random_sky(edit rng: random.Rng) -> Plan {
+  var plan = empty_plan()
+  plan.satellite.turn = 30 + rng.below(200)
+  plan.satellite.settle = rng.below(3)
+  plan.satellite.reserve = 200 + rng.below(600)
+  plan.sunlight = [span("dawn", 0, busy_from, 5)]
+  for it in random_windows(edit rng, "s", 20) {
+    plan.sunlight.push(span(it.name, it.start, it.end, it.what))
+  }
+
+  for it in random_windows(edit rng, "c", 40) {
+    plan.contacts.push(span(it.name, it.start, it.end, it.what))
+  }
+
+  for i in 0..6 { plan.views.push(random_view(edit rng, "v{i}")) }
+  plan.views.sort_by(view => view.start)
+  plan
+}
+
+fn random_order(edit rng: random.Rng, name: Name) -> Order {
+  Order {
+    name,
+    target: "t{rng.below(2)}",
+    seconds: 1 + rng.below(6),
+    bytes: 1 + rng.below(80),
+    due: busy_from + 50 + rng.below(150),
+    not_before: busy_from + rng.below(60),
+  }
+}
+
+fn with_picture(take plan: Plan, order: Order, view: Span<Aim>, start: Second) -> Plan {
+  what = Picture { seller: "ann", aim: view.what, bytes: order.bytes, due: order.due }
+  plan.pictures.push(span(order.name, start, start + order.seconds, what))
+  plan.pictures.sort_by(picture => picture.start)
+  plan
+}
+
+// Nothing happens in the first 500 s but sunlight on a full battery.
+fn before_the_rush() -> Flight { Flight { now: 500, charge: craft.battery } }
+
+// ## Tests
+
+test "a plan is accepted exactly when it can be flown, and projected as it's flown" {
+  var outcomes = Set<Harm?>()
+  for seed in 0..1_500 {
+    var rng = random.new(u64(seed)), plan = random_sky(edit rng)
+    for i in 0..rng.below(5) {
+      view = plan.views[rng.below(6)]
+      start = view.start + rng.below(view.end - view.start)
+      plan = with_picture(plan, random_order(edit rng, "p{i}"), view, start)
+    }
+
+    harm = harm_in(before_the_rush(), plan)
+    outcomes.add(harm)
+    forecast = projection.check(plan) catch fault {
+      expect (seed, fault, harm is none) == (seed, fault, false)
+      continue
+    }
+
+    expect (seed, harm) == (seed, none)
+    var flight = before_the_rush()
+    while flight.now < last_window_end(plan) {
+      flight.fly_one_second(plan)
+      expect projection.advance(plan, forecast.stop_by(flight.now), flight.now).level
+        == flight.level()
+    }
+
+    for i, picture in plan.pictures {
+      expect flight.arrivals.get(picture.name) == forecast.arrival(i)
+    }
+  }
+
+  expect outcomes.size == Harm.all.size + 1
+}
+
+fn earliest_flyable(plan: Plan, order: Order) -> Plan? {
+  for view in plan.views.filter(view => view.what.target == order.target) {
+    for start in max(view.start, order.not_before)..view.end {
+      tried = with_picture(plan, order, view, start)
+      var flight = before_the_rush()
+      while flight.now < busy_from {
+        flight.fly_one_second(tried) catch _ { break }
+      }
+
+      is_allowed = flight.turned_for == 0 and start + order.seconds <= view.end
+      if is_allowed and harm_in(flight, tried) is none { return tried }
+    }
+  }
+
+  none
+}
+
+test "a picture is placed at the first time that can be flown, and refused only if there's none" {
+  set_time_limit(120s)
+  var placed_count = 0, refused_count = 0
+  for seed in 0..60 {
+    var rng = random.new(u64(seed)), plan = random_sky(edit rng)
+    if harm_in(before_the_rush(), plan) is not none { continue }
+    for i in 0..8 {
+      order = random_order(edit rng, "p{i}")
+      expected = earliest_flyable(plan, order)
+      placed = placement.place(plan, order, "ann") catch _ {
+        expect (seed, expected) == (seed, none)
+        refused_count += 1
+        continue
+      }
+
+      plan = expected else panic("seed {seed} placed a picture that can't be flown")
+      expect plan.pictures.has(placed.picture)
+      expect finish(before_the_rush(), plan).arrivals.get(order.name) == placed.arrival
+      placed_count += 1
+    }
+  }
+
+  expect placed_count > 100 and refused_count > 100
+}
+
+fn random_edit(edit rng: random.Rng) -> Edit {
+  start = busy_from + rng.below(150)
+  end = start + 1 + rng.below(20)
+  match rng.below(10) {
+    0 => :sun(span("s{rng.below(9)}", start, end, rng.below(9)))
+    1 => :contact(span("c{rng.below(9)}", start, end, 1 + rng.below(9)))
+    2 => :target(random_view(edit rng, "v{rng.below(9)}"))
+    3 => :satellite(Satellite { ..craft, storage: 50 + rng.below(99), turn: 30 + rng.below(200) })
+    4 => :drop(:sun, "s{rng.below(9)}")
+    5 | 6 => :drop(:contact, "c{rng.below(9)}")
+    7 => :drop(:target, "v{rng.below(9)}")
+    else => :drop(:picture, "p{rng.below(40)}")
+  }
+}
+
+fn commit_sky(sky: Plan) -> State {
+  var edits: List<Edit> = [:satellite(sky.satellite), :charge(sky.opening.charge)]
+  for window in sky.sunlight { edits.push(:sun(window)) }
+  for window in sky.contacts { edits.push(:contact(window)) }
+  for window in sky.views { edits.push(:target(window)) }
+
+  var state = State.new(), loading = Draft.new("ann")
+  for change in edits { loading.apply(state.plan, change, 0) }
+  state.commit(loading, 0)
+  state
+}
+
+fn try_order(edit open: Draft, committed: Plan, order: Order, seller: Name) {
+  proposal = open.proposal(committed, 0)
+  open.add_picture(proposal, placement.place(proposal, order, seller).picture)
+}
+
+// The one flight keeps its own charge and files from start to end, and follows whichever plan is
+// committed at each second. So this also fails if a commit rewrites the past.
+test "whatever sellers commit while it flies, the satellite comes to no harm" {
+  set_time_limit(120s)
+  var arrived = 0, commits_in_flight = 0
+  for seed in 0..300 {
+    var rng = random.new(u64(seed)), flight = before_the_rush()
+    var state = commit_sky(random_sky(edit rng)) catch _ { continue }
+
+    // Each draft is made before the rush, and committed at some second of it or just before.
+    var waiting = List<(Int, Draft)>()
+    for i in 0..40 {
+      seller: Name = "seller{rng.below(2)}"
+      var open = Draft.new(seller)
+      for _ in 0..rng.below(2) {
+        open.apply(state.plan, random_edit(edit rng), 0) catch _ {}
+      }
+
+      if rng.below(2) == 0 {
+        try_order(edit open, state.plan, random_order(edit rng, "p{i}"), seller) catch _ {}
+      }
+
+      if rng.below(4) == 0 {
+        state.commit(open, 0) catch _ {}
+      } else {
+        waiting.push((busy_from - 10 + rng.below(140), open))
+      }
+    }
+
+    var promised = Set<Name>()
+    while flight.now < last_window_end(state.plan) {
+      for (commits_at, open) in waiting {
+        if commits_at != flight.now { continue }
+        state.commit(open, flight.now) catch _ { continue }
+        commits_in_flight += 1
+      }
+
+      expect history.as_of(state.plan, flight.now).opening == flight.level()
+      for picture in state.plan.pictures {
+        if picture.start <= flight.now { promised.add(picture.name) }
+      }
+
+      flight.fly_one_second(state.plan) catch harm { panic("seed {seed}: {harm}") }
+    }
+
+    expect every name in promised { flight.arrivals.has(name) }
+    expect flight.captured == flight.delivered
+    arrived += flight.arrivals.size
+  }
+
+  expect arrived > 300 and commits_in_flight > 1_000
+}
