@@ -19,6 +19,7 @@ pub const options: listener.Options = listener.Options {
   request_read_timeout: 30s,
   shutdown_timeout: 4s,
   files_per_connection: 0,
+  memory_per_connection: 32 << 20,  // a draft and a cursor of the largest plan
 }
 
 pub fn handle_connection(

@@ -1,0 +1,112 @@
+#!/usr/bin/env python3
+# Runs the built server with as many windows as a plan may hold, which is nearly two years of orbits.
+import os
+import socket
+import subprocess
+import time
+from concurrent.futures import ThreadPoolExecutor
+
+ORBITS = 10_000
+ORBIT_SECONDS = 5_700
+TOKEN = "0123456789abcdef"
+PORT = int(os.environ["PORT"])
+
+
+def at(orbit, seconds=0):
+    return time.strftime("%Y-%m-%dT%H:%M:%SZ", time.gmtime(1_803_891_600 + orbit * ORBIT_SECONDS + seconds))
+
+
+def start():
+    server = subprocess.Popen(
+        [os.environ["PROGRAM"], "--listen", f"127.0.0.1:{PORT}", "--now", at(0)],
+        env={**os.environ, "TOKENS": f"ann:{TOKEN}"},
+        stdout=subprocess.PIPE,
+    )
+    assert server.stdout.readline().startswith(b"listening")
+    return server
+
+
+class Client:
+    def __init__(self):
+        self.file = socket.create_connection(("127.0.0.1", PORT), timeout=60).makefile("rw")
+        self.expect(f"LOGIN {TOKEN}", "OK ann")
+
+    def ask(self, request):
+        self.file.write(request + "\n")
+        self.file.flush()
+        return self.file.readline().rstrip("\n")
+
+    def expect(self, request, expected="OK"):
+        reply = self.ask(request)
+        assert reply == expected, (request, reply)
+
+    def timeline(self):
+        left, rows = int(self.ask("TIMELINE").split()[1]), []
+        while left > 0:
+            count, left = map(int, self.ask("FETCH 1000").split()[1:])
+            rows += [self.file.readline() for _ in range(count)]
+        return rows
+
+
+def load_windows():
+    client = Client()
+    client.expect("BEGIN")
+    client.expect(
+        "SATELLITE battery=400000 reserve=100000 storage=64000000000 "
+        "idle=20 camera=150 wheels=30 radio=40 turn=60 settle=10"
+    )
+    client.expect("CHARGE 400000")
+    for i in range(ORBITS):
+        client.expect(f"SUN s{i} {at(i)} {at(i, 3600)} 80")
+        client.expect(f"CONTACT c{i} {at(i, 4000)} {at(i, 4400)} 10000000")
+        client.expect(f"TARGET v{i} {at(i, 1000)} {at(i, 1200)} t{i % 100} {i % 60 - 30}")
+    client.expect(f"SUN extra {at(ORBITS)} {at(ORBITS, 3600)} 80")
+    client.expect("COMMIT", "ERR full")
+    client.expect("UNDO SUN extra")
+    client.expect("COMMIT")
+
+
+def sell(seller):
+    client = Client()
+    client.expect("BEGIN")
+    for i in range(ORBITS - 1 - seller, 0, -500):
+        client.expect(
+            f"PICTURE p{i} t{i % 100} 20 2000000000 {at(i + 1)} {at(i)}",
+            f"OK {at(i, 1000)} {at(i, 4200)}",
+        )
+    client.expect("COMMIT")
+
+
+def search_hopelessly(pool):
+    slow, other = Client(), Client()
+    slow.expect("BEGIN")
+    slow.expect("DROP CONTACT c9999", "ERR late p9999")
+    slow.expect("DROP TARGET v0")
+    slow.expect(f"TARGET always {at(0)} {at(ORBITS)} anywhere 0")
+    search = pool.submit(slow.ask, f"PICTURE huge anywhere 20 65000000000 {at(ORBITS)}")
+    time.sleep(0.5)
+    assert other.ask("SATELLITE").startswith("OK ")
+    assert not search.done(), "the search held up another seller"
+    assert search.result() == "ERR timeout"
+    slow.expect("CHECK")
+
+
+server = start()
+try:
+    load_windows()
+    with ThreadPoolExecutor(10) as pool:
+        list(pool.map(sell, range(10)))
+        search_hopelessly(pool)
+
+    rows = Client().timeline()
+    assert len(rows) == 2 + 5 * ORBITS + 4 * 200
+    assert rows[-1].endswith("captured=400000000000 delivered=400000000000 aboard=0\n")
+
+    server.kill()
+    server.wait()
+    server = start()
+    assert Client().timeline() == rows
+    server.terminate()
+    assert server.wait(20) == 0
+finally:
+    server.kill()
