@@ -1,9 +1,12 @@
 // Checks that the things in a plan fit together in time.
 import ./fault { Fault }
+import ./physics
 import ./plan { Picture, Plan }
 import ./spans { Span }
 
 pub fn check(plan: Plan) {
+  claim if succeeds { physics.is_in_order(plan) and physics.sees_its_targets(plan) }
+
   check_apart(plan.sunlight)
   check_apart(plan.contacts)
   check_turns(plan)
@@ -17,7 +20,13 @@ fn check_apart<T>(windows: [Span<T>]) {
 }
 
 fn check_turns(plan: Plan) {
+  claim succeeds == physics.has_time_to_turn(plan)
+
   for i in 1..plan.pictures.size {
+    invariant every j in 0..min(i, plan.pictures.size) {
+      every k in 0..j { plan.pictures[k].end <= physics.turn_begins(plan, j) }
+    }
+
     if plan.turn_start(i) < plan.pictures[i - 1].end {
       fail Fault.turn(plan.pictures[i - 1].name, plan.pictures[i].name)
     }
@@ -26,6 +35,8 @@ fn check_turns(plan: Plan) {
 
 // A picture that has been taken no longer needs its window.
 fn check_views(plan: Plan) {
+  claim if succeeds { physics.sees_its_targets(plan) }
+
   for picture in plan.pictures {
     if picture.end > plan.opening.at and not is_in_view(plan, picture) {
       fail Fault.unseen(picture.name)

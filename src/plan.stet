@@ -1,4 +1,5 @@
 // A plan, whether committed or proposed. Nothing here says that it can be flown.
+import ./physics
 import ./satellite { Satellite }
 import ./spans { Span }
 import ./units { ByteRate, Joules, Name, PictureSize, Roll, Second, Watts }
@@ -45,6 +46,8 @@ pub fn Plan.roll_before(self, index: Size) -> Roll {
 
 // The satellite turns as late as it can, and has settled just as the picture starts.
 pub fn Plan.turn_start(self, index: Size) -> Int {
+  claim result == physics.turn_begins(self, index)
+
   picture = @pictures[index]
   picture.start - @satellite.turn_seconds(@roll_before(index), picture.what.aim.roll)
 }
