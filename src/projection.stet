@@ -3,7 +3,9 @@
 import ./conditions
 import ./fault { Fault }
 import ./layout
+import ./physics { delivered_at, is_flyable, is_in_order, is_true_level }
 import ./plan { Level, Plan }
+import ./steady
 import ./units { Second }
 
 // Where a step ends. Pictures are sent oldest first, so those that have arrived are the first ones
@@ -14,8 +16,19 @@ pub data Stop {
   arrived_bytes: Int,  // their size, with the plan's retired bytes
 }
 
+// The stop is right, and no rule has been broken on the way to it.
+pub spec fn is_reached_safely(plan: Plan, stop: Stop) -> Bool {
+  is_in_order(plan)
+    and is_true_level(plan, stop.level)
+    and stop.level.charge <= plan.satellite.battery
+    and physics.keeps_reserve_until(plan, stop.level.at)
+    and physics.fits_storage_until(plan, stop.level.at)
+    and stop.arrived_bytes == physics.bytes_of_first(plan, stop.arrived)
+    and physics.first_are_on_time(plan, stop.arrived)
+}
+
 // The stops from the opening of a plan to its horizon.
-pub type Forecast { stops: List<Stop> }
+pub type Forecast { pub readonly stops: List<Stop> }
 
 // Returns when the last byte of the picture at this position reaches the ground.
 pub fn Forecast.arrival(self, index: Size) -> Second {
@@ -33,13 +46,25 @@ pub fn opening_stop(plan: Plan) -> Stop {
 
 // Fails with the first thing that's found wrong with the plan.
 pub fn check(plan: Plan) -> Forecast {
+  claim if succeeds { is_flyable(plan) }
+  claim if succeeds {
+    every stop in result.stops { is_reached_safely(plan, stop) }
+  }
+
   layout.check(plan)
   check_opening(plan)
   Forecast { stops: run(plan, opening_stop(plan)) }
 }
 
 fn check_opening(plan: Plan) {
-  Level { at, charge, aboard, .. } = plan.opening
+  claim if succeeds and is_in_order(plan) { is_reached_safely(plan, opening_stop(plan)) }
+
+  Level { at, charge, captured, delivered, aboard } = plan.opening
+  taken = plan.pictures.sum(it => if it.start < at { it.what.bytes } else { 0 })
+  if captured != plan.retired_bytes + taken or captured != delivered + aboard or aboard < 0 {
+    panic("the opening comes from a projection, and no draft changes the past")
+  }
+
   if not plan.is_charge_known { fail Fault.no_charge }
   if charge > plan.satellite.battery { fail Fault.overcharged }
   if charge < plan.satellite.reserve { fail Fault.battery(at) }
@@ -48,8 +73,21 @@ fn check_opening(plan: Plan) {
 
 // Returns the stops from this one to the horizon.
 pub fn run(plan: Plan, from: Stop) -> List<Stop> {
+  spec starts_safely = is_reached_safely(plan, from)
+
+  claim if succeeds and starts_safely {
+    every stop in result { is_reached_safely(plan, stop) }
+      and physics.keeps_reserve_until(plan, plan.horizon())
+      and physics.fits_storage_until(plan, plan.horizon())
+      and physics.first_are_on_time(plan, plan.pictures.size)
+  }
+
   var stop = from, stops: List<Stop> = [from]
   while stop.level.at < plan.horizon() {
+    invariant if starts_safely {
+      is_reached_safely(plan, stop) and every each in stops { is_reached_safely(plan, each) }
+    }
+
     stop = step(plan, stop, plan.horizon())
     stops.push(stop)
   }
@@ -60,8 +98,14 @@ pub fn run(plan: Plan, from: Stop) -> List<Stop> {
 
 // Moves on to a later time, in a plan that has passed `check`.
 pub fn advance(plan: Plan, from: Stop, to: Second) -> Stop {
+  claim result.level.at == max(from.level.at, to)
+  claim if is_reached_safely(plan, from) { is_reached_safely(plan, result) }
+
   var stop = from
   while stop.level.at < to {
+    invariant from.level.at <= stop.level.at <= max(from.level.at, to)
+    invariant if is_reached_safely(plan, from) { is_reached_safely(plan, stop) }
+
     stop = step(plan, stop, to) catch _ { panic("the plan has been checked") }
   }
 
@@ -70,16 +114,39 @@ pub fn advance(plan: Plan, from: Stop, to: Second) -> Stop {
 
 // Moves on by at least a second, and no further than `limit` or the next picture's arrival.
 fn step(plan: Plan, from: Stop, limit: Second) -> Stop {
+  require from.level.at < limit
+
+  claim if succeeds { from.level.at < result.level.at <= limit }
+  claim if succeeds and is_reached_safely(plan, from) { is_reached_safely(plan, result) }
+
   level = from.level
   now = conditions.at(plan, level.at, limit)
   var seconds = now.until - level.at, sent = 0
   if now.link > 0 and level.aboard > 0 {
     unsent = from.arrived_bytes + plan.pictures[from.arrived].what.bytes - level.delivered
+    if unsent <= 0 { panic("a picture that has been sent is counted as arrived") }
     seconds = min(seconds, unsent.ceil_div(now.link))
     sent = min(now.link * seconds, level.aboard)
   }
 
   at = level.at + seconds
+  prove if is_reached_safely(plan, from) {
+    physics.charge_at(plan, at) == min(level.charge + now.watts * seconds, plan.satellite.battery)
+      and every t in level.at..=at {
+        physics.charge_at(plan, t) >= min(level.charge, physics.charge_at(plan, at))
+      }
+  } by {
+    steady.charge_moves_steadily(plan, level.at, at, now.watts)
+  }
+
+  prove if is_reached_safely(plan, from) { delivered_at(plan, at) == level.delivered + sent } by {
+    steady.link_sends_steadily(plan, level.at, at, now.link)
+  }
+
+  prove every t in level.at..=at { delivered_at(plan, level.at) <= delivered_at(plan, t) } by {
+    steady.delivered_never_falls(plan, level.at, t)
+  }
+
   charge = min(level.charge + now.watts * seconds, plan.satellite.battery)
   if charge < plan.satellite.reserve {
     safe_seconds = (level.charge - plan.satellite.reserve) / -now.watts
@@ -103,9 +170,16 @@ fn step(plan: Plan, from: Stop, limit: Second) -> Stop {
 
 // Counts the pictures that have just arrived. Fails if one of those, or the next, is overdue.
 fn count_arrivals(plan: Plan, take stop: Stop) -> Stop {
+  claim if succeeds { result.level == (old stop).level }
+  claim if succeeds and is_reached_safely(plan, old stop) { is_reached_safely(plan, result) }
+
   while plan.pictures.get(stop.arrived) is some(picture) {
+    invariant stop.level == (old stop).level
+    invariant if is_reached_safely(plan, old stop) { is_reached_safely(plan, stop) }
+
     if picture.what.due < stop.level.at { fail Fault.late(picture.name) }
     if stop.level.delivered < stop.arrived_bytes + picture.what.bytes { break }
+    proof steady.delivered_never_falls(plan, stop.level.at, picture.what.due)
     stop.arrived += 1
     stop.arrived_bytes += picture.what.bytes
   }

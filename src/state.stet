@@ -2,6 +2,7 @@
 import server/saved_state
 import server/store
 import ./draft { Draft }
+import ./physics
 import ./plan { Plan }
 import ./projection
 import ./units { Second }
@@ -19,6 +20,9 @@ pub State is saved_state.Stored {
 }
 
 pub fn State.commit(edit self, proposed: Draft, now: Second) {
+  claim if succeeds { physics.is_flyable(@plan) }
+  claim if fails { identical(self, old self) }
+
   proposal = proposed.proposal(@plan, now)
   _ = projection.check(proposal)
   @plan = proposal
