@@ -35,8 +35,10 @@ pub type Draft {
 
 pub fn Draft.new(seller: Name) -> Draft { Draft { seller } }
 
-// An edit that's refused leaves the draft as it was.
 pub fn Draft.apply(edit self, committed: Plan, change: Edit, now: Second) {
+  // An edit that's refused leaves the draft as it was.
+  claim if fails { identical(self, old self) }
+
   match change {
     :satellite(after) => @refit = Refit { before: committed.satellite, after }
     :charge(joules) => @charge = joules

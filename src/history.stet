@@ -1,5 +1,6 @@
 // The passing of time. Whatever is over is folded into the plan's opening levels, so a plan doesn't
 // grow with age.
+import ./physics
 import ./plan { Level, Picture, Plan }
 import ./projection
 import ./refusal { Refusal }
@@ -9,6 +10,13 @@ import ./units { Second }
 // Returns what's left of a committed plan at this time. If the clock has been set back, the plan
 // stays where it had got to.
 pub fn as_of(plan: Plan, now: Second) -> Plan {
+  // No charge and no bytes are gained or lost in the folding.
+  claim if physics.is_flyable(plan) and now <= plan.horizon() {
+    physics.is_true_level(plan, result.opening)
+  }
+
+  claim if physics.is_flyable(plan) { physics.is_balanced(result.opening) }
+
   if now <= plan.opening.at { return plan }
   reached = projection.advance(plan, projection.opening_stop(plan), min(now, plan.horizon()))
 

@@ -122,6 +122,7 @@ pub spec fn is_flyable(plan: Plan) -> Bool {
   is_in_order(plan)
     and sees_its_targets(plan)
     and is_true_level(plan, plan.opening)
+    and plan.opening.charge <= plan.satellite.battery
     and keeps_reserve_until(plan, plan.horizon())
     and fits_storage_until(plan, plan.horizon())
     and first_are_on_time(plan, plan.pictures.size)

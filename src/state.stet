@@ -7,6 +7,7 @@ import ./plan { Plan }
 import ./projection
 import ./units { Second }
 
+// Only this module can write the plan, and `commit` is its one way to do so.
 pub type State { pub readonly plan: Plan = Plan {} }
 
 pub State is store.Tables
@@ -16,7 +17,16 @@ pub fn State.new() -> State { State {} }
 pub const database = saved_state.Database<State>.new()
 
 pub State is saved_state.Stored {
-  fn rules(_before: State, _after: State, edit _tx: saved_state.Tx) {}
+  // This runs after every change, and nothing is saved if a rule is broken.
+  fn rules(before: State, after: State, edit tx: saved_state.Tx) {
+    was = before.plan.opening
+    now = after.plan.opening
+    tx.guard_rule("time never goes back", now.at >= was.at)
+    tx.guard_rule(
+      "bytes that were captured or delivered stay counted",
+      now.captured >= was.captured and now.delivered >= was.delivered,
+    )
+  }
 }
 
 pub fn State.commit(edit self, proposed: Draft, now: Second) {

@@ -1,5 +1,6 @@
 // A cursor over a plan's timeline. It keeps the plan as it was when the cursor was opened, so its
 // pages agree with each other whatever is edited or committed meanwhile.
+import ./physics
 import ./plan { Level, Plan }
 import ./projection { Forecast }
 import ./spans { Span }
@@ -24,6 +25,7 @@ table EventKind | word: Str {
 data Event { at: Second, kind: EventKind, index: Size = 0 }
 
 pub type Cursor { plan: Plan, forecast: Forecast, events: List<Event>, fetched: Size }
+  claim every stop in @forecast.stops { projection.is_reached_safely(@plan, stop) }
 
 // Starts at the first event that's no earlier than `from`. Fails if the plan has a fault.
 pub fn Cursor.open(take plan: Plan, from: Second) -> Cursor {
@@ -83,8 +85,13 @@ fn Cursor.row(self, event: Event) -> Text {
 
   // A target can be in view after the horizon, where the levels aren't known.
   if event.at > @plan.horizon() { return row }
-  stop = projection.advance(@plan, @forecast.stop_by(event.at), event.at)
-  "{row} {level_text(stop.level)}"
+  "{row} {level_text(@level_at(event.at))}"
+}
+
+fn Cursor.level_at(self, at: Second) -> Level {
+  claim result.at == at and physics.is_true_level(@plan, result)
+
+  projection.advance(@plan, @forecast.stop_by(at), at).level
 }
 
 // Returns the name of what an event is about, and any details of it.
