@@ -10,6 +10,9 @@ import ./satellite { Satellite }
 import ./spans { Span }
 import ./units { ByteRate, Joules, Name, Second, Watts }
 
+// A CHARGE is taken as the charge at the commit, so it mustn't be older than this many seconds.
+const max_reading_age = 60
+
 pub type Kind = sun | contact | target | picture
 
 pub type Edit =
@@ -22,11 +25,12 @@ pub type Edit =
   | undo(Kind, Name)
 
 data Refit { before: Satellite, after: Satellite }
+data Reading { charge: Joules, at: Second }
 
 pub type Draft {
   seller: Name,
   refit: Refit? = none,
-  charge: Joules? = none,
+  reading: Reading? = none,
   sunlight: Changes<Watts> = Changes.new(),
   contacts: Changes<ByteRate> = Changes.new(),
   views: Changes<Aim> = Changes.new(),
@@ -41,7 +45,7 @@ pub fn Draft.apply(edit self, committed: Plan, change: Edit, now: Second) {
 
   match change {
     :satellite(after) => @refit = Refit { before: committed.satellite, after }
-    :charge(joules) => @charge = joules
+    :charge(charge) => @reading = Reading { charge, at: now }
     :sun(window) => @sunlight.put(committed.sunlight, window)
     :contact(window) => @contacts.put(committed.contacts, window)
     :target(window) => @views.put(committed.views, window)
@@ -93,6 +97,10 @@ pub fn check_room_for(proposal: Plan, name: Name) {
   if proposal.pictures.size >= changes.max_spans { fail Refusal.full }
 }
 
+pub fn Draft.check_reading_is_fresh(self, now: Second) {
+  if @reading is some(reading) and now - reading.at > max_reading_age { fail Refusal.stale_charge }
+}
+
 // Returns the plan as it would be if the draft were committed now. It has yet to be checked.
 pub fn Draft.proposal(self, committed: Plan, now: Second) -> Plan {
   current = history.as_of(committed, now)
@@ -104,8 +112,8 @@ pub fn Draft.proposal(self, committed: Plan, now: Second) -> Plan {
   proposal = Plan {
     ..current,
     satellite: @refit?.after else current.satellite,
-    opening: Level { ..current.opening, charge: @charge else current.opening.charge },
-    is_charge_known: current.is_charge_known or @charge is not none,
+    opening: Level { ..current.opening, charge: @reading?.charge else current.opening.charge },
+    is_charge_known: current.is_charge_known or @reading is not none,
     sunlight: @sunlight.laid_over(current.sunlight, opens),
     contacts: @contacts.laid_over(current.contacts, opens),
     views: @views.laid_over(current.views, opens),

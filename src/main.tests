@@ -143,6 +143,17 @@ test "once the windows have run out, the charge has to be given again" {
   })
 }
 
+test "a charge that was read a while ago can't be committed as the charge now" {
+  with_server(() => {
+    sign_in("ann", "ann")
+    set_up("ann")
+    send_all("ann", ["BEGIN", "CHARGE 90000"])
+    wait(62s)
+    expect send("ann", "COMMIT") == "ERR stale-charge"
+    send_all("ann", ["CHARGE 80000", "COMMIT"])
+  })
+}
+
 // ## Pictures
 
 // Signs both sellers in, on connections named after them, and commits a day's windows.

@@ -11,6 +11,7 @@ pub type Refusal =
   | exists(Name)     // A picture already has this name.
   | not_yours(Name)  // Someone else sold this picture.
   | past(Name)       // This picture, or the turn for it, would have to change after it has begun.
+  | stale_charge     // The draft's CHARGE was given too long ago to commit.
   | timeout          // The search for a time to take a picture took too long.
   | conflict(Name)   // This has changed in the committed plan since the draft touched it.
   | full             // The plan or the draft holds as much as it may.
@@ -27,6 +28,7 @@ pub Refusal is Shown {
       :exists(name) => "exists {name}"
       :not_yours(name) => "not-yours {name}"
       :past(name) => "past {name}"
+      :stale_charge => "stale-charge"
       :timeout => "timeout"
       :conflict(name) => "conflict {name}"
       :full => "full"

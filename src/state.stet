@@ -33,6 +33,7 @@ pub fn State.commit(edit self, proposed: Draft, now: Second) {
   claim if succeeds { physics.is_flyable(@plan) }
   claim if fails { identical(self, old self) }
 
+  proposed.check_reading_is_fresh(now)
   proposal = proposed.proposal(@plan, now)
   _ = projection.check(proposal)
   @plan = proposal
