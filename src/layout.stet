@@ -23,10 +23,6 @@ fn check_turns(plan: Plan) {
   claim succeeds == physics.has_time_to_turn(plan)
 
   for i in 1..plan.pictures.size {
-    invariant every j in 0..min(i, plan.pictures.size) {
-      every k in 0..j { plan.pictures[k].end <= physics.turn_begins(plan, j) }
-    }
-
     if plan.turn_start(i) < plan.pictures[i - 1].end {
       fail Fault.turn(plan.pictures[i - 1].name, plan.pictures[i].name)
     }

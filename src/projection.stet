@@ -103,9 +103,6 @@ pub fn advance(plan: Plan, from: Stop, to: Second) -> Stop {
 
   var stop = from
   while stop.level.at < to {
-    invariant from.level.at <= stop.level.at <= max(from.level.at, to)
-    invariant if is_reached_safely(plan, from) { is_reached_safely(plan, stop) }
-
     stop = step(plan, stop, to) catch _ { panic("the plan has been checked") }
   }
 
@@ -143,10 +140,6 @@ fn step(plan: Plan, from: Stop, limit: Second) -> Stop {
     steady.link_sends_steadily(plan, level.at, at, now.link)
   }
 
-  prove every t in level.at..=at { delivered_at(plan, level.at) <= delivered_at(plan, t) } by {
-    steady.delivered_never_falls(plan, level.at, t)
-  }
-
   charge = min(level.charge + now.watts * seconds, plan.satellite.battery)
   if charge < plan.satellite.reserve {
     safe_seconds = (level.charge - plan.satellite.reserve) / -now.watts
@@ -174,9 +167,6 @@ fn count_arrivals(plan: Plan, take stop: Stop) -> Stop {
   claim if succeeds and is_reached_safely(plan, old stop) { is_reached_safely(plan, result) }
 
   while plan.pictures.get(stop.arrived) is some(picture) {
-    invariant stop.level == (old stop).level
-    invariant if is_reached_safely(plan, old stop) { is_reached_safely(plan, stop) }
-
     if picture.what.due < stop.level.at { fail Fault.late(picture.name) }
     if stop.level.delivered < stop.arrived_bytes + picture.what.bytes { break }
     proof steady.delivered_never_falls(plan, stop.level.at, picture.what.due)

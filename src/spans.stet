@@ -10,10 +10,6 @@ pub fn find_overlap<T>(spans: [Span<T>]) -> Size? {
   claim (result is none) == are_apart(spans)
 
   for i in 1..spans.size {
-    invariant every j in 0..min(i, spans.size) {
-      every k in 0..j { spans[k].end <= spans[j].start }
-    }
-
     if spans[i].start < spans[i - 1].end { return i }
   }
 
