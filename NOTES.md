@@ -18,4 +18,22 @@
 5. Each picture is taken while its target is in view, with time to turn from the one before.
 6. Nobody sees my draft until I commit it. It's then saved whole or not at all, and it never undoes
    what someone else has committed.
-7. What the satellite has already begun can't be changed.
+7. A picture can't be added, moved or removed once the turn for it has begun.
+
+## Other rules that a user would notice
+- A new picture's turn begins at least ten minutes after it's placed, which leaves time to commit.
+- A draft holds no time for its seller. If someone else commits first and the two don't fit, the
+  commit is refused. The picture isn't moved, since its time may have been quoted.
+- The promise is the due time. A later commit may put off a picture's arrival, but not past that.
+- `DROP CONTACT` is refused at once if it makes a picture late or overfills storage. To swap a
+  contact, load the new one first. Other edits to windows are only checked by `CHECK` and `COMMIT`.
+- A draft with a fault can't place a picture or show a timeline until it's mended.
+- A window that's over is ignored, and one that has begun counts from now.
+- A picture leaves the plan once it has arrived, and its name is free again. Only its bytes stay in
+  the totals, so the server is no record of past sales.
+- Once the clock passes the horizon the charge is unknown, and the next draft has to give it.
+- The satellite starts at roll 0, and stays at the last picture's roll.
+- Reloading a target's window with another roll is refused while a picture depends on the old one.
+- A slower `turn` or a longer `settle` is also checked against the pictures that are still aboard,
+  so it may have to wait for them to arrive.
+- A connection that's silent for an hour is closed, and its draft is lost.

@@ -1,2 +1,131 @@
 # Satellite imaging plan drafts
-A planning server that fits picture requests into a satellite's timeline.
+A planning server for one small satellite and the people who sell its time. They load windows for
+sunlight, targets and ground contacts, and add or remove pictures in private drafts. The server
+finds a time for each picture, allows for turning, and projects the battery and storage through the
+contacts that follow. A draft is committed only if the whole plan can still be flown.
+
+## Running it
+    stet build
+    TOKENS=ann:ann-0123456789abcdef tmp/main --listen 127.0.0.1:7000 --now 2027-03-01T09:00:00Z
+
+`TOKENS` has a `name:token` pair for each seller, separated by commas. Use random tokens. There's no
+TLS, so listen on a network that you trust. The plan is saved in `--data DIR`, which is `data` by
+default. `--now` stops the clock for a rehearsal. Leave it out for real work, and use another folder.
+
+Connect with any line client, such as `nc 127.0.0.1 7000`. What you type is marked with `>`.
+
+    > LOGIN ann-0123456789abcdef
+    OK ann
+    > BEGIN
+    OK
+    > SATELLITE battery=400000 reserve=100000 storage=8000000000 idle=20 camera=150 wheels=30 radio=40 turn=60 settle=10
+    OK
+    > CHARGE 300000
+    OK
+    > SUN orbit-1 2027-03-01T09:00:00Z 2027-03-01T10:00:00Z 80
+    OK
+    > TARGET oslo-1 2027-03-01T09:30:00Z 2027-03-01T09:32:00Z oslo 15
+    OK
+    > CONTACT svalbard-1 2027-03-01T10:10:00Z 2027-03-01T10:18:00Z 10000000
+    OK
+    > PICTURE harbor oslo 20 2000000000 2027-03-01T12:00:00Z
+    OK 2027-03-01T09:30:00Z 2027-03-01T10:13:20Z
+    > COMMIT
+    OK
+    > BEGIN
+    OK
+    > DROP CONTACT svalbard-1
+    ERR late harbor
+    > TIMELINE 2027-03-01T10:11:00Z
+    OK 3
+    > FETCH 2
+    OK 2 1
+    2027-03-01T10:13:20Z arrival harbor charge=376000 captured=2000000000 delivered=2000000000 aboard=0
+    2027-03-01T10:18:00Z contact-end svalbard-1 charge=359200 captured=2000000000 delivered=2000000000 aboard=0
+
+## The protocol
+A request is one line over TCP, and its reply begins with `OK` or `ERR`. Times are RFC 3339, in whole
+seconds, and a window includes its start but not its end. Numbers are whole: watts, joules, bytes,
+seconds and degrees. A name has up to 64 letters, digits, `-`, `_` and `.`.
+
+| Request | What it does |
+|-|-|
+| `LOGIN token` | Has to come first. |
+| `BEGIN`, `COMMIT`, `ROLLBACK` | Open, save or discard a draft. It belongs to its connection, and ends with it. |
+| `CHECK` | Says whether the plan can be flown with the draft, without saving it. |
+| `SATELLITE` | Shows the satellite's figures. |
+| `TIMELINE [from]` | Opens a cursor on the plan, with your draft if you have one, as it is at that moment. Replies `OK rows`. |
+| `FETCH count` | Replies `OK n remaining`, and then n rows. `count` is at most 1,000. |
+
+These edit the open draft:
+
+| Request | What it does |
+|-|-|
+| `SATELLITE name=value …` | Sets all nine figures, as above. `turn` is in degrees a minute. |
+| `CHARGE joules` | Says what the battery holds now. |
+| `SUN name from to watts` | Adds a window, or replaces the one of that name. So do the next two. |
+| `CONTACT name from to bytes-per-second` | |
+| `TARGET name from to target roll` | `roll` is how far to lean, from -90 to 90. |
+| `PICTURE name target seconds bytes due [not-before]` | Places a picture, and replies `OK start arrival`. |
+| `DROP kind name` | Removes a `SUN`, `CONTACT`, `TARGET` or `PICTURE`. |
+| `UNDO kind name` | Forgets what the draft did to that one. |
+
+A refused request changes nothing, and the draft stays open, even after a refused `COMMIT`. So read
+each reply before you commit. After `ERR down` or no reply, the commit may or may not have been saved.
+
+| `ERR` | Why |
+|-|-|
+| `battery time`, `storage time`, `late picture` | The plan would go below the reserve, overfill storage, or miss a due time. |
+| `turn a b`, `unseen picture`, `overlap a b` | There's no time to turn, a picture has no window, or two contacts or sunlight windows overlap. |
+| `no-charge`, `overcharged`, `stale-charge` | The charge is unknown, is more than the battery holds, or was given over a minute before the commit. Send `CHARGE`. |
+| `no-fit reason` | A picture has no `window`, has no free time to `turn`, or meets a fault at every free time. The first one's is given. |
+| `conflict name` | Someone committed a change to the same thing. `UNDO` yours, or send `SATELLITE` again. |
+| `past picture`, `not-yours picture` | It has begun, or someone else sold it. |
+| `timeout` | The search took 10 s. Narrow it with `not-before` and `due`. |
+| `full` | A plan holds 10,000 pictures, and 10,000 windows of each kind. |
+| `unknown`, `bad field`, `missing name`, `exists name`, `no-draft`, `in-draft`, `no-cursor` | The request is mistaken. |
+| `login`, `busy`, `too-long`, `down` | The token is wrong, the server is full, the line is over 1,024 bytes, or the disk failed. The connection is closed. |
+
+A timeline row is `time event name`, and then `key=value` fields that end with the levels at that
+time. The events are `now`, `sun`, `sun-end`, `contact`, `contact-end`, `target`, `turn`, `picture`,
+`picture-end`, `arrival` and `horizon`. A `picture` row says when it `arrives`. The horizon is the end
+of the last sunlight or contact window, and a row after it has no levels.
+
+## How the satellite is modeled
+- Each second, the battery gains the sunlight's watts until it's full. It loses `idle`, and also
+  `camera` during a picture, `wheels` during a turn, and `radio` for the whole of a contact.
+- A turn takes the change in roll at the `turn` rate, rounded up, plus `settle`. It ends just as its
+  picture starts.
+- A picture takes all its storage in its first second. Contacts send pictures oldest first, free
+  each byte as it's sent, and pause while the camera runs.
+- A new picture gets the earliest second that breaks no rule, in the first window that has one. No
+  other picture is moved.
+
+## What's proved, and what isn't
+src/physics.stet defines the model second by second. Against that, it's proved that in any plan that
+a commit stores, from the commit to the horizon:
+- The battery is never below its reserve, and storage is never overfull, at any second.
+- Every picture is on the ground by its due time, whichever contacts were removed or changed.
+- Every picture still to be taken is inside a window of its target, and there's time to turn between
+  any two in the plan.
+
+It's also proved that the levels worked out for a timeline row are the model's, with bytes captured
+equal to bytes delivered plus bytes aboard, and that a refused edit leaves the draft as it was.
+
+Checked on every commit: that the byte counts balance at the start of the plan, that neither they nor
+the time go back, and that no picture that has begun is changed.
+
+Only tested, against a separate satellite that flies each second: that a flyable plan is never
+refused, that placement finds the earliest time, the arrival times that are shown, and that the plan
+stays the same as time passes. Also only tested: parsing and printing, sign-in, the privacy of drafts,
+conflicts between them, who may remove a picture, and that a commit survives crashes and power cuts.
+
+## The code
+| In src/ | |
+|-|-|
+| main, talk, protocol, session | The listener, one connection, its requests, and what each one does |
+| draft, changes, state | A draft, how it's laid over the committed plan, and the commit |
+| plan, spans, satellite, units, fault, refusal, clock | The data |
+| layout, conditions, projection | The check of a plan |
+| placement, timeline, history | Placing a picture, the cursor, and the passing of time |
+| physics, steady | The definitions and lemmas that the proofs use |
