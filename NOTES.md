@@ -31,6 +31,8 @@
 - A window that's over is ignored, and one that has begun counts from now.
 - A picture leaves the plan once it has arrived, and its name is free again. Only its bytes stay in
   the totals, so the server is no record of past sales.
+- A `CHARGE` gets `conflict charge` if someone else commits one after it was sent, even of the same
+  amount. A commit that gives no charge doesn't conflict with it.
 - Once the clock passes the horizon the charge is unknown, and the next draft has to give it.
 - The satellite starts at roll 0, and stays at the last picture's roll.
 - Reloading a target's window with another roll is refused while a picture depends on the old one.

@@ -79,7 +79,7 @@ each reply before you commit. After `ERR down` or no reply, the commit may or ma
 | `turn a b`, `unseen picture`, `overlap a b` | There's no time to turn, a picture has no window, or two contacts or sunlight windows overlap. |
 | `no-charge`, `overcharged`, `stale-charge` | The charge is unknown, is more than the battery holds, or was given over a minute before the commit. Send `CHARGE`. |
 | `no-fit reason` | A picture has no `window`, has no free time to `turn`, or meets a fault at every free time. The first one's is given. |
-| `conflict name` | Someone committed a change to the same thing. `UNDO` yours, or send `SATELLITE` again. |
+| `conflict name` | Someone committed a change to the same thing. `UNDO` yours, or send `SATELLITE` or `CHARGE` again. |
 | `past picture`, `not-yours picture` | It has begun, or someone else sold it. |
 | `timeout` | The search took 10 s. Narrow it with `not-before` and `due`. |
 | `full` | A plan holds 10,000 pictures, and 10,000 windows of each kind. |

@@ -25,7 +25,9 @@ pub type Edit =
   | undo(Kind, Name)
 
 data Refit { before: Satellite, after: Satellite }
-data Reading { charge: Joules, at: Second }
+
+// `readings` is the committed plan's count of them when this one was given.
+data Reading { charge: Joules, at: Second, readings: Int }
 
 pub type Draft {
   seller: Name,
@@ -45,7 +47,7 @@ pub fn Draft.apply(edit self, committed: Plan, change: Edit, now: Second) {
 
   match change {
     :satellite(after) => @refit = Refit { before: committed.satellite, after }
-    :charge(charge) => @reading = Reading { charge, at: now }
+    :charge(charge) => @reading = Reading { charge, at: now, readings: committed.readings }
     :sun(window) => @sunlight.put(committed.sunlight, window)
     :contact(window) => @contacts.put(committed.contacts, window)
     :target(window) => @views.put(committed.views, window)
@@ -108,12 +110,17 @@ pub fn Draft.proposal(self, committed: Plan, now: Second) -> Plan {
     fail Refusal.conflict("satellite")
   }
 
+  if @reading is some(reading) and reading.readings != current.readings {
+    fail Refusal.conflict("charge")
+  }
+
   opens = current.opening.at
   proposal = Plan {
     ..current,
     satellite: @refit?.after else current.satellite,
     opening: Level { ..current.opening, charge: @reading?.charge else current.opening.charge },
     is_charge_known: current.is_charge_known or @reading is not none,
+    readings: current.readings + if @reading is none { 0 } else { 1 },
     sunlight: @sunlight.laid_over(current.sunlight, opens),
     contacts: @contacts.laid_over(current.contacts, opens),
     views: @views.laid_over(current.views, opens),

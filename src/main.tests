@@ -116,6 +116,8 @@ test "when two people change the same thing, the second has to look again" {
     send_all("ann", ["COMMIT"])
     expect send("bob", "COMMIT") == "ERR conflict satellite"
     send_all("bob", ["SATELLITE {figures}"])
+    expect send("bob", "COMMIT") == "ERR conflict charge"
+    send_all("bob", ["CHARGE 100000"])
     expect send("bob", "COMMIT") == "ERR conflict day"
     send_all("bob", ["UNDO SUN day", "COMMIT"])
   })
@@ -151,6 +153,44 @@ test "a charge that was read a while ago can't be committed as the charge now" {
     wait(62s)
     expect send("ann", "COMMIT") == "ERR stale-charge"
     send_all("ann", ["CHARGE 80000", "COMMIT"])
+  })
+}
+
+// Returns the charge in the first row of the timeline.
+fn charge_shown(connection: Str) -> Int? {
+  expect send(connection, "TIMELINE").starts_with("OK ")
+  reply = send(connection, "FETCH 1")
+  (try reply.words().first_where(it => it.starts_with("charge="))).trim_prefix("charge=").to_int()
+}
+
+// Bob's reading counts even if it's in the same second, or only confirms what the plan had.
+test "a charge doesn't replace one that someone else has committed since it was given" {
+  (newer, pause) = (each(30_000, 100_000), each(0s, 20s))
+  with_server(() => {
+    for seller in ["ann", "bob"] { sign_in(seller, seller) }
+    set_up("ann")
+    send_all("ann", ["BEGIN", "CHARGE 90000"])
+    wait(pause)
+    send_all("bob", ["BEGIN", "CHARGE {newer}", "COMMIT"])
+    expect send("ann", "CHECK") == "ERR conflict charge"
+    expect send("ann", "COMMIT") == "ERR conflict charge"
+    expect charge_shown("bob") == newer
+
+    send_all("ann", ["CHARGE 40000", "COMMIT"])
+    expect charge_shown("bob") == 40_000
+  })
+}
+
+test "a commit that gives no charge neither conflicts with one nor undoes it" {
+  first = each(0, 1)
+  with_server(() => {
+    sellers = ["ann", "bob"]
+    for seller in sellers { sign_in(seller, seller) }
+    set_up("ann")
+    send_all("ann", ["BEGIN", "CHARGE 90000"])
+    send_all("bob", ["BEGIN", "SUN noon {between("11:00:00", "12:00:00")} 60"])
+    for i in [first, 1 - first] { send_all(sellers[i], ["COMMIT"]) }
+    expect charge_shown("bob") == 90_000
   })
 }
 

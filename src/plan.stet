@@ -32,6 +32,10 @@ pub data Plan {
   // A picture is retired from the plan once it has reached the ground.
   retired_bytes: Int = 0,
   retired_roll: Roll = 0,  // how the last of them left the satellite leaning
+
+  // How many commits have given the charge. The charge itself moves with time, so it can't show
+  // whether someone has given it since a draft did.
+  readings: Int = 0,
 }
 
 // The plan ends with its last sunlight or contact window, since nothing is known after that.
