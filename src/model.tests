@@ -10,7 +10,7 @@ import ./satellite { Satellite }
 import ./samples { craft, empty_plan, span }
 import ./spans { Span }
 import ./state { State }
-import ./units { Name, Second }
+import ./units { Joules, Name, Second }
 
 data File { name: Name, unsent: Int, due: Int }
 
@@ -256,6 +256,33 @@ test "a picture is placed at the first time that can be flown, and refused only 
   expect placed_count > 100 and refused_count > 100
 }
 
+// Any figure may change. Most stay as they were, or few such commits would be accepted.
+fn random_satellite(edit rng: random.Rng) -> Satellite {
+  var figures = Satellite { ..craft, storage: 50 + rng.below(99), turn: 30 + rng.below(200) }
+  if rng.below(3) == 0 { figures.battery = 800 + rng.below(400) }
+  if rng.below(3) == 0 { figures.reserve = rng.below(801) }
+  if rng.below(3) == 0 { figures.idle = rng.below(5) }
+  if rng.below(3) == 0 { figures.camera = rng.below(60) }
+  if rng.below(3) == 0 { figures.wheels = rng.below(20) }
+  if rng.below(3) == 0 { figures.radio = rng.below(10) }
+  if rng.below(3) == 0 { figures.settle = rng.below(6) }
+  figures
+}
+
+fn changed_figures(was: Satellite, now: Satellite) -> List<Text> {
+  [
+    ("battery", was.battery != now.battery),
+    ("reserve", was.reserve != now.reserve),
+    ("storage", was.storage != now.storage),
+    ("idle", was.idle != now.idle),
+    ("camera", was.camera != now.camera),
+    ("wheels", was.wheels != now.wheels),
+    ("radio", was.radio != now.radio),
+    ("turn", was.turn != now.turn),
+    ("settle", was.settle != now.settle),
+  ].filter_map(((name, has_changed)) => if has_changed { some("{name}") } else { none })
+}
+
 fn random_edit(edit rng: random.Rng) -> Edit {
   start = busy_from + rng.below(150)
   end = start + 1 + rng.below(20)
@@ -263,7 +290,7 @@ fn random_edit(edit rng: random.Rng) -> Edit {
     0 => :sun(span("s{rng.below(9)}", start, end, rng.below(9)))
     1 => :contact(span("c{rng.below(9)}", start, end, 1 + rng.below(9)))
     2 => :target(random_view(edit rng, "v{rng.below(9)}"))
-    3 => :satellite(Satellite { ..craft, storage: 50 + rng.below(99), turn: 30 + rng.below(200) })
+    3 => :satellite(random_satellite(edit rng))
     4 => :drop(:sun, "s{rng.below(9)}")
     5 | 6 => :drop(:contact, "c{rng.below(9)}")
     7 => :drop(:target, "v{rng.below(9)}")
@@ -288,28 +315,33 @@ fn try_order(edit open: Draft, committed: Plan, order: Order, seller: Name) {
   open.add_picture(proposal, placement.place(proposal, order, seller).picture)
 }
 
+fn random_draft(edit rng: random.Rng, committed: Plan, picture_name: Name) -> Draft {
+  seller: Name = "seller{rng.below(2)}"
+  var open = Draft.new(seller)
+  for _ in 0..rng.below(2) {
+    open.apply(committed, random_edit(edit rng), 0) catch _ {}
+  }
+
+  if rng.below(2) == 0 {
+    try_order(edit open, committed, random_order(edit rng, picture_name), seller) catch _ {}
+  }
+
+  open
+}
+
 // The one flight keeps its own charge and files from start to end, and follows whichever plan is
 // committed at each second. So this also fails if a commit rewrites the past.
 test "whatever sellers commit while it flies, the satellite comes to no harm" {
   set_time_limit(120s)
-  var arrived = 0, commits_in_flight = 0
+  var arrived = 0, commits_in_flight = 0, new_charges = 0, refits = Map<Text, Int>()
   for seed in 0..300 {
-    var rng = random.new(u64(seed)), flight = before_the_rush()
+    var rng = random.new(u64(seed)), flight = Flight { charge: craft.battery }
     var state = commit_sky(random_sky(edit rng)) catch _ { continue }
 
     // Each draft is made before the rush, and committed at some second of it or just before.
     var waiting = List<(Int, Draft)>()
     for i in 0..40 {
-      seller: Name = "seller{rng.below(2)}"
-      var open = Draft.new(seller)
-      for _ in 0..rng.below(2) {
-        open.apply(state.plan, random_edit(edit rng), 0) catch _ {}
-      }
-
-      if rng.below(2) == 0 {
-        try_order(edit open, state.plan, random_order(edit rng, "p{i}"), seller) catch _ {}
-      }
-
+      open = random_draft(edit rng, state.plan, "p{i}")
       if rng.below(4) == 0 {
         state.commit(open, 0) catch _ {}
       } else {
@@ -319,10 +351,25 @@ test "whatever sellers commit while it flies, the satellite comes to no harm" {
 
     var promised = Set<Name>()
     while flight.now < last_window_end(state.plan) {
-      for (commits_at, open) in waiting {
+      for (commits_at, made) in waiting {
         if commits_at != flight.now { continue }
+
+        // The battery may turn out to hold more or less than was projected.
+        found: Joules? = if rng.below(5) == 0 { some(rng.below(1_200)) } else { none }
+        var open = copy made
+        if found is some(charge) { open.apply(state.plan, :charge(charge), flight.now) }
+
+        figures = state.plan.satellite
         state.commit(open, flight.now) catch _ { continue }
         commits_in_flight += 1
+        for name in changed_figures(figures, state.plan.satellite) { refits.increment(name) }
+        if found is some(charge) {
+          flight.charge = charge
+          new_charges += 1
+        }
+
+        expect state.plan.satellite.reserve <= flight.charge <= state.plan.satellite.battery
+        expect flight.level().aboard <= state.plan.satellite.storage
       }
 
       expect history.as_of(state.plan, flight.now).opening == flight.level()
@@ -338,5 +385,6 @@ test "whatever sellers commit while it flies, the satellite comes to no harm" {
     arrived += flight.arrivals.size
   }
 
-  expect arrived > 300 and commits_in_flight > 1_000
+  expect arrived > 300 and commits_in_flight > 1_000 and new_charges > 300
+  expect refits.size == 9 and refits.all((_, count) => count > 20)
 }
