@@ -33,6 +33,8 @@
   the totals, so the server is no record of past sales.
 - A `CHARGE` gets `conflict charge` if someone else commits one after it was sent, even of the same
   amount. A commit that gives no charge doesn't conflict with it.
+- Between a `CHARGE` and its commit, what's drained is taken off and what's gained isn't added, so
+  the plan errs low. Nothing is taken off for time past the committed plan's horizon.
 - Once the clock passes the horizon the charge is unknown, and the next draft has to give it.
 - The satellite starts at roll 0, and stays at the last picture's roll.
 - Reloading a target's window with another roll is refused while a picture depends on the old one.

@@ -10,7 +10,7 @@ import ./satellite { Satellite }
 import ./spans { Span }
 import ./units { ByteRate, Joules, Name, Second, Watts }
 
-// A CHARGE is taken as the charge at the commit, so it mustn't be older than this many seconds.
+// A CHARGE can't be committed once it's older than this many seconds.
 const max_reading_age = 60
 
 pub type Kind = sun | contact | target | picture
@@ -26,8 +26,14 @@ pub type Edit =
 
 data Refit { before: Satellite, after: Satellite }
 
-// `readings` is the committed plan's count of them when this one was given.
-data Reading { charge: Joules, at: Second, readings: Int }
+// `readings` and `drained` are the committed plan's counts when this one was given.
+data Reading { charge: Joules, at: Second, readings: Int, drained: Int }
+
+// The battery holds at least this much by a later level. What the sun has given meanwhile isn't
+// added, since the battery may have been full.
+fn Reading.left_at(self, level: Level) -> Joules {
+  (@charge - (level.drained - @drained)).clamp(0, @charge)  // The clock may have been set back.
+}
 
 pub type Draft {
   seller: Name,
@@ -47,7 +53,12 @@ pub fn Draft.apply(edit self, committed: Plan, change: Edit, now: Second) {
 
   match change {
     :satellite(after) => @refit = Refit { before: committed.satellite, after }
-    :charge(charge) => @reading = Reading { charge, at: now, readings: committed.readings }
+    :charge(charge) => @reading = Reading {
+      charge,
+      at: now,
+      readings: committed.readings,
+      drained: history.as_of(committed, now).opening.drained,
+    }
     :sun(window) => @sunlight.put(committed.sunlight, window)
     :contact(window) => @contacts.put(committed.contacts, window)
     :target(window) => @views.put(committed.views, window)
@@ -115,10 +126,11 @@ pub fn Draft.proposal(self, committed: Plan, now: Second) -> Plan {
   }
 
   opens = current.opening.at
+  charge = @reading?.left_at(current.opening) else current.opening.charge
   proposal = Plan {
     ..current,
     satellite: @refit?.after else current.satellite,
-    opening: Level { ..current.opening, charge: @reading?.charge else current.opening.charge },
+    opening: Level { ..current.opening, charge },
     is_charge_known: current.is_charge_known or @reading is not none,
     readings: current.readings + if @reading is none { 0 } else { 1 },
     sunlight: @sunlight.laid_over(current.sunlight, opens),

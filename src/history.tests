@@ -30,7 +30,8 @@ test "a picture is retired when it has arrived, and one that's half sent keeps i
 
   later = as_of(plan, 507)
   expect later.pictures.map(picture => picture.name) == ["b"]
-  expect later.opening == Level { at: 507, charge: 1_000, captured: 20, delivered: 14, aboard: 6 }
+  expect later.opening
+    == Level { at: 507, charge: 1_000, captured: 20, delivered: 14, aboard: 6, drained: 0 }
   expect later.retired_roll == 10
   expect projection.check(later).arrival(0) == 510
 }

@@ -163,6 +163,13 @@ fn charge_shown(connection: Str) -> Int? {
   (try reply.words().first_where(it => it.starts_with("charge="))).trim_prefix("charge=").to_int()
 }
 
+// The charge moves each second, so this commits as one begins, and looks within it.
+fn charge_on_commit(connection: Str) -> Int? {
+  wait(Moment.from_seconds(Clock.now().seconds() + 1) - Clock.now())
+  send_all(connection, ["COMMIT"])
+  charge_shown(connection)
+}
+
 // Bob's reading counts even if it's in the same second, or only confirms what the plan had.
 test "a charge doesn't replace one that someone else has committed since it was given" {
   (newer, pause) = (each(30_000, 100_000), each(0s, 20s))
@@ -171,13 +178,14 @@ test "a charge doesn't replace one that someone else has committed since it was 
     set_up("ann")
     send_all("ann", ["BEGIN", "CHARGE 90000"])
     wait(pause)
-    send_all("bob", ["BEGIN", "CHARGE {newer}", "COMMIT"])
+    send_all("bob", ["BEGIN", "CHARGE {newer}"])
+    expect charge_on_commit("bob") == newer
     expect send("ann", "CHECK") == "ERR conflict charge"
     expect send("ann", "COMMIT") == "ERR conflict charge"
     expect charge_shown("bob") == newer
 
-    send_all("ann", ["CHARGE 40000", "COMMIT"])
-    expect charge_shown("bob") == 40_000
+    send_all("ann", ["CHARGE 40000"])
+    expect charge_on_commit("ann") == 40_000
   })
 }
 
@@ -189,7 +197,8 @@ test "a commit that gives no charge neither conflicts with one nor undoes it" {
     set_up("ann")
     send_all("ann", ["BEGIN", "CHARGE 90000"])
     send_all("bob", ["BEGIN", "SUN noon {between("11:00:00", "12:00:00")} 60"])
-    for i in [first, 1 - first] { send_all(sellers[i], ["COMMIT"]) }
+    expect charge_on_commit(sellers[first]) == [90_000, 100_000][first]
+    send_all(sellers[1 - first], ["COMMIT"])
     expect charge_shown("bob") == 90_000
   })
 }
@@ -280,6 +289,18 @@ test "a picture whose turn has begun can be neither added nor removed" {
     wait(10m)
     expect send("bob", "COMMIT") == "ERR past b"
     send_all("bob", ["DROP PICTURE b", "COMMIT"])
+  })
+}
+
+test "what a picture uses between a charge's reading and its commit is taken off it" {
+  with_windows(() => {
+    sell("ann", "a", "oslo", 100)
+    wait(29m + 30s)
+    send_all("bob", ["BEGIN", "CHARGE 90000"])
+    wait(50s)
+
+    // For ten seconds it drew 110 W, and the sun gave 60.
+    expect charge_on_commit("bob") == 89_500
   })
 }
 

@@ -2,6 +2,7 @@
 // planner with it. It's written from README.md's rules, and calls none of the planner's code.
 import random
 import ./draft { Draft, Edit }
+import ./fault { Fault }
 import ./history
 import ./placement { Order }
 import ./plan { Aim, Level, Picture, Plan }
@@ -17,6 +18,7 @@ data File { name: Name, unsent: Int, due: Int }
 data Flight {
   now: Int = 0,
   charge: Int,
+  drained: Int = 0,
   roll: Int = 0,
   turned_for: Int = 0,  // seconds spent on the present turn
   files: List<File> = [],
@@ -62,6 +64,7 @@ fn Flight.fly_one_second(edit self, plan: Plan) {
   }
 
   @now += 1
+  if watts < 0 { @drained -= watts }
   @charge = min(@charge + watts, figures.battery)
   for _ in 0..link { @send_one_byte() }
 
@@ -94,7 +97,14 @@ fn Flight.send_one_byte(edit self) {
 
 fn Flight.level(self) -> Level {
   aboard = @files.sum(file => file.unsent)
-  Level { at: @now, charge: @charge, captured: @captured, delivered: @delivered, aboard }
+  Level {
+    at: @now,
+    charge: @charge,
+    captured: @captured,
+    delivered: @delivered,
+    aboard,
+    drained: @drained,
+  }
 }
 
 fn last_window_end(plan: Plan) -> Int {
@@ -387,4 +397,42 @@ test "whatever sellers commit while it flies, the satellite comes to no harm" {
 
   expect arrived > 300 and commits_in_flight > 1_000 and new_charges > 300
   expect refits.size == 9 and refits.all((_, count) => count > 20)
+}
+
+// The battery really holds what was read, and goes on being used until the commit.
+test "a charge that's committed a little after it was read is never more than the battery holds" {
+  set_time_limit(120s)
+  var committed = 0, had_fallen = 0
+  for seed in 0..300 {
+    var rng = random.new(u64(seed)), flight = before_the_rush()
+    var state = commit_sky(random_sky(edit rng)) catch _ { continue }
+    for i in 0..8 {
+      var sale = Draft.new("ann")
+      try_order(edit sale, state.plan, random_order(edit rng, "p{i}"), "ann") catch _ { continue }
+      state.commit(sale, 0)
+    }
+
+    read_at = busy_from + rng.below(90)
+    while flight.now < read_at { flight.fly_one_second(state.plan) }
+    found = min(flight.charge + rng.below(200), craft.battery)
+    flight.charge = found
+    drained_before = flight.drained
+    var open = Draft.new("ann")
+    open.apply(state.plan, :charge(found), read_at)
+
+    // Other commits fold those seconds away, so the plan no longer has all that happened in them.
+    for _ in 0..rng.below(61) {
+      flight.fly_one_second(state.plan)
+      if rng.below(20) == 0 { state.commit(Draft.new("bob"), flight.now) }
+    }
+
+    state.commit(open, flight.now) catch Fault.battery(_) { continue }
+    expect (seed, harm_in(flight, state.plan)) == (seed, none)
+    expect state.plan.opening.charge <= flight.charge
+    expect state.plan.opening.charge == found - (flight.drained - drained_before)
+    committed += 1
+    if flight.charge < found { had_fallen += 1 }
+  }
+
+  expect committed > 100 and had_fallen > 50
 }

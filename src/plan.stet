@@ -17,6 +17,7 @@ pub data Level {
   captured: Int = 0,
   delivered: Int = 0,
   aboard: Int = 0,
+  drained: Int = 0,  // all the joules that have left the battery, whatever was put back
 }
 
 // Each list is in order of time, and has its own names.

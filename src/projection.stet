@@ -59,7 +59,7 @@ pub fn check(plan: Plan) -> Forecast {
 fn check_opening(plan: Plan) {
   claim if succeeds and is_in_order(plan) { is_reached_safely(plan, opening_stop(plan)) }
 
-  Level { at, charge, captured, delivered, aboard } = plan.opening
+  Level { at, charge, captured, delivered, aboard, .. } = plan.opening
   taken = plan.pictures.sum(it => if it.start < at { it.what.bytes } else { 0 })
   if captured != plan.retired_bytes + taken or captured != delivered + aboard or aboard < 0 {
     panic("the opening comes from a projection, and no draft changes the past")
@@ -140,6 +140,12 @@ fn step(plan: Plan, from: Stop, limit: Second) -> Stop {
     steady.link_sends_steadily(plan, level.at, at, now.link)
   }
 
+  prove if is_reached_safely(plan, from) {
+    physics.drained_at(plan, at) == level.drained + max(-now.watts, 0) * seconds
+  } by {
+    steady.battery_drains_steadily(plan, level.at, at, now.watts)
+  }
+
   charge = min(level.charge + now.watts * seconds, plan.satellite.battery)
   if charge < plan.satellite.reserve {
     safe_seconds = (level.charge - plan.satellite.reserve) / -now.watts
@@ -157,6 +163,7 @@ fn step(plan: Plan, from: Stop, limit: Second) -> Stop {
       captured: level.captured + now.captures,
       delivered: level.delivered + sent,
       aboard,
+      drained: level.drained + max(-now.watts, 0) * seconds,
     },
   })
 }
