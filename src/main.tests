@@ -1,18 +1,19 @@
 // These tests run the real main on a simulated network, disk and clock.
+import random
 import tasks
-import server/scenarios { power_loss, start, wait, write_bytes }
+import server/scenarios { close, power_loss, start, wait, write_bytes }
+import ./ledger { Sheet, Thing, Things, Version }
 
 with scenarios
 
 const figures = "battery=100000 reserve=20000 storage=1000 idle=10 camera=100 wheels=20 radio=30 "
   + "turn=60 settle=5"
 
-fn with_server(scenario: fn()) {
-  scenarios.run(
-    main,
-    settings: ["--listen", "127.0.0.1:8090", "TOKENS=ann:{token("ann")},bob:{token("bob")}"],
-    scenario,
-  )
+fn with_server(is_clock_stopped: Bool = false, scenario: fn()) {
+  var settings: List<Text> = ["--listen", "127.0.0.1:8090"]
+  if is_clock_stopped { settings.append(["--now", at("09:00:00")]) }
+  settings.push("TOKENS=ann:{token("ann")},bob:{token("bob")}")
+  scenarios.run(main, settings: settings.map(it => it[..]), scenario)
 }
 
 fn token(seller: Str) -> Text { "{seller}-0123456789abcdef" }
@@ -206,8 +207,8 @@ test "a commit that gives no charge neither conflicts with one nor undoes it" {
 // ## Pictures
 
 // Signs both sellers in, on connections named after them, and commits a day's windows.
-fn with_windows(scenario: fn()) {
-  with_server(() => {
+fn with_windows(is_clock_stopped: Bool = false, scenario: fn()) {
+  with_server(is_clock_stopped, () => {
     for seller in ["ann", "bob"] { sign_in(seller, seller) }
     set_up("ann")
     send_all("ann", [
@@ -318,6 +319,17 @@ test "of two drafts that each fit alone, only one is committed if together they 
   })
 }
 
+test "of two charges committed together, the plan has the one that was accepted" {
+  with_windows(is_clock_stopped: true, () => {
+    (sellers, charges) = (["ann", "bob"], [90_000, 30_000])
+    for i, seller in sellers { send_all(seller, ["BEGIN", "CHARGE {charges[i]}"]) }
+    replies = simulate(only: [], () => tasks.map(sellers, seller => send(seller, "COMMIT")))
+    expect replies.sorted() == ["ERR conflict charge", "OK"]
+    winner = if replies[0] == "OK" { 0 } else { 1 }
+    expect charge_shown(sellers[winner]) == charges[winner]
+  })
+}
+
 test "two drafts that fit together are both committed" {
   with_windows(() => {
     for seller in ["ann", "bob"] { send_all(seller, ["BEGIN"]) }
@@ -396,5 +408,59 @@ test "whatever fails, a draft is saved whole or not at all, and a confirmed one 
     sign_in("reader", "bob")
     shown = pictures_shown("reader")
     expect shown == ["a", "b"] or (shown == ["old"] and reply != "OK")
+  })
+}
+
+// ## Many drafts at once
+
+const desks = [("east", "ann"), ("west", "bob"), ("home", "ann")]  // connections and sellers
+
+fn open_desks() -> List<Sheet> {
+  desks.map(((connection, seller)) => {
+    sign_in(connection, seller)
+    send_all(connection, ["BEGIN"])
+    Sheet.new(seller)
+  })
+}
+
+fn expect_to_see(connection: Str, sheet: Sheet, committed: Things) {
+  conflicts = sheet.conflicts(committed)
+  if not conflicts.is_empty() {
+    expect conflicts.has(send(connection, "TIMELINE"))
+    return
+  }
+
+  shown = send(connection, "SATELLITE\nTIMELINE\nFETCH 1000")
+  lines = shown.lines()
+  expect Thing.all.filter(it => not ledger.shows(lines, it, sheet.get(committed, it))) == []
+}
+
+test "each seller sees what's committed and their own draft, and no commit undoes another" {
+  set_time_limit(120s)
+  var rng = random.new(u64(each(0..40)))
+  with_windows(is_clock_stopped: true, () => {
+    var committed = ledger.first_things(), sheets = open_desks()
+    for number in 1..60 {
+      desk = rng.below(desks.size)
+      (connection, seller) = desks[desk]
+      action = ledger.random_action(edit rng, Version { seller, number })
+      refusals = sheets[desk].act(edit committed, action)
+      reply = send(connection, action.request())
+      if refusals.is_empty() {
+        expect reply.starts_with("OK")
+        if action is :commit | :rollback { send_all(connection, ["BEGIN"]) }
+      } else {
+        expect refusals.has(reply)
+      }
+
+      if rng.below(60) == 0 {
+        power_loss()
+        start([])
+        for (name, _) in desks { close(name) }
+        sheets = open_desks()
+      }
+
+      for i, sheet in sheets { expect_to_see(desks[i].0, sheet, committed) }
+    }
   })
 }
