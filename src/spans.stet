@@ -5,6 +5,14 @@ import ./units { Name, Second }
 // A span includes its start and not its end, so two can meet without overlapping.
 pub data Span<T> { name: Name, start: Second, end: Second, what: T } where start < end
 
+pub spec fn have_own_names<T: Equal>(spans: [Span<T>]) -> Bool {
+  every a in spans {
+    every b in spans {
+      if a.name == b.name { a == b }
+    }
+  }
+}
+
 // Returns the position of the first span that starts before the one ahead of it has ended.
 pub fn find_overlap<T>(spans: [Span<T>]) -> Size? {
   claim (result is none) == are_apart(spans)
