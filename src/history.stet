@@ -5,7 +5,20 @@ import ./plan { Level, Picture, Plan }
 import ./projection
 import ./refusal { Refusal }
 import ./spans { Span }
+import ./steady
 import ./units { Second }
+
+spec fn agree_after<T: Equal>(before: [Span<T>], after: [Span<T>], now: Int) -> Bool {
+  every span: Span<T> {
+    if span.end > now { after.has(span) == before.has(span) }
+  }
+}
+
+// The picture at this position is in the later plan just as it was, or is on the ground by then.
+pub spec fn keeps_picture(plan: Plan, later: Plan, i: Int) -> Bool {
+  plan.pictures.get(i) is some(picture)
+    and (later.pictures.has(picture) or physics.has_arrived(plan, i, later.opening.at))
+}
 
 // Returns what's left of a committed plan at this time. If the clock has been set back, the plan
 // stays where it had got to.
@@ -17,8 +30,22 @@ pub fn as_of(plan: Plan, now: Second) -> Plan {
 
   claim if physics.is_flyable(plan) { physics.is_balanced(result.opening) }
 
+  // Nothing is added, and all that goes is windows that are over and pictures that have arrived.
+  claim result.opening.at == max(now, plan.opening.at)
+  claim result.satellite == plan.satellite and result.readings == plan.readings
+  claim agree_after(plan.sunlight, result.sunlight, now)
+  claim agree_after(plan.contacts, result.contacts, now)
+  claim agree_after(plan.views, result.views, now)
+  claim every picture in result.pictures { plan.pictures.has(picture) }
+  claim if physics.is_flyable(plan) {
+    every i in 0..plan.pictures.size { keeps_picture(plan, result, i) }
+  }
+
+  claim if plan.has_own_names() { result.has_own_names() }
+
   if now <= plan.opening.at { return plan }
   reached = projection.advance(plan, projection.opening_stop(plan), min(now, plan.horizon()))
+  proof steady.delivered_never_falls(plan, reached.level.at, now)
 
   Plan {
     ..plan,

@@ -64,6 +64,10 @@ pub spec fn bytes_of_first(plan: Plan, count: Int) -> Int {
   plan.retired_bytes + plan.pictures[..count.clamp(0, plan.pictures.size)].sum(it => it.what.bytes)
 }
 
+pub spec fn has_arrived(plan: Plan, i: Int, t: Int) -> Bool {
+  delivered_at(plan, t) >= bytes_of_first(plan, i + 1)
+}
+
 // ## The rules
 
 // Bytes captured equal bytes delivered plus bytes aboard.

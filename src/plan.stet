@@ -1,7 +1,7 @@
 // A plan, whether committed or proposed. Nothing here says that it can be flown.
 import ./physics
 import ./satellite { Satellite }
-import ./spans { Span }
+import ./spans { Span, have_own_names }
 import ./units { ByteRate, Joules, Name, PictureSize, Roll, Second, Watts }
 
 // What the camera points at, and how the satellite has to lean to see it.
@@ -37,6 +37,13 @@ pub data Plan {
   // How many commits have given the charge. The charge itself moves with time, so it can't show
   // whether someone has given it since a draft did.
   readings: Int = 0,
+}
+
+pub spec fn Plan.has_own_names(self) -> Bool {
+  have_own_names(@sunlight)
+    and have_own_names(@contacts)
+    and have_own_names(@views)
+    and have_own_names(@pictures)
 }
 
 // The plan ends with its last sunlight or contact window, since nothing is known after that.

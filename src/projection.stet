@@ -3,7 +3,7 @@
 import ./conditions
 import ./fault { Fault }
 import ./layout
-import ./physics { delivered_at, is_flyable, is_in_order, is_true_level }
+import ./physics { delivered_at, has_arrived, is_flyable, is_in_order, is_true_level }
 import ./plan { Level, Plan }
 import ./steady
 import ./units { Second }
@@ -25,6 +25,7 @@ pub spec fn is_reached_safely(plan: Plan, stop: Stop) -> Bool {
     and physics.fits_storage_until(plan, stop.level.at)
     and stop.arrived_bytes == physics.bytes_of_first(plan, stop.arrived)
     and physics.first_are_on_time(plan, stop.arrived)
+    and every i in 0..stop.arrived { has_arrived(plan, i, stop.level.at) }
 }
 
 // The stops from the opening of a plan to its horizon.
