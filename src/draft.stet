@@ -3,6 +3,7 @@
 import ./changes { Changes }
 import ./fault { Fault }
 import ./history
+import ./physics
 import ./plan { Aim, Level, Picture, Plan }
 import ./projection
 import ./refusal { Refusal }
@@ -36,7 +37,7 @@ fn Reading.left_at(self, level: Level) -> Joules {
 }
 
 pub type Draft {
-  seller: Name,
+  pub readonly seller: Name,
   refit: Refit? = none,
   reading: Reading? = none,
   sunlight: Changes<Watts> = Changes.new(),
@@ -44,12 +45,46 @@ pub type Draft {
   views: Changes<Aim> = Changes.new(),
   pictures: Changes<Picture> = Changes.new(),
 }
+  // A draft only ever replaces or removes its own seller's pictures.
+  claim every picture: Span<Picture> {
+    if @pictures.saw(picture) { picture.what.seller == @seller }
+  }
 
 pub fn Draft.new(seller: Name) -> Draft { Draft { seller } }
+
+spec fn Draft.touches(self, kind: Kind, name: Name) -> Bool {
+  match kind {
+    :sun => @sunlight.touches(name)
+    :contact => @contacts.touches(name)
+    :target => @views.touches(name)
+    :picture => @pictures.touches(name)
+  }
+}
+
+spec fn Edit.is_about(self, kind: Kind, name: Name) -> Bool {
+  match self {
+    :sun(window) => kind is :sun and name == window.name
+    :contact(window) => kind is :contact and name == window.name
+    :target(window) => kind is :target and name == window.name
+    :drop(its_kind, its_name) => kind == its_kind and name == its_name
+    :satellite(_) | :charge(_) | :undo(_, _) => false
+  }
+}
 
 pub fn Draft.apply(edit self, committed: Plan, change: Edit, now: Second) {
   // An edit that's refused leaves the draft as it was.
   claim if fails { identical(self, old self) }
+
+  // An edit touches only what it names.
+  claim change is :satellite(_) or @refit == old @refit
+  claim change is :charge(_) or @reading == old @reading
+  claim every kind: Kind {
+    every name: Name {
+      if @touches(kind, name) {
+        (old self).touches(kind, name) or change.is_about(kind, name)
+      }
+    }
+  }
 
   match change {
     :satellite(after) => @refit = Refit { before: committed.satellite, after }
@@ -101,6 +136,12 @@ fn Draft.drop_picture(edit self, current: Plan, name: Name) {
 
 // Adds a picture that has been placed in this draft's proposal.
 pub fn Draft.add_picture(edit self, proposal: Plan, picture: Span<Picture>) {
+  claim if succeeds { @pictures.wants(picture) }
+  claim identical(self, Draft { ..old self, pictures: @pictures })
+  claim every name: Name {
+    name == picture.name or @pictures.touches(name) == (old @pictures).touches(name)
+  }
+
   check_room_for(proposal, picture.name)
   @pictures.put(proposal.pictures, picture)
 }
@@ -116,6 +157,14 @@ pub fn Draft.check_reading_is_fresh(self, now: Second) {
 
 // Returns the plan as it would be if the draft were committed now. It has yet to be checked.
 pub fn Draft.proposal(self, committed: Plan, now: Second) -> Plan {
+  spec is_usual = succeeds and physics.is_flyable(committed) and committed.has_own_names()
+
+  claim if succeeds { result.opening.at == max(now, committed.opening.at) }
+  claim if is_usual { result.has_own_names() }
+  claim if succeeds { @is_saved_in(result) }
+  claim if is_usual { @keeps_the_rest(committed, result) }
+  claim if is_usual { @has_seen(committed, result.opening.at) }
+
   current = history.as_of(committed, now)
   if @refit is some(refit) and refit.before != current.satellite {
     fail Refusal.conflict("satellite")
@@ -142,4 +191,61 @@ pub fn Draft.proposal(self, committed: Plan, now: Second) -> Plan {
 
   history.check_same_past(current, proposal)
   proposal
+}
+
+// ## What a commit owes the draft, and everyone else (rule 6)
+
+// All that the draft asks for is in the plan, apart from windows that are over.
+pub spec fn Draft.is_saved_in(self, after: Plan) -> Bool {
+  now = after.opening.at
+  @sunlight.are_made_in(after.sunlight, now)
+    and @contacts.are_made_in(after.contacts, now)
+    and @views.are_made_in(after.views, now)
+    and @pictures.are_made_in(after.pictures, 0)
+    and (@refit is none or @refit?.after == after.satellite)
+    and match @reading {
+      none => true
+      some(reading) => after.opening.charge
+          == max(reading.charge - max(after.opening.drained - reading.drained, 0), 0)
+        and after.readings == reading.readings + 1
+    }
+}
+
+// What the draft doesn't touch is as it was, apart from what time does to it.
+pub spec fn Draft.keeps_the_rest(self, before: Plan, after: Plan) -> Bool {
+  now = after.opening.at
+  @sunlight.keep_the_rest(before.sunlight, after.sunlight, now)
+    and @contacts.keep_the_rest(before.contacts, after.contacts, now)
+    and @views.keep_the_rest(before.views, after.views, now)
+    and every i, picture in before.pictures {
+      @pictures.touches(picture.name) or history.keeps_picture(before, after, i)
+    }
+    and every picture in after.pictures {
+      @pictures.touches(picture.name) or before.pictures.has(picture)
+    }
+    and (@refit is not none or after.satellite == before.satellite)
+    and (@reading is not none or after.readings == before.readings)
+    and (now > before.horizon() or @keeps_levels(before, after.opening))
+}
+
+spec fn Draft.keeps_levels(self, before: Plan, level: Level) -> Bool {
+  level.captured == physics.captured_at(before, level.at)
+    and level.delivered == physics.delivered_at(before, level.at)
+    and level.drained == physics.drained_at(before, level.at)
+    and (@reading is not none or level.charge == physics.charge_at(before, level.at))
+}
+
+// Whatever the draft touches is still as it was when the draft touched it.
+pub spec fn Draft.has_seen(self, before: Plan, now: Int) -> Bool {
+  @sunlight.have_seen(before.sunlight, now)
+    and @contacts.have_seen(before.contacts, now)
+    and @views.have_seen(before.views, now)
+    and every i, picture in before.pictures {
+      not @pictures.touches(picture.name)
+        or @pictures.saw(picture)
+        or physics.has_arrived(before, i, now)
+    }
+    and every picture: Span<Picture> { not @pictures.saw(picture) or before.pictures.has(picture) }
+    and (@refit is none or @refit?.before == before.satellite)
+    and (@reading is none or @reading?.readings == before.readings)
 }

@@ -2,17 +2,25 @@
 import server/saved_state
 import server/store
 import ./draft { Draft }
+import ./history
 import ./physics
 import ./plan { Plan }
 import ./projection
-import ./units { Second }
+import ./units { Joules, Second }
 
 // Only this module can write the plan, and `commit` is its one way to do so.
 pub type State { pub readonly plan: Plan = Plan {} }
 
 pub State is store.Tables
 
-pub fn State.new() -> State { State {} }
+// This is true of the first plan, and every commit keeps it so.
+spec fn is_sound(plan: Plan) -> Bool { physics.is_flyable(plan) and plan.has_own_names() }
+
+pub fn State.new() -> State {
+  claim is_sound(result.plan)
+
+  State {}
+}
 
 pub const database = saved_state.Database<State>.new()
 
@@ -26,15 +34,55 @@ pub State is saved_state.Stored {
       "bytes that were captured or delivered stay counted",
       now.captured >= was.captured and now.delivered >= was.delivered,
     )
+
+    // This is proved of every change to the store, so a new way to write the plan can't skip it.
+    proved require if is_sound(before.plan) { is_sound(after.plan) }
   }
 }
 
 pub fn State.commit(edit self, proposed: Draft, now: Second) {
   claim if succeeds { physics.is_flyable(@plan) }
+  claim if is_sound(old @plan) { is_sound(@plan) }
+  claim if succeeds { @plan.opening.at == max(now, old @plan.opening.at) }
+
+  // A draft is saved whole or not at all.
+  claim if succeeds { proposed.is_saved_in(@plan) }
   claim if fails { identical(self, old self) }
+
+  // It keeps what it didn't touch, and replaces nothing that was committed after it touched it.
+  claim if succeeds and is_sound(old @plan) {
+    proposed.keeps_the_rest(old @plan, @plan) and proposed.has_seen(old @plan, @plan.opening.at)
+  }
+
+  // Whatever is in a draft, nobody else's customer loses a picture, or has its times changed.
+  claim if succeeds and is_sound(old @plan) {
+    every i, picture in (old @plan).pictures {
+      picture.what.seller == proposed.seller or history.keeps_picture(old @plan, @plan, i)
+    }
+  }
 
   proposed.check_reading_is_fresh(now)
   proposal = proposed.proposal(@plan, now)
   _ = projection.check(proposal)
   @plan = proposal
+}
+
+// ## Proofs about several commits
+
+// Nothing calls this. Whatever the times, the amounts and the rest of the two drafts, a charge
+// can't be committed over one that was committed after it was given.
+pub fn keeps_newer_charge(
+  edit state: State,
+  edit slow: Draft,
+  edit quick: Draft,
+  charges: [Joules; 2],
+  times: [Second; 4],
+) -> Bool fails nothing {
+  claim result
+
+  slow.apply(state.plan, :charge(charges[0]), times[0]) catch _ { return false }
+  quick.apply(state.plan, :charge(charges[1]), times[1]) catch _ { return false }
+  state.commit(quick, times[2]) catch _ { return true }
+  state.commit(slow, times[3]) catch _ { return true }
+  false
 }
