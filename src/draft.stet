@@ -164,6 +164,7 @@ pub fn Draft.proposal(self, committed: Plan, now: Second) -> Plan {
   claim if succeeds { @is_saved_in(result) }
   claim if is_usual { @keeps_the_rest(committed, result) }
   claim if is_usual { @has_seen(committed, result.opening.at) }
+  claim if is_usual { history.keeps_the_past(committed, result) }
 
   current = history.as_of(committed, now)
   if @refit is some(refit) and refit.before != current.satellite {

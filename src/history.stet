@@ -1,6 +1,6 @@
 // The passing of time. Whatever is over is folded into the plan's opening levels, so a plan doesn't
 // grow with age.
-import ./physics
+import ./physics { turn_begins }
 import ./plan { Level, Picture, Plan }
 import ./projection
 import ./refusal { Refusal }
@@ -18,6 +18,15 @@ spec fn agree_after<T: Equal>(before: [Span<T>], after: [Span<T>], now: Int) -> 
 pub spec fn keeps_picture(plan: Plan, later: Plan, i: Int) -> Bool {
   plan.pictures.get(i) is some(picture)
     and (later.pictures.has(picture) or physics.has_arrived(plan, i, later.opening.at))
+}
+
+// No picture is added, moved or removed once the turn for it has begun (rule 7).
+pub spec fn keeps_the_past(plan: Plan, later: Plan) -> Bool {
+  now = later.opening.at
+  every i in 0..plan.pictures.size { turn_begins(plan, i) >= now or keeps_picture(plan, later, i) }
+    and every i, picture in later.pictures {
+      turn_begins(later, i) >= now or plan.pictures.has(picture)
+    }
 }
 
 // Returns what's left of a committed plan at this time. If the clock has been set back, the plan
@@ -39,6 +48,14 @@ pub fn as_of(plan: Plan, now: Second) -> Plan {
   claim every picture in result.pictures { plan.pictures.has(picture) }
   claim if physics.is_flyable(plan) {
     every i in 0..plan.pictures.size { keeps_picture(plan, result, i) }
+  }
+
+  claim if physics.is_flyable(plan) {
+    every i, picture in plan.pictures {
+      turn_begins(plan, i) >= result.opening.at
+        or is_under_way(result, picture)
+        or physics.has_arrived(plan, i, result.opening.at)
+    }
   }
 
   claim if plan.has_own_names() { result.has_own_names() }
@@ -64,12 +81,22 @@ pub fn as_of(plan: Plan, now: Second) -> Plan {
 // A picture has begun once its turn has. Only a turn that's still going on is recorded.
 data Begun { picture: Span<Picture>, turning_since: Int? }
 
+spec fn is_under_way(plan: Plan, picture: Span<Picture>) -> Bool {
+  any i, it in plan.pictures { it == picture and turn_begins(plan, i) < plan.opening.at }
+}
+
 pub fn has_begun(plan: Plan, picture: Span<Picture>) -> Bool {
   begun(plan).any(it => it.picture == picture)
 }
 
 // Fails unless two plans with the same opening have begun the same pictures and turns.
 pub fn check_same_past(current: Plan, proposal: Plan) {
+  claim if succeeds {
+    every picture: Span<Picture> {
+      is_under_way(current, picture) == is_under_way(proposal, picture)
+    }
+  }
+
   real = begun(current)
   proposed = begun(proposal)
   if real == proposed { return }
@@ -80,6 +107,10 @@ pub fn check_same_past(current: Plan, proposal: Plan) {
 }
 
 fn begun(plan: Plan) -> List<Begun> {
+  claim every picture: Span<Picture> {
+    is_under_way(plan, picture) == any it in result { it.picture == picture }
+  }
+
   var found = List<Begun>()
   for index, picture in plan.pictures {
     if picture.start < plan.opening.at {

@@ -61,6 +61,9 @@ pub fn State.commit(edit self, proposed: Draft, now: Second) {
     }
   }
 
+  // No picture is added, moved or removed once the turn for it has begun.
+  claim if succeeds and is_sound(old @plan) { history.keeps_the_past(old @plan, @plan) }
+
   proposed.check_reading_is_fresh(now)
   proposal = proposed.proposal(@plan, now)
   _ = projection.check(proposal)
