@@ -68,6 +68,11 @@ pub spec fn has_arrived(plan: Plan, i: Int, t: Int) -> Bool {
   delivered_at(plan, t) >= bytes_of_first(plan, i + 1)
 }
 
+// Its last byte is sent in the second that ends at `t`.
+pub spec fn arrives_at(plan: Plan, i: Int, t: Int) -> Bool {
+  has_arrived(plan, i, t) and not has_arrived(plan, i, t - 1)
+}
+
 // ## The rules
 
 // Bytes captured equal bytes delivered plus bytes aboard.
@@ -132,6 +137,7 @@ pub spec fn is_flyable(plan: Plan) -> Bool {
   is_in_order(plan)
     and sees_its_targets(plan)
     and is_true_level(plan, plan.opening)
+    and (plan.pictures.is_empty() or not has_arrived(plan, 0, plan.opening.at))
     and plan.opening.charge <= plan.satellite.battery
     and keeps_reserve_until(plan, plan.horizon())
     and fits_storage_until(plan, plan.horizon())

@@ -3,7 +3,7 @@
 import ./conditions
 import ./fault { Fault }
 import ./layout
-import ./physics { delivered_at, has_arrived, is_flyable, is_in_order, is_true_level }
+import ./physics { arrives_at, delivered_at, has_arrived, is_flyable, is_in_order, is_true_level }
 import ./plan { Level, Plan }
 import ./steady
 import ./units { Second }
@@ -18,6 +18,12 @@ pub data Stop {
 
 // The stop is right, and no rule has been broken on the way to it.
 pub spec fn is_reached_safely(plan: Plan, stop: Stop) -> Bool {
+  is_safe_so_far(plan, stop)
+    and (stop.arrived >= plan.pictures.size or not has_arrived(plan, stop.arrived, stop.level.at))
+}
+
+// The same, except that some arrivals may have yet to be counted.
+spec fn is_safe_so_far(plan: Plan, stop: Stop) -> Bool {
   is_in_order(plan)
     and is_true_level(plan, stop.level)
     and stop.level.charge <= plan.satellite.battery
@@ -28,11 +34,28 @@ pub spec fn is_reached_safely(plan: Plan, stop: Stop) -> Bool {
     and every i in 0..stop.arrived { has_arrived(plan, i, stop.level.at) }
 }
 
+// Each picture is first counted at a stop that's at the very second of its arrival.
+spec fn stops_at_arrivals(plan: Plan, stops: [Stop]) -> Bool {
+  every k in 1..stops.size {
+    every i in stops[k - 1].arrived..stops[k].arrived { arrives_at(plan, i, stops[k].level.at) }
+  }
+}
+
 // The stops from the opening of a plan to its horizon.
 pub type Forecast { pub readonly stops: List<Stop> }
 
+pub spec fn Forecast.is_of(self, plan: Plan) -> Bool {
+  every stop in @stops { is_reached_safely(plan, stop) }
+    and stops_at_arrivals(plan, @stops)
+    and @stops.first()?.arrived == 0
+}
+
 // Returns when the last byte of the picture at this position reaches the ground.
 pub fn Forecast.arrival(self, index: Size) -> Second {
+  claim every plan: Plan {
+    if @is_of(plan) { arrives_at(plan, index, result) }
+  }
+
   @stops[@stops.partition_point(stop => stop.arrived <= index)].level.at
 }
 
@@ -48,9 +71,7 @@ pub fn opening_stop(plan: Plan) -> Stop {
 // Fails with the first thing that's found wrong with the plan.
 pub fn check(plan: Plan) -> Forecast {
   claim if succeeds { is_flyable(plan) }
-  claim if succeeds {
-    every stop in result.stops { is_reached_safely(plan, stop) }
-  }
+  claim if succeeds { result.is_of(plan) }
 
   layout.check(plan)
   check_opening(plan)
@@ -64,6 +85,10 @@ fn check_opening(plan: Plan) {
   taken = plan.pictures.sum(it => if it.start < at { it.what.bytes } else { 0 })
   if captured != plan.retired_bytes + taken or captured != delivered + aboard or aboard < 0 {
     panic("the opening comes from a projection, and no draft changes the past")
+  }
+
+  if plan.pictures.first() is some(first) and delivered >= plan.retired_bytes + first.what.bytes {
+    panic("a picture is retired once it has arrived")
   }
 
   if not plan.is_charge_known { fail Fault.no_charge }
@@ -83,11 +108,16 @@ pub fn run(plan: Plan, from: Stop) -> List<Stop> {
       and physics.first_are_on_time(plan, plan.pictures.size)
   }
 
+  claim if succeeds and starts_safely { result.first() == from and stops_at_arrivals(plan, result) }
+
   var stop = from, stops: List<Stop> = [from]
   while stop.level.at < plan.horizon() {
     invariant if starts_safely {
       is_reached_safely(plan, stop) and every each in stops { is_reached_safely(plan, each) }
     }
+
+    invariant stops.first() == from and stops.last() == stop
+    invariant if starts_safely { stops_at_arrivals(plan, stops) }
 
     stop = step(plan, stop, plan.horizon())
     stops.push(stop)
@@ -116,6 +146,9 @@ fn step(plan: Plan, from: Stop, limit: Second) -> Stop {
 
   claim if succeeds { from.level.at < result.level.at <= limit }
   claim if succeeds and is_reached_safely(plan, from) { is_reached_safely(plan, result) }
+  claim if succeeds and is_reached_safely(plan, from) {
+    every i in from.arrived..result.arrived { arrives_at(plan, i, result.level.at) }
+  }
 
   level = from.level
   now = conditions.at(plan, level.at, limit)
@@ -139,6 +172,12 @@ fn step(plan: Plan, from: Stop, limit: Second) -> Stop {
 
   prove if is_reached_safely(plan, from) { delivered_at(plan, at) == level.delivered + sent } by {
     steady.link_sends_steadily(plan, level.at, at, now.link)
+  }
+
+  prove if is_reached_safely(plan, from) and from.arrived < plan.pictures.size {
+    not has_arrived(plan, from.arrived, at - 1)
+  } by {
+    steady.link_sends_steadily(plan, level.at, at - 1, now.link)
   }
 
   prove if is_reached_safely(plan, from) {
@@ -172,7 +211,7 @@ fn step(plan: Plan, from: Stop, limit: Second) -> Stop {
 // Counts the pictures that have just arrived. Fails if one of those, or the next, is overdue.
 fn count_arrivals(plan: Plan, take stop: Stop) -> Stop {
   claim if succeeds { result.level == (old stop).level }
-  claim if succeeds and is_reached_safely(plan, old stop) { is_reached_safely(plan, result) }
+  claim if succeeds and is_safe_so_far(plan, old stop) { is_reached_safely(plan, result) }
 
   while plan.pictures.get(stop.arrived) is some(picture) {
     if picture.what.due < stop.level.at { fail Fault.late(picture.name) }

@@ -1,4 +1,4 @@
-// Why the projection may take many seconds in one step.
+// Why the projection may take many seconds in one step, and what follows about arrivals.
 import ./physics { captured_at, charge_at, delivered_at, drained_at, link_speed, net_watts }
 import ./plan { Plan }
 
@@ -52,4 +52,43 @@ pub proof fn delivered_never_falls(plan: Plan, from: Int, to: Int) {
   decreases to - from
 
   if from < to { delivered_never_falls(plan, from, to - 1) }
+}
+
+// No customer is told of an arrival before the picture is taken, or after its due time, or later
+// than it's really there.
+pub proof fn arrival_can_be_quoted(plan: Plan, i: Int, t: Int) {
+  require physics.is_flyable(plan), 0 <= i < plan.pictures.size, physics.arrives_at(plan, i, t)
+
+  claim plan.pictures[i].start < t <= plan.pictures[i].what.due
+  claim every time: Int { physics.has_arrived(plan, i, time) == (time >= t) }
+
+  only_what_is_captured_is_delivered(plan, t)
+  if t <= plan.pictures[i].start { is_not_captured_early(plan, i, t) }
+  delivered_never_falls(plan, plan.pictures[i].what.due, t - 1)
+  prove every time: Int { physics.has_arrived(plan, i, time) == (time >= t) } by {
+    delivered_never_falls(plan, t, time)
+    delivered_never_falls(plan, time, t - 1)
+  }
+}
+
+proof fn only_what_is_captured_is_delivered(plan: Plan, t: Int) {
+  require physics.is_true_level(plan, plan.opening), t >= plan.opening.at
+
+  claim delivered_at(plan, t) <= captured_at(plan, t)
+
+  decreases t - plan.opening.at
+
+  if t > plan.opening.at { only_what_is_captured_is_delivered(plan, t - 1) }
+}
+
+proof fn is_not_captured_early(plan: Plan, i: Int, t: Int) {
+  require physics.has_time_to_turn(plan), 0 <= i < plan.pictures.size, t <= plan.pictures[i].start
+
+  claim captured_at(plan, t) < physics.bytes_of_first(plan, i + 1)
+
+  prove every j in i..plan.pictures.size { plan.pictures[j].start >= t }
+  prove plan.pictures[i..].sum(it => if it.start < t { it.what.bytes } else { 0 }) == 0
+  prove plan.pictures[..i].sum(it => if it.start < t { it.what.bytes } else { 0 })
+    <= plan.pictures[..i].sum(it => it.what.bytes)
+  prove captured_at(plan, t) <= physics.bytes_of_first(plan, i)
 }
