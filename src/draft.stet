@@ -134,9 +134,11 @@ fn Draft.drop_picture(edit self, current: Plan, name: Name) {
   @pictures.remove(current.pictures, name)
 }
 
+pub spec fn Draft.has_picture(self, picture: Span<Picture>) -> Bool { @pictures.wants(picture) }
+
 // Adds a picture that has been placed in this draft's proposal.
 pub fn Draft.add_picture(edit self, proposal: Plan, picture: Span<Picture>) {
-  claim if succeeds { @pictures.wants(picture) }
+  claim if succeeds { @has_picture(picture) }
   claim identical(self, Draft { ..old self, pictures: @pictures })
   claim every name: Name {
     name == picture.name or @pictures.touches(name) == (old @pictures).touches(name)

@@ -11,7 +11,8 @@ import ./satellite { Satellite }
 import ./samples { craft, empty_plan, span }
 import ./spans { Span }
 import ./state { State }
-import ./units { Joules, Name, Second }
+import ./timeline { Cursor }
+import ./units { Joules, Name, Second, time_text }
 
 data File { name: Name, unsent: Int, due: Int }
 
@@ -435,4 +436,43 @@ test "a charge that's committed a little after it was read is never more than th
   }
 
   expect committed > 100 and had_fallen > 50
+}
+
+// Returns each picture's name and arrival, once for each row that gives them.
+fn arrivals_shown(plan: Plan) -> List<Text> {
+  var cursor = Cursor.open(plan, 0)
+  cursor.fetch(1_000).filter_map(row => match row.words().list() {
+    [time, "arrival", name, ..] => some("{name} arrives={time}")
+    [_, "picture", name, _, _, _, _, _, _, arrives, ..] => some("{name} {arrives}")
+    else => none
+  })
+}
+
+test "a picture lands when it was quoted, and the timeline says so all through the flight" {
+  set_time_limit(120s)
+  var sold = 0
+  for seed in 0..100 {
+    var rng = random.new(u64(seed))
+    var state = commit_sky(random_sky(edit rng)) catch _ { continue }
+    for i in 0..8 {
+      var sale = Draft.new("ann")
+      proposal = sale.proposal(state.plan, 0)
+      placed = placement.place(proposal, random_order(edit rng, "p{i}"), "ann") catch _ { continue }
+      sale.add_picture(proposal, placed.picture)
+      state.commit(sale, 0)
+      expect finish(before_the_rush(), state.plan).arrivals.get("p{i}") == placed.arrival
+      sold += 1
+    }
+
+    arrivals = finish(before_the_rush(), state.plan).arrivals
+    for now in busy_from + rng.below(7)..last_window_end(state.plan) by 7 {
+      awaited = arrivals.filter_map((name, at) => {
+        if at > now { some("{name} arrives={time_text(at)}") } else { none }
+      })
+
+      expect arrivals_shown(history.as_of(state.plan, now)).sorted() == (awaited + awaited).sorted()
+    }
+  }
+
+  expect sold > 200
 }

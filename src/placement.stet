@@ -1,8 +1,10 @@
 // Finds a time for a new picture, without moving any other.
 import ./fault { Fault }
+import ./physics
 import ./plan { Aim, Picture, Plan }
 import ./projection { Forecast }
 import ./spans { Span }
+import ./steady
 import ./units { Name, PictureSize, Second }
 
 // A new picture's turn begins at least this many seconds from now, to leave time to commit it.
@@ -19,7 +21,28 @@ pub data Order {
   not_before: Second = 0,
 }
 
-pub data Placed { picture: Span<Picture>, arrival: Second }
+// `in_plan` is the plan with the picture in it.
+pub data Placed { picture: Span<Picture>, arrival: Second, in_plan: ProofOnly<Plan> }
+
+// With the picture added and nothing else changed, the plan can be flown, and that's its arrival.
+pub spec fn Placed.is_true_of(self, plan: Plan) -> Bool {
+  physics.is_flyable(@in_plan)
+    and plan == Plan { ..@in_plan, pictures: plan.pictures }
+    and any i, picture in @in_plan.pictures {
+      picture == @picture
+        and @in_plan.pictures.without(i) == plan.pictures
+        and physics.arrives_at(@in_plan, i, @arrival)
+    }
+}
+
+pub spec fn Placed.fills(self, order: Order, seller: Name) -> Bool {
+  Span { name, start, end, what } = @picture
+  (name, what.aim.target, what.bytes, what.due)
+      == (order.name, order.target, order.bytes, order.due)
+    and what.seller == seller
+    and end - start == order.seconds
+    and order.not_before <= start < @arrival <= order.due
+}
 
 // Why an order can't be placed. The client gets "ERR" and this text.
 pub type NoFit =
@@ -43,9 +66,14 @@ data Starts { first: Int, last: Int }
 // Uses the earliest second that works, in the first window of the target that has one. Fails with a
 // Fault if the plan has one already.
 pub fn place(plan: Plan, order: Order, seller: Name) -> Placed {
+  claim if succeeds { result.is_true_of(plan) }
+  claim if succeeds { result.fills(order, seller) }
+
   forecast = projection.check(plan)
   var trial = plan, obstacle = NoFit.window
   for view in plan.views {
+    invariant trial == plan
+
     if view.what.target != order.target { continue }
     allowed = starts_in_view(plan, order, view)
     if allowed.first > allowed.last { continue }
@@ -53,6 +81,8 @@ pub fn place(plan: Plan, order: Order, seller: Name) -> Placed {
 
     what = Picture { seller, aim: view.what, bytes: order.bytes, due: order.due }
     for index in position(plan, allowed.first)..=position(plan, allowed.last) {
+      invariant trial == plan
+
       starts = starts_in_gap(plan, order, view.what, index, allowed)
       if starts.first > starts.last { continue }
 
@@ -70,10 +100,9 @@ pub fn place(plan: Plan, order: Order, seller: Name) -> Placed {
         continue
       }
 
-      return Placed {
-        picture: trial.pictures[index],
-        arrival: projection.check(trial).arrival(index),
-      }
+      arrival = projection.check(trial).arrival(index)
+      proof steady.arrival_can_be_quoted(trial, index, arrival)
+      return Placed { picture: trial.pictures[index], arrival, in_plan: proof_only(trial) }
     }
   }
 
@@ -107,6 +136,11 @@ fn starts_in_gap(plan: Plan, order: Order, aim: Aim, index: Size, allowed: Start
 // Moves the new picture later, a second at a time, until the plan has no fault. If there's no such
 // time, fails with the fault where it began. `without` is the forecast before it was added.
 fn slide(edit trial: Plan, index: Size, last_start: Int, without: Forecast) {
+  claim trial == Plan { ..old trial, pictures: trial.pictures }
+  claim trial.pictures.get(index) is some(moved)
+    and trial.pictures == (old trial).pictures.with_item_at(index, moved)
+    and is_put_off((old trial).pictures[index], moved)
+
   first_fault = fault_in(trial, index, without) else return
   while trial.pictures[index].start < last_start {
     trial.pictures[index].end += 1
@@ -115,6 +149,13 @@ fn slide(edit trial: Plan, index: Size, last_start: Int, without: Forecast) {
   }
 
   fail first_fault
+}
+
+spec fn is_put_off(was: Span<Picture>, moved: Span<Picture>) -> Bool {
+  moved.name == was.name
+    and moved.what == was.what
+    and moved.start >= was.start
+    and moved.end - moved.start == was.end - was.start
 }
 
 // Nothing differs until the new picture's turn begins, so only the rest is projected again.

@@ -5,7 +5,7 @@ import tasks
 import server/rules
 import ./clock { PlanClock }
 import ./draft { Draft }
-import ./placement { Order }
+import ./placement { Order, Placed }
 import ./plan { Plan }
 import ./projection
 import ./protocol { Request }
@@ -48,6 +48,16 @@ pub fn Session.respond(edit self, request: Request) -> Text {
 
 // The search runs on another thread, so that a long one doesn't hold up the other sellers.
 fn Session.add_picture(edit self, committed: Plan, order: Order, now: Second) -> Text {
+  // The reply has the start and the true arrival of the picture that's now in the draft.
+  claim if succeeds {
+    (old @draft) is some(before) and @draft is some(after) and any placed: Placed {
+      result == "OK {time_text(placed.picture.start)} {time_text(placed.arrival)}"
+        and placed.fills(order, @seller)
+        and placed.is_true_of(before.proposal(committed, now))
+        and after.has_picture(placed.picture)
+    }
+  }
+
   seller = @seller
   edit open = @open_draft()
   proposal = open.proposal(committed, now)

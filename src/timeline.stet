@@ -1,6 +1,6 @@
 // A cursor over a plan's timeline. It keeps the plan as it was when the cursor was opened, so its
 // pages agree with each other whatever is edited or committed meanwhile.
-import ./physics
+import ./physics { arrives_at }
 import ./plan { Level, Plan }
 import ./projection { Forecast }
 import ./spans { Span }
@@ -25,10 +25,23 @@ table EventKind | word: Str {
 data Event { at: Second, kind: EventKind, index: Size = 0 }
 
 pub type Cursor { plan: Plan, forecast: Forecast, events: List<Event>, fetched: Size }
-  claim every stop in @forecast.stops { projection.is_reached_safely(@plan, stop) }
+  claim @forecast.is_of(@plan)
+  claim lists_arrivals(@plan, @events, @plan.pictures.size)
+
+// Each arrival is at the second when its last byte lands, and the first `count` pictures have one.
+spec fn lists_arrivals(plan: Plan, events: [Event], count: Int) -> Bool {
+  every event in events {
+    if event.kind is :arrival { arrives_at(plan, event.index, event.at) }
+  }
+    and every i in 0..count {
+      any event in events { event.kind is :arrival and event.index == i }
+    }
+}
 
 // Starts at the first event that's no earlier than `from`. Fails if the plan has a fault.
 pub fn Cursor.open(take plan: Plan, from: Second) -> Cursor {
+  claim if succeeds { result.plan == old plan }
+
   forecast = projection.check(plan)
   events = list_events(plan, forecast)
   fetched = events.partition_point(event => event.at < from)
@@ -45,6 +58,8 @@ pub fn Cursor.fetch(edit self, count: Size) -> List<Text> {
 }
 
 fn list_events(plan: Plan, forecast: Forecast) -> List<Event> {
+  claim if forecast.is_of(plan) { lists_arrivals(plan, result, plan.pictures.size) }
+
   // What's already under way is listed at the opening.
   opens = plan.opening.at
   var events: List<Event> = [
@@ -52,20 +67,28 @@ fn list_events(plan: Plan, forecast: Forecast) -> List<Event> {
     Event { at: plan.horizon(), kind: :horizon },
   ]
   for index, window in plan.sunlight {
+    invariant every event in events { event.kind is not :arrival }
+
     events.push(Event { at: max(window.start, opens), kind: :sun, index })
     events.push(Event { at: window.end, kind: :sun_end, index })
   }
 
   for index, window in plan.contacts {
+    invariant every event in events { event.kind is not :arrival }
+
     events.push(Event { at: max(window.start, opens), kind: :contact, index })
     events.push(Event { at: window.end, kind: :contact_end, index })
   }
 
   for index, window in plan.views {
+    invariant every event in events { event.kind is not :arrival }
+
     events.push(Event { at: max(window.start, opens), kind: :target, index })
   }
 
   for index, picture in plan.pictures {
+    invariant if forecast.is_of(plan) { lists_arrivals(plan, events, index) }
+
     turns_at = max(plan.turn_start(index), opens)
     if turns_at < picture.start { events.push(Event { at: turns_at, kind: :turn, index }) }
     events.push(Event { at: max(picture.start, opens), kind: :picture, index })
@@ -81,6 +104,8 @@ fn list_events(plan: Plan, forecast: Forecast) -> List<Event> {
 }
 
 fn Cursor.row(self, event: Event) -> Text {
+  claim result.starts_with("{time_text(event.at)} {event.kind.word} {@subject(event)}")
+
   row = "{time_text(event.at)} {event.kind.word} {@subject(event)}"
 
   // A target can be in view after the horizon, where the levels aren't known.
@@ -96,6 +121,13 @@ fn Cursor.level_at(self, at: Second) -> Level {
 
 // Returns the name of what an event is about, and any details of it.
 fn Cursor.subject(self, event: Event) -> Text {
+  claim if event.kind is :arrival { result == @plan.pictures[event.index].name }
+  claim if event.kind is :picture {
+    any time: Second {
+      arrives_at(@plan, event.index, time) and result.ends_with("arrives={time_text(time)}")
+    }
+  }
+
   i = event.index
   match event.kind {
     :now | :horizon => "-"
