@@ -10,9 +10,13 @@ import server/config
 import server/listener
 import server/saved_state
 import ./clock { PlanClock }
+import ./session
 import ./state { database }
 import ./talk
 import ./units { Name }
+
+// The store is written only by a session's commit.
+claim never uses saved_state.Database.change except [session.commit]
 
 data Options is cli.Cli {
   listen: net.Address,  // where clients connect

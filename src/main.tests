@@ -464,3 +464,31 @@ test "each seller sees what's committed and their own draft, and no commit undoe
     }
   })
 }
+
+// Returns all that two connections are told, while a third may be editing a draft that it never
+// commits. All three use the same names, times and storage.
+fn replies_beside(seed: u64, has_secret: Bool) -> List<Text> {
+  var replies = List<Text>(), rng = random.new(seed)
+  with_windows(is_clock_stopped: true, () => {
+    _ = open_desks()
+    for number in 1..30 {
+      secret = ledger.random_action(edit rng, Version { seller: "ann", number: 30 + number })
+      if has_secret and secret is not :commit {
+        _ = send(desks[0].0, "{secret.request()}\nBEGIN\nCHECK\nTIMELINE")
+      }
+
+      (connection, seller) = desks[1 + rng.below(2)]
+      request = ledger.random_action(edit rng, Version { seller, number }).request()
+      looks = "FETCH 1\nCHECK\nSATELLITE\nTIMELINE\nFETCH 1000"
+      replies.push(send(connection, "{request}\n{looks}\nBEGIN"))
+    }
+  })
+
+  replies
+}
+
+test "no reply, count or refusal depends on someone else's draft" {
+  set_time_limit(120s)
+  seed = u64(each(0..10))
+  expect replies_beside(seed, has_secret: true) == replies_beside(seed, has_secret: false)
+}

@@ -3,6 +3,7 @@
 import cores
 import tasks
 import server/rules
+import server/saved_state
 import ./clock { PlanClock }
 import ./draft { Draft }
 import ./placement { Order, Placed }
@@ -21,7 +22,16 @@ pub type Session { seller: Name, clock: PlanClock, draft: Draft? = none, cursor:
 pub fn Session.new(seller: Name, clock: PlanClock) -> Session { Session { seller, clock } }
 
 // Returns the reply.
-pub fn Session.respond(edit self, request: Request) -> Text {
+pub fn Session.respond(edit self, request: Request) -> Text
+    uses Clock, Log, Random, tasks, saved_state.Store {
+  // Sessions share nothing but the store, and only COMMIT writes to that. So no reply can depend on
+  // another session's draft.
+  claim if request is not :commit { saved_state.Database.change never called }
+
+  // COMMIT gets OK only once the store has taken the change, and a refused one keeps the draft.
+  claim if request is :commit and succeeds { saved_state.Database.change returned _ }
+  claim if fails { identical(@draft, old @draft) }
+
   saved = database.state()
   now = @clock.second_at(Clock.now())
   match request {
