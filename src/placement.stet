@@ -81,8 +81,6 @@ pub fn place(plan: Plan, order: Order, seller: Name) -> Placed {
 
     what = Picture { seller, aim: view.what, bytes: order.bytes, due: order.due }
     for index in position(plan, allowed.first)..=position(plan, allowed.last) {
-      invariant trial == plan
-
       starts = starts_in_gap(plan, order, view.what, index, allowed)
       if starts.first > starts.last { continue }
 

@@ -117,7 +117,6 @@ pub fn run(plan: Plan, from: Stop) -> List<Stop> {
     }
 
     invariant stops.first() == from and stops.last() == stop
-    invariant if starts_safely { stops_at_arrivals(plan, stops) }
 
     stop = step(plan, stop, plan.horizon())
     stops.push(stop)
@@ -170,10 +169,12 @@ fn step(plan: Plan, from: Stop, limit: Second) -> Stop {
     steady.charge_moves_steadily(plan, level.at, at, now.watts)
   }
 
+  // `sent` is what the link really delivers in this step.
   prove if is_reached_safely(plan, from) { delivered_at(plan, at) == level.delivered + sent } by {
     steady.link_sends_steadily(plan, level.at, at, now.link)
   }
 
+  // The step doesn't run on past an arrival.
   prove if is_reached_safely(plan, from) and from.arrived < plan.pictures.size {
     not has_arrived(plan, from.arrived, at - 1)
   } by {

@@ -67,7 +67,6 @@ pub proof fn arrival_can_be_quoted(plan: Plan, i: Int, t: Int) {
   delivered_never_falls(plan, plan.pictures[i].what.due, t - 1)
   prove every time: Int { physics.has_arrived(plan, i, time) == (time >= t) } by {
     delivered_never_falls(plan, t, time)
-    delivered_never_falls(plan, time, t - 1)
   }
 }
 
@@ -87,8 +86,4 @@ proof fn is_not_captured_early(plan: Plan, i: Int, t: Int) {
   claim captured_at(plan, t) < physics.bytes_of_first(plan, i + 1)
 
   prove every j in i..plan.pictures.size { plan.pictures[j].start >= t }
-  prove plan.pictures[i..].sum(it => if it.start < t { it.what.bytes } else { 0 }) == 0
-  prove plan.pictures[..i].sum(it => if it.start < t { it.what.bytes } else { 0 })
-    <= plan.pictures[..i].sum(it => it.what.bytes)
-  prove captured_at(plan, t) <= physics.bytes_of_first(plan, i)
 }

@@ -67,22 +67,16 @@ fn list_events(plan: Plan, forecast: Forecast) -> List<Event> {
     Event { at: plan.horizon(), kind: :horizon },
   ]
   for index, window in plan.sunlight {
-    invariant every event in events { event.kind is not :arrival }
-
     events.push(Event { at: max(window.start, opens), kind: :sun, index })
     events.push(Event { at: window.end, kind: :sun_end, index })
   }
 
   for index, window in plan.contacts {
-    invariant every event in events { event.kind is not :arrival }
-
     events.push(Event { at: max(window.start, opens), kind: :contact, index })
     events.push(Event { at: window.end, kind: :contact_end, index })
   }
 
   for index, window in plan.views {
-    invariant every event in events { event.kind is not :arrival }
-
     events.push(Event { at: max(window.start, opens), kind: :target, index })
   }
 
