@@ -8,6 +8,9 @@
 - **Who may remove a picture?** Only the person who sold it. Otherwise anyone could get around
   rule 3 by removing a colleague's picture first. Everyone may change windows and the satellite.
 - **Which picture goes down first?** The oldest. An urgent one doesn't jump the queue.
+- **What is a `CHARGE` worth by the time it's committed?** What the plan drained meanwhile is taken
+  off, and what the sun gave isn't added, so it errs low. Time past the committed plan's horizon
+  isn't projected, so a first reading can still be high by up to a minute's use.
 
 ## Rules that must always hold
 1. The committed plan never drains the battery below its reserve, at any moment.
@@ -33,8 +36,6 @@
   the totals, so the server is no record of past sales.
 - A `CHARGE` gets `conflict charge` if someone else commits one after it was sent, even of the same
   amount. A commit that gives no charge doesn't conflict with it.
-- Between a `CHARGE` and its commit, what's drained is taken off and what's gained isn't added, so
-  the plan errs low. Nothing is taken off for time past the committed plan's horizon.
 - Once the clock passes the horizon the charge is unknown, and the next draft has to give it.
 - The satellite starts at roll 0, and stays at the last picture's roll.
 - Reloading a target's window with another roll is refused while a picture depends on the old one.

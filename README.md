@@ -109,16 +109,44 @@ a commit stores, from the commit to the horizon:
 - Every picture still to be taken is inside a window of its target, and there's time to turn between
   any two in the plan.
 
-It's also proved that the levels worked out for a timeline row are the model's, with bytes captured
-equal to bytes delivered plus bytes aboard, and that a refused edit leaves the draft as it was.
+These are proved of each commit, against the plan before it (`State.commit` in src/state.stet):
+- All of the draft is saved, apart from windows that are over, or else nothing is.
+- What the draft didn't touch is kept exactly, including a picture's start and due time, and nothing
+  is added. All that time takes away is windows that are over and pictures that have arrived. If the
+  horizon hasn't passed, the bytes carry on from the model's, and so does the charge unless one is given.
+- A window, a picture or the figures are only replaced or removed if they're as the draft found them.
+  A charge is only saved if nobody has committed one since it was given.
+- Another seller's picture is never altered, or removed before it has arrived.
+- No picture is added, moved or removed once the turn for it has begun.
 
-Checked on every commit: that the byte counts balance at the start of the plan, that neither they nor
-the time go back, and that no picture that has begun is changed.
+Most of those take it that the earlier plan was flyable, and had no two things of a kind under one
+name. That's proved of the first plan, and every change to the store is proved to keep it so. The
+store is trusted to give back what it saved.
 
-Only tested, against a separate satellite that flies each second: that a flyable plan is never
-refused, that placement finds the earliest time, the arrival times that are shown, and that the plan
-stays the same as time passes. Also only tested: parsing and printing, sign-in, the privacy of drafts,
-conflicts between them, who may remove a picture, and that a commit survives crashes and power cuts.
+These are proved of what a seller is told:
+- The reply to `PICTURE` has the start of the picture that was ordered, and the very second at which
+  its last byte lands in the draft's plan with that picture added. That's after its start, and no
+  later than its due time. A later edit or commit may still move the arrival, but not past the due time.
+- A cursor has an `arrival` for each picture, at that very second, and a `picture` row's `arrives` is
+  the same. The levels worked out for a row are the model's, with bytes captured equal to bytes
+  delivered plus bytes aboard.
+- A refused request leaves the draft as it was, and an edit brings nothing into it that it doesn't name.
+- Only `COMMIT` writes to the store, and it gets `OK` only once the store has taken the change. The
+  compiler checks that sessions share no other state, which is what keeps a draft private.
+
+Checked on every commit, and not proved: that the byte counts at the start of the plan agree with its
+pictures, that neither they nor the time go back, and that a turn that's under way keeps its start.
+
+Only tested, against a separate satellite that flies each second (src/model.tests): that a flyable
+plan is never refused, that placement finds the earliest time, that an arrival stays as quoted through
+its commit, that the rest of the plan's levels and arrivals stay the same as time passes, and that a
+charge committed after it was read is no more than the battery holds.
+
+Only tested, against a plain ledger of drafts (src/ledger.tests): that each request makes the right
+edit and notes what was committed then, that a draft without a conflict is accepted, and what each
+seller sees. Also only tested: parsing, the printing of times and levels, a cursor's order and pages,
+sign-in, that replies are the same with and without someone else's draft, commits that race, and that
+a commit survives crashes and power cuts.
 
 ## The code
 | In src/ | |
