@@ -171,6 +171,23 @@ fn charge_on_commit(connection: Str) -> Int? {
   charge_shown(connection)
 }
 
+// The battery has 100 s of darkness in it, and the sun is 110 s away.
+test "waiting to commit a first charge doesn't get a night past the reserve" {
+  with_server(() => {
+    sign_in("ann", "ann")
+    dawn = units.time_text(Clock.now().seconds() + 110)
+    send_all("ann", [
+      "BEGIN",
+      "SATELLITE {figures}",
+      "CHARGE 21000",
+      "SUN morning {dawn} {at("10:00:00")} 60",
+    ])
+    expect send("ann", "COMMIT").starts_with("ERR battery ")
+    wait(20s)
+    expect send("ann", "COMMIT").starts_with("ERR battery ")
+  })
+}
+
 // Bob's reading counts even if it's in the same second, or only confirms what the plan had.
 test "a charge doesn't replace one that someone else has committed since it was given" {
   (newer, pause) = (each(30_000, 100_000), each(0s, 20s))
