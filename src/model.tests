@@ -309,15 +309,20 @@ fn random_edit(edit rng: random.Rng) -> Edit {
   }
 }
 
-fn commit_sky(sky: Plan) -> State {
-  var edits: List<Edit> = [:satellite(sky.satellite), :charge(sky.opening.charge)]
+fn draft_sky(sky: Plan, charge: Joules, committed: Plan, now: Second) -> Draft {
+  var edits: List<Edit> = [:satellite(sky.satellite), :charge(charge)]
   for window in sky.sunlight { edits.push(:sun(window)) }
   for window in sky.contacts { edits.push(:contact(window)) }
   for window in sky.views { edits.push(:target(window)) }
 
-  var state = State.new(), loading = Draft.new("ann")
-  for change in edits { loading.apply(state.plan, change, 0) }
-  state.commit(loading, 0)
+  var loading = Draft.new("ann")
+  for change in edits { loading.apply(committed, change, now) }
+  loading
+}
+
+fn commit_sky(sky: Plan) -> State {
+  var state = State.new()
+  state.commit(draft_sky(sky, sky.opening.charge, state.plan, 0), 0)
   state
 }
 
@@ -436,6 +441,48 @@ test "a charge that's committed a little after it was read is never more than th
   }
 
   expect committed > 100 and had_fallen > 50
+}
+
+fn cut_off<T: Copy>(windows: [Span<T>], end: Second) -> List<Span<T>> {
+  windows.filter(it => it.start < end).map(it => Span { ..it, end: min(it.end, end) })
+}
+
+// The satellite flies the whole sky, of which the server has been told none, or only the first
+// part. The rest comes with the charge, so the horizon may pass before, during or after the wait.
+test "wherever the committed plan ends, a new charge is never more than the battery holds" {
+  set_time_limit(120s)
+  var committed = 0, had_fallen = 0
+  for seed in 0..600 {
+    var rng = random.new(u64(seed)), flight = before_the_rush(), state = State.new()
+    sky = random_sky(edit rng)
+    if harm_in(flight, sky) is not none { continue }
+    if rng.below(4) > 0 {
+      known_until = busy_from + rng.below(150)
+      state = commit_sky(Plan {
+        ..sky,
+        sunlight: cut_off(sky.sunlight, known_until),
+        contacts: cut_off(sky.contacts, known_until),
+      })
+    }
+
+    read_at = busy_from + rng.below(90)
+    while flight.now < read_at { flight.fly_one_second(sky) }
+    found = flight.charge
+    open = draft_sky(sky, found, state.plan, read_at)
+    waited = rng.below(61)
+    for _ in 0..waited { flight.fly_one_second(sky) }
+
+    state.commit(open, flight.now) catch Fault.battery(_) { continue }
+    charge = state.plan.opening.charge
+    expect (seed, charge <= flight.charge) == (seed, true)
+
+    // Nor is more taken off than a satellite without pictures can use.
+    expect charge >= found - waited * (craft.idle + craft.radio)
+    committed += 1
+    if flight.charge < found { had_fallen += 1 }
+  }
+
+  expect committed > 300 and had_fallen > 100
 }
 
 // Returns each picture's name and arrival, once for each row that gives them.
