@@ -9,8 +9,10 @@
   rule 3 by removing a colleague's picture first. Everyone may change windows and the satellite.
 - **Which picture goes down first?** The oldest. An urgent one doesn't jump the queue.
 - **What is a `CHARGE` worth by the time it's committed?** What the plan drained meanwhile is taken
-  off, and what the sun gave isn't added, so it errs low. Time past the committed plan's horizon
-  isn't projected, so a first reading can still be high by up to a minute's use.
+  off, and what the sun gave isn't added, so it errs low. Time past the committed plan's horizon, as
+  for the very first reading, counts as dark with the radio on. But inside the horizon, a draft's own
+  windows and figures only count from its commit. If they show that the committed plan is wrong about
+  that very minute, the charge can be high by the difference.
 
 ## Rules that must always hold
 1. The committed plan never drains the battery below its reserve, at any moment.

@@ -62,7 +62,7 @@ These edit the open draft:
 | Request | What it does |
 |-|-|
 | `SATELLITE name=value …` | Sets all nine figures, as above. `turn` is in degrees a minute. |
-| `CHARGE joules` | Says what the battery holds now. Whatever the plan drains from it before the commit is taken off. |
+| `CHARGE joules` | Says what the battery holds now. What it uses before the commit is taken off. |
 | `SUN name from to watts` | Adds a window, or replaces the one of that name. So do the next two. |
 | `CONTACT name from to bytes-per-second` | |
 | `TARGET name from to target roll` | `roll` is how far to lean, from -90 to 90. |

@@ -31,9 +31,12 @@ data Refit { before: Satellite, after: Satellite }
 data Reading { charge: Joules, at: Second, readings: Int, drained: Int }
 
 // The battery holds at least this much by a later level. What the sun has given meanwhile isn't
-// added, since the battery may have been full.
-fn Reading.left_at(self, level: Level) -> Joules {
-  (@charge - (level.drained - @drained)).clamp(0, @charge)  // The clock may have been set back.
+// added, since the battery may have been full. Past the committed plan's horizon there are no
+// pictures, but nothing else is known, so that time counts as dark with the radio on.
+fn Reading.left_at(self, level: Level, horizon: Second, figures: Satellite) -> Joules {
+  planned = max(level.drained - @drained, 0)  // The clock may have been set back.
+  unplanned_seconds = max(level.at - max(@at, horizon), 0)
+  max(@charge - planned - unplanned_seconds * (figures.idle + figures.radio), 0)
 }
 
 pub type Draft {
@@ -163,7 +166,7 @@ pub fn Draft.proposal(self, committed: Plan, now: Second) -> Plan {
 
   claim if succeeds { result.opening.at == max(now, committed.opening.at) }
   claim if is_usual { result.has_own_names() }
-  claim if succeeds { @is_saved_in(result) }
+  claim if succeeds { @is_saved_in(committed, result) }
   claim if is_usual { @keeps_the_rest(committed, result) }
   claim if is_usual { @has_seen(committed, result.opening.at) }
   claim if is_usual { history.keeps_the_past(committed, result) }
@@ -178,10 +181,12 @@ pub fn Draft.proposal(self, committed: Plan, now: Second) -> Plan {
   }
 
   opens = current.opening.at
-  charge = @reading?.left_at(current.opening) else current.opening.charge
+  satellite = @refit?.after else current.satellite
+  charge =
+    @reading?.left_at(current.opening, committed.horizon(), satellite) else current.opening.charge
   proposal = Plan {
     ..current,
-    satellite: @refit?.after else current.satellite,
+    satellite,
     opening: Level { ..current.opening, charge },
     is_charge_known: current.is_charge_known or @reading is not none,
     readings: current.readings + if @reading is none { 0 } else { 1 },
@@ -199,7 +204,7 @@ pub fn Draft.proposal(self, committed: Plan, now: Second) -> Plan {
 // ## What a commit owes the draft, and everyone else (rule 6)
 
 // All that the draft asks for is in the plan, apart from windows that are over.
-pub spec fn Draft.is_saved_in(self, after: Plan) -> Bool {
+pub spec fn Draft.is_saved_in(self, before: Plan, after: Plan) -> Bool {
   now = after.opening.at
   @sunlight.are_made_in(after.sunlight, now)
     and @contacts.are_made_in(after.contacts, now)
@@ -209,9 +214,16 @@ pub spec fn Draft.is_saved_in(self, after: Plan) -> Bool {
     and match @reading {
       none => true
       some(reading) => after.opening.charge
-          == max(reading.charge - max(after.opening.drained - reading.drained, 0), 0)
+          == max(reading.charge - reading.used_since(before, after), 0)
         and after.readings == reading.readings + 1
     }
+}
+
+// What the plan drained, and the most that any seconds past its horizon can have.
+spec fn Reading.used_since(self, before: Plan, after: Plan) -> Int {
+  seconds_past = min(after.opening.at - @at, after.opening.at - before.horizon())
+  watts = after.satellite.idle + after.satellite.radio
+  max(after.opening.drained - @drained, 0) + max(seconds_past, 0) * watts
 }
 
 // What the draft doesn't touch is as it was, apart from what time does to it.

@@ -46,7 +46,7 @@ pub fn State.commit(edit self, proposed: Draft, now: Second) {
   claim if succeeds { @plan.opening.at == max(now, old @plan.opening.at) }
 
   // A draft is saved whole or not at all.
-  claim if succeeds { proposed.is_saved_in(@plan) }
+  claim if succeeds { proposed.is_saved_in(old @plan, @plan) }
   claim if fails { identical(self, old self) }
 
   // It keeps what it didn't touch, and replaces nothing that was committed after it touched it.
