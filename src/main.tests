@@ -124,6 +124,19 @@ test "when two people change the same thing, the second has to look again" {
   })
 }
 
+test "correcting a draft's figures doesn't undo a reserve that someone has raised meanwhile" {
+  with_server(() => {
+    for seller in ["ann", "bob"] { sign_in(seller, seller) }
+    set_up("ann")
+    raised = figures.replace("reserve=20000", "reserve=50000")
+    send_all("ann", ["BEGIN", "SATELLITE {figures.replace("idle=10", "idle=21")}"])
+    send_all("bob", ["BEGIN", "SATELLITE {raised}", "COMMIT"])
+    send_all("ann", ["SATELLITE {figures.replace("idle=10", "idle=12")}"])
+    expect send("ann", "COMMIT") == "ERR conflict satellite"
+    expect send("bob", "SATELLITE") == "OK {raised}"
+  })
+}
+
 test "a night that would drain the battery is refused" {
   with_server(() => {
     sign_in("ann", "ann")
