@@ -89,6 +89,10 @@ pub fn Draft.apply(edit self, committed: Plan, change: Edit, now: Second) {
     }
   }
 
+  // As with a window, a second edit doesn't count as having seen what was committed since the
+  // first.
+  claim if (old @refit) is some(earlier) and @refit is some(made) { made.before == earlier.before }
+
   match change {
     :satellite(after) => @refit = Refit { before: committed.satellite, after }
     :charge(charge) => @reading = Reading {

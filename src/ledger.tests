@@ -117,8 +117,8 @@ pub fn Sheet.act(edit self, edit committed: Things, action: Action) -> List<Text
         if @get(committed, thing) is not none { return ["ERR exists {thing.label}"] }
       }
 
-      // These have no UNDO, so giving one again starts afresh.
-      if thing is :satellite | :charge { @entries.swap_remove(thing) }
+      // A new reading is newer than any that's been committed.
+      if thing is :charge { @entries.swap_remove(thing) }
       @want(committed, thing, version)
     }
     :drop(thing) => {
