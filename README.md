@@ -68,7 +68,7 @@ These edit the open draft:
 | `TARGET name from to target roll` | `roll` is how far to lean, from -90 to 90. |
 | `PICTURE name target seconds bytes due [not-before]` | Places a picture, and replies `OK start arrival`. |
 | `DROP kind name` | Removes a `SUN`, `CONTACT`, `TARGET` or `PICTURE`. |
-| `UNDO kind name` | Forgets what the draft did to that one. |
+| `UNDO kind name`, `UNDO SATELLITE` | Forgets what the draft did to that one. |
 
 A refused request changes nothing, and the draft stays open, even after a refused `COMMIT`. So read
 each reply before you commit. After `ERR down` or no reply, the commit may or may not have been saved.
@@ -79,7 +79,7 @@ each reply before you commit. After `ERR down` or no reply, the commit may or ma
 | `turn a b`, `unseen picture`, `overlap a b` | There's no time to turn, a picture has no window, or two contacts or sunlight windows overlap. |
 | `no-charge`, `overcharged`, `stale-charge` | The charge is unknown, is more than the battery holds, or was given over a minute before the commit. Send `CHARGE`. |
 | `no-fit reason` | A picture has no `window`, has no free time to `turn`, or meets a fault at every free time. The first one's is given. |
-| `conflict name` | Someone committed a change to the same thing. `UNDO` yours, or send `SATELLITE` or `CHARGE` again. |
+| `conflict name` | Someone committed a change to the same thing. `UNDO` yours and look again. For a charge, send a new `CHARGE`. |
 | `past picture`, `not-yours picture` | It has begun, or someone else sold it. |
 | `timeout` | The search took 10 s. Narrow it with `not-before` and `due`. |
 | `full` | A plan holds 10,000 pictures, and 10,000 windows of each kind. |
@@ -114,8 +114,9 @@ These are proved of each commit, against the plan before it (`State.commit` in s
 - What the draft didn't touch is kept exactly, including a picture's start and due time, and nothing
   is added. All that time takes away is windows that are over and pictures that have arrived. If the
   horizon hasn't passed, the bytes carry on from the model's, and so does the charge unless one is given.
-- A window, a picture or the figures are only replaced or removed if they're as the draft found them.
-  A charge is only saved if nobody has committed one since it was given.
+- A window, a picture or the figures are only replaced or removed if they're as the draft first found
+  them, or found them after an `UNDO`. A charge is only saved if nobody has committed one since it
+  was given.
 - Another seller's picture is never altered, or removed before it has arrived.
 - No picture is added, moved or removed once the turn for it has begun.
 

@@ -24,6 +24,7 @@ pub type Edit =
   | target(Span<Aim>)
   | drop(Kind, Name)
   | undo(Kind, Name)
+  | undo_satellite
 
 data Refit { before: Satellite, after: Satellite }
 
@@ -70,7 +71,7 @@ spec fn Edit.is_about(self, kind: Kind, name: Name) -> Bool {
     :contact(window) => kind is :contact and name == window.name
     :target(window) => kind is :target and name == window.name
     :drop(its_kind, its_name) => kind == its_kind and name == its_name
-    :satellite(_) | :charge(_) | :undo(_, _) => false
+    :satellite(_) | :charge(_) | :undo(_, _) | :undo_satellite => false
   }
 }
 
@@ -79,7 +80,7 @@ pub fn Draft.apply(edit self, committed: Plan, change: Edit, now: Second) {
   claim if fails { identical(self, old self) }
 
   // An edit touches only what it names.
-  claim change is :satellite(_) or @refit == old @refit
+  claim change is :satellite(_) | :undo_satellite or @refit == old @refit
   claim change is :charge(_) or @reading == old @reading
   claim every kind: Kind {
     every name: Name {
@@ -94,7 +95,7 @@ pub fn Draft.apply(edit self, committed: Plan, change: Edit, now: Second) {
   claim if (old @refit) is some(earlier) and @refit is some(made) { made.before == earlier.before }
 
   match change {
-    :satellite(after) => @refit = Refit { before: committed.satellite, after }
+    :satellite(after) => @refit = Refit { before: @refit?.before else committed.satellite, after }
     :charge(charge) => @reading = Reading {
       charge,
       at: now,
@@ -112,6 +113,10 @@ pub fn Draft.apply(edit self, committed: Plan, change: Edit, now: Second) {
     :undo(:contact, name) => @contacts.undo(name)
     :undo(:target, name) => @views.undo(name)
     :undo(:picture, name) => @pictures.undo(name)
+    :undo_satellite => {
+      if @refit is none { fail Refusal.missing("satellite") }
+      @refit = none
+    }
   }
 }
 

@@ -23,7 +23,7 @@ pub fn random_action(edit rng: random.Rng, version: Version) -> Action {
   match rng.below(16) {
     0..=6 => :put(Thing.all[rng.below(Thing.all.size)], version)
     7..=9 => :drop(named)
-    10 => :undo(named)
+    10 => :undo(if rng.below(4) == 0 { :satellite } else { named })
     11 => :rollback
     else => :commit
   }
@@ -37,6 +37,7 @@ pub fn Action.request(self) -> Text {
   match self {
     :put(thing, version) => "{thing.kind} {arguments(thing, version.number)}"
     :drop(thing) => "DROP {thing.kind} {thing.label}"
+    :undo(:satellite) => "UNDO SATELLITE"
     :undo(thing) => "UNDO {thing.kind} {thing.label}"
     :commit => "COMMIT"
     :rollback => "ROLLBACK"

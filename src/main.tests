@@ -116,7 +116,7 @@ test "when two people change the same thing, the second has to look again" {
 
     send_all("ann", ["COMMIT"])
     expect send("bob", "COMMIT") == "ERR conflict satellite"
-    send_all("bob", ["SATELLITE {figures}"])
+    send_all("bob", ["UNDO SATELLITE", "SATELLITE {figures}"])
     expect send("bob", "COMMIT") == "ERR conflict charge"
     send_all("bob", ["CHARGE 100000"])
     expect send("bob", "COMMIT") == "ERR conflict day"
@@ -134,6 +134,11 @@ test "correcting a draft's figures doesn't undo a reserve that someone has raise
     send_all("ann", ["SATELLITE {figures.replace("idle=10", "idle=12")}"])
     expect send("ann", "COMMIT") == "ERR conflict satellite"
     expect send("bob", "SATELLITE") == "OK {raised}"
+
+    send_all("ann", ["UNDO SATELLITE"])
+    expect send("ann", "UNDO SATELLITE") == "ERR missing satellite"
+    expect send("ann", "SATELLITE") == "OK {raised}"
+    send_all("ann", ["SATELLITE {raised.replace("idle=10", "idle=12")}", "COMMIT"])
   })
 }
 

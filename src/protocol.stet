@@ -60,6 +60,7 @@ fn parse_edit(words: [Str]) -> Edit {
     ["TARGET", name, from, to, target, roll] =>
       :target(window(name, from, to, parse_aim(target, roll)))
     ["DROP", kind, name] => :drop(parse_kind(kind), parse_name(name, "name"))
+    ["UNDO", "SATELLITE"] => :undo_satellite
     ["UNDO", kind, name] => :undo(parse_kind(kind), parse_name(name, "name"))
     else => fail Refusal.unknown
   }
