@@ -328,6 +328,20 @@ test "a picture whose turn has begun can be neither added nor removed" {
   })
 }
 
+test "slower turns are refused for pictures still to be taken, and not for those already aboard" {
+  slower = each(figures.replace("settle=5", "settle=6"), figures.replace("turn=60", "turn=30"))
+  with_windows(() => {
+    send_all("ann", ["BEGIN", "TARGET bern-1 {between("09:30:00", "09:32:00")} bern 20", "COMMIT"])
+    sell("ann", "a", "oslo", 100)
+    sell("ann", "b", "bern", 100)
+    send_all("bob", ["BEGIN", "SATELLITE {slower}"])
+    expect send("bob", "COMMIT") == "ERR turn a b"
+    wait(35m)
+    send_all("bob", ["COMMIT"])
+    expect pictures_shown("bob") == ["a", "b"]
+  })
+}
+
 test "what a picture uses between a charge's reading and its commit is taken off it" {
   with_windows(() => {
     sell("ann", "a", "oslo", 100)
