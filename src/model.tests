@@ -7,6 +7,7 @@ import ./history
 import ./placement { Order }
 import ./plan { Aim, Level, Picture, Plan }
 import ./projection
+import ./refusal { Refusal }
 import ./satellite { Satellite }
 import ./samples { craft, empty_plan, span }
 import ./spans { Span }
@@ -331,6 +332,14 @@ fn try_order(edit open: Draft, committed: Plan, order: Order, seller: Name) {
   open.add_picture(proposal, placement.place(proposal, order, seller).picture)
 }
 
+fn sell_pictures(edit rng: random.Rng, edit state: State) {
+  for i in 0..8 {
+    var sale = Draft.new("ann")
+    try_order(edit sale, state.plan, random_order(edit rng, "p{i}"), "ann") catch _ { continue }
+    state.commit(sale, 0)
+  }
+}
+
 fn random_draft(edit rng: random.Rng, committed: Plan, picture_name: Name) -> Draft {
   seller: Name = "seller{rng.below(2)}"
   var open = Draft.new(seller)
@@ -405,6 +414,43 @@ test "whatever sellers commit while it flies, the satellite comes to no harm" {
   expect refits.size == 9 and refits.all((_, count) => count > 20)
 }
 
+// Says whether the satellite can go on with this plan from where it has got to.
+fn can_follow(flight: Flight, plan: Plan) -> Bool {
+  figures = plan.satellite
+  figures.reserve <= flight.charge <= figures.battery
+    and flight.level().aboard <= figures.storage
+    and harm_in(flight, plan) is none
+}
+
+// What has already happened can't be mended, so it's no reason to refuse an edit.
+test "an edit in flight is accepted exactly when the rest of the plan can be flown" {
+  set_time_limit(120s)
+  var accepted = 0, refused = 0
+  for seed in 0..100 {
+    var rng = random.new(u64(seed)), flight = before_the_rush()
+    var state = commit_sky(random_sky(edit rng)) catch _ { continue }
+    sell_pictures(edit rng, edit state)
+    while flight.now < busy_from { flight.fly_one_second(state.plan) }
+    while flight.now < last_window_end(state.plan) {
+      flight.fly_one_second(state.plan)
+      var open = Draft.new("ann")
+      open.apply(state.plan, random_edit(edit rng), flight.now) catch _ { continue }
+      proposal = open.proposal(state.plan, flight.now) catch Refusal.past(_) { continue }
+      _ = projection.check(proposal) catch Fault(fault) {
+        if fault is :overlap(_, _) { continue }  // The flight doesn't mind those.
+        expect (seed, fault, can_follow(flight, proposal)) == (seed, fault, false)
+        refused += 1
+        continue
+      }
+
+      expect (seed, can_follow(flight, proposal)) == (seed, true)
+      accepted += 1
+    }
+  }
+
+  expect accepted > 1_000 and refused > 100
+}
+
 // The battery really holds what was read, and goes on being used until the commit.
 test "a charge that's committed a little after it was read is never more than the battery holds" {
   set_time_limit(120s)
@@ -412,11 +458,7 @@ test "a charge that's committed a little after it was read is never more than th
   for seed in 0..300 {
     var rng = random.new(u64(seed)), flight = before_the_rush()
     var state = commit_sky(random_sky(edit rng)) catch _ { continue }
-    for i in 0..8 {
-      var sale = Draft.new("ann")
-      try_order(edit sale, state.plan, random_order(edit rng, "p{i}"), "ann") catch _ { continue }
-      state.commit(sale, 0)
-    }
+    sell_pictures(edit rng, edit state)
 
     read_at = busy_from + rng.below(90)
     while flight.now < read_at { flight.fly_one_second(state.plan) }
