@@ -41,6 +41,6 @@
 - Once the clock passes the horizon the charge is unknown, and the next draft has to give it.
 - The satellite starts at roll 0, and stays at the last picture's roll.
 - Reloading a target's window with another roll is refused while a picture depends on the old one.
-- A slower `turn` or a longer `settle` is also checked against the pictures that are still aboard,
-  so it may have to wait for them to arrive.
+- A new `turn` or `settle` is checked against the pictures still to be taken, and not those aboard.
+  It gets `past` while it would change a turn that's under way.
 - A connection that's silent for an hour is closed, and its draft is lost.

@@ -106,8 +106,8 @@ src/physics.stet defines the model second by second. Against that, it's proved t
 a commit stores, from the commit to the horizon:
 - The battery is never below its reserve, and storage is never overfull, at any second.
 - Every picture is on the ground by its due time, whichever contacts were removed or changed.
-- Every picture still to be taken is inside a window of its target, and there's time to turn between
-  any two in the plan.
+- Every picture still to be taken is inside a window of its target, with time to turn from the one
+  before.
 
 These are proved of each commit, against the plan before it (`State.commit` in src/state.stet):
 - All of the draft is saved, apart from windows that are over, or else nothing is.

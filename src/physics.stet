@@ -11,8 +11,10 @@ pub spec fn happening<T: Copy>(spans: [Span<T>], t: Int) -> T? {
   spans.first_where(span => covers(span, t))?.what
 }
 
+// A picture that has started needs no more time to turn.
 pub spec fn turn_begins(plan: Plan, i: Int) -> Int {
   picture = plan.pictures.get(i) else return 0
+  if picture.start < plan.opening.at { return picture.start }
   from = plan.pictures.get(i - 1)?.what.aim.roll else plan.retired_roll
   degrees = (picture.what.aim.roll - from).abs()
   picture.start - plan.satellite.settle - (60 * degrees).ceil_div(plan.satellite.turn)

@@ -56,10 +56,12 @@ pub fn Plan.roll_before(self, index: Size) -> Roll {
   if index == 0 { @retired_roll } else { @pictures[index - 1].what.aim.roll }
 }
 
-// The satellite turns as late as it can, and has settled just as the picture starts.
+// The satellite turns as late as it can, and has settled just as the picture starts. Once that has
+// started, its turn takes no time, since it may have been made with other figures.
 pub fn Plan.turn_start(self, index: Size) -> Int {
   claim result == physics.turn_begins(self, index)
 
   picture = @pictures[index]
+  if picture.start < @opening.at { return picture.start }
   picture.start - @satellite.turn_seconds(@roll_before(index), picture.what.aim.roll)
 }
