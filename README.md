@@ -117,6 +117,7 @@ These are proved of each commit, against the plan before it (`State.commit` in s
 - A window, a picture or the figures are only replaced or removed if they're as the draft first found
   them, or found them after an `UNDO`. A charge is only saved if nobody has committed one since it
   was given.
+- It gives a charge that's at most a minute old, or else the earlier plan's horizon hasn't passed.
 - Another seller's picture is never altered, or removed before it has arrived.
 - No picture is added, moved or removed once the turn for it has begun.
 

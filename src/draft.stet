@@ -176,6 +176,10 @@ pub fn Draft.proposal(self, committed: Plan, now: Second) -> Plan {
   claim if succeeds { result.opening.at == max(now, committed.opening.at) }
   claim if is_usual { result.has_own_names() }
   claim if succeeds { @is_saved_in(committed, result) }
+  claim if succeeds and result.is_charge_known and @reading is none {
+    @knows_the_charge(committed, now)
+  }
+
   claim if is_usual { @keeps_the_rest(committed, result) }
   claim if is_usual { @has_seen(committed, result.opening.at) }
   claim if is_usual { history.keeps_the_past(committed, result) }
@@ -226,6 +230,13 @@ pub spec fn Draft.is_saved_in(self, before: Plan, after: Plan) -> Bool {
           == max(reading.charge - reading.used_since(before, after), 0)
         and after.readings == reading.readings + 1
     }
+}
+
+pub spec fn Draft.knows_the_charge(self, before: Plan, now: Int) -> Bool {
+  match @reading {
+    some(reading) => now <= reading.at + 60
+    none => before.is_charge_known and now <= before.horizon()
+  }
 }
 
 // What the plan drained, and the most that any seconds past its horizon can have.

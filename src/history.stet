@@ -38,6 +38,7 @@ pub fn as_of(plan: Plan, now: Second) -> Plan {
   }
 
   claim if physics.is_flyable(plan) { physics.is_balanced(result.opening) }
+  claim result.is_charge_known == (plan.is_charge_known and now <= plan.horizon())
 
   // Nothing is added, and all that goes is windows that are over and pictures that have arrived.
   claim result.opening.at == max(now, plan.opening.at)

@@ -70,7 +70,7 @@ pub fn opening_stop(plan: Plan) -> Stop {
 
 // Fails with the first thing that's found wrong with the plan.
 pub fn check(plan: Plan) -> Forecast {
-  claim if succeeds { is_flyable(plan) }
+  claim if succeeds { is_flyable(plan) and plan.is_charge_known }
   claim if succeeds { result.is_of(plan) }
 
   layout.check(plan)

@@ -45,6 +45,9 @@ pub fn State.commit(edit self, proposed: Draft, now: Second) {
   claim if is_sound(old @plan) { is_sound(@plan) }
   claim if succeeds { @plan.opening.at == max(now, old @plan.opening.at) }
 
+  // The charge is never a guess. It was read in the last minute, or the plan projects it this far.
+  claim if succeeds { proposed.knows_the_charge(old @plan, now) }
+
   // A draft is saved whole or not at all.
   claim if succeeds { proposed.is_saved_in(old @plan, @plan) }
   claim if fails { identical(self, old self) }
