@@ -4,7 +4,14 @@
 - **What happens after the last supplied window?** The plan ends with its last sunlight or contact
   window, and nothing is projected past that. A picture near the end can use charge that the next
   night needs, and the next batch of windows is then refused until something is dropped. Loading
-  windows well past what's being sold avoids that.
+  windows well past what's being sold avoids that, but any seller can drop the later windows, and
+  then commit a picture that was refused for the battery. Should a plan have to end with some margin?
+- **What if the truth can't be flown?** A low `CHARGE` or a canceled contact is refused like any other
+  edit, so the plan keeps the old one, and others go on selling against it without a warning. If
+  pictures are the cause, only their own sellers can drop them. Should someone be able to overrule?
+- **What if the clock is behind the plan?** The plan waits at the time of its last commit. After a
+  commit with a clock that was far ahead, or a rehearsal in the real folder, today's windows get `OK`
+  and are ignored as over. The cure is a backup or a new folder. Should the server refuse to start?
 - **Who may remove a picture?** Only the person who sold it. Otherwise anyone could get around
   rule 3 by removing a colleague's picture first. Everyone may change windows and the satellite.
 - **Which picture goes down first?** The oldest. An urgent one doesn't jump the queue.
@@ -36,6 +43,9 @@
 - A window that's over is ignored, and one that has begun counts from now.
 - A picture leaves the plan once it has arrived, and its name is free again. Only its bytes stay in
   the totals, so the server is no record of past sales.
+- A draft notes a thing when it first edits it, and not when the seller looks at it. So an edit
+  replaces, without a conflict, whatever was committed before that.
+- `CHECK` doesn't mind how old a `CHARGE` is. Only `COMMIT` does.
 - A `CHARGE` gets `conflict charge` if someone else commits one after it was sent, even of the same
   amount. A commit that gives no charge doesn't conflict with it.
 - Once the clock passes the horizon the charge is unknown, and the next draft has to give it.

@@ -6,7 +6,8 @@ contacts that follow. A draft is committed only if the whole plan can still be f
 
 ## Running it
     stet build
-    TOKENS=ann:ann-0123456789abcdef tmp/main --listen 127.0.0.1:7000 --now 2027-03-01T09:00:00Z
+    TOKENS=ann:ann-0123456789abcdef tmp/main --listen 127.0.0.1:7000 \
+      --data rehearsal --now 2027-03-01T09:00:00Z
 
 `TOKENS` has a `name:token` pair for each seller, separated by commas. Use random tokens. There's no
 TLS, so listen on a network that you trust. The plan is saved in `--data DIR`, which is `data` by
@@ -140,9 +141,10 @@ Checked on every commit, and not proved: that the byte counts at the start of th
 pictures, that neither they nor the time go back, and that a turn that's under way keeps its start.
 
 Only tested, against a separate satellite that flies each second (src/model.tests): that a flyable
-plan is never refused, that placement finds the earliest time, that an arrival stays as quoted through
-its commit, that the rest of the plan's levels and arrivals stay the same as time passes, and that a
-charge committed after it was read is no more than the battery holds.
+plan is never refused, before or during its flight, that placement finds the earliest time, that an
+arrival stays as quoted through its commit, that the rest of the plan's turns, levels and arrivals
+stay the same as time passes, and that a charge committed after it was read is no more than the
+battery holds, if the committed plan was right about the time between.
 
 Only tested, against a plain ledger of drafts (src/ledger.tests): that each request makes the right
 edit and notes what was committed then, that a draft without a conflict is accepted, and what each
