@@ -460,6 +460,31 @@ test "whatever fails, a draft is saved whole or not at all, and a confirmed one 
   })
 }
 
+// ## A clock that's behind the plan
+
+// Starts the server again on the same folder, with its clock stopped at this time.
+fn restart_at(time: Str) { start(["--listen", "127.0.0.1:8090", "--now", time]) }
+
+test "after a commit dated tomorrow, today's work is refused, and not thrown away" {
+  with_server(() => {
+    tomorrow = "2027-03-02T09:00:00Z"
+    restart_at(tomorrow)
+    sign_in("ahead", "ann")
+    send_all("ahead", ["BEGIN", "SATELLITE {figures}", "CHARGE 100000", "COMMIT"])
+
+    restart_at(at("09:00:00"))
+    sign_in("ann", "ann")
+    sun = "SUN morning {between("09:00:00", "10:00:00")} 60"
+    for request in ["BEGIN", sun, "CHARGE 50000", "COMMIT"] {
+      expect send("ann", request) == "ERR clock {tomorrow}"
+    }
+
+    restart_at(tomorrow)
+    sign_in("later", "ann")
+    expect charge_shown("later") == 100_000
+  })
+}
+
 // ## Many drafts at once
 
 const desks = [("east", "ann"), ("west", "bob"), ("home", "ann")]  // connections and sellers
