@@ -1,7 +1,7 @@
 // These tests run the real main on a simulated network, disk and clock.
 import random
 import tasks
-import server/scenarios { close, power_loss, start, wait, write_bytes }
+import server/scenarios { close, move_clock, power_loss, start, wait, write_bytes }
 import ./ledger { Sheet, Thing, Things, Version }
 
 with scenarios
@@ -482,6 +482,49 @@ test "after a commit dated tomorrow, today's work is refused, and not thrown awa
     restart_at(tomorrow)
     sign_in("later", "ann")
     expect charge_shown("later") == 100_000
+  })
+}
+
+test "while the clock is behind, no request changes anything, and work goes on once it's right" {
+  lag = each(2m, 1h, 24h * 400)
+  with_windows(() => {
+    // The plan is dated by this commit, which begins just as its second does.
+    send_all("ann", ["BEGIN"])
+    wait(Moment.from_seconds(Clock.now().seconds() + 1) - Clock.now())
+    refusal = "ERR clock {units.time_text(Clock.now().seconds())}"
+    send_all("ann", ["COMMIT", "BEGIN"])
+    expect order("ann", "a", "oslo", 100).starts_with("OK ")
+    expect send("ann", "TIMELINE").starts_with("OK ")
+    send_all("bob", ["BEGIN", "DROP CONTACT first"])
+
+    move_clock(-lag)
+    sign_in("new", "bob")
+    var requests: List<Text> = ["BEGIN", "CHECK", "COMMIT", "SATELLITE", "TIMELINE", "FETCH 1000"]
+    requests.append(["DROP PICTURE a", "UNDO PICTURE a", "UNDO SATELLITE"])
+    for thing in Thing.all {
+      requests.push(ledger.Action.put(thing, Version { seller: "ann", number: 1 }).request())
+    }
+
+    for request in requests {
+      for connection in ["ann", "new"] {
+        expect (request, send(connection, request)) == (request, refusal)
+      }
+    }
+
+    expect send("ann", "CHARGE -1") == "ERR bad joules"
+    expect send("ann", "SATELITE") == "ERR unknown"
+    expect send("bob", "ROLLBACK") == "OK"
+    expect send("bob", "ROLLBACK") == "ERR no-draft"
+
+    move_clock(lag)
+    expect send("new", "COMMIT") == "ERR no-draft"
+    expect pictures_left("ann") == ["a"]
+    expect pictures_shown("bob") == []
+    send_all("ann", ["COMMIT"])
+    expect pictures_shown("bob") == ["a"]
+    shown = send("bob", "SATELLITE\nTIMELINE\nFETCH 1000")
+    first = ledger.first_things()
+    expect Thing.all.filter(it => not ledger.shows(shown.lines(), it, first.get(it))) == []
   })
 }
 

@@ -45,6 +45,10 @@ pub fn State.commit(edit self, proposed: Draft, now: Second) {
   claim if is_sound(old @plan) { is_sound(@plan) }
   claim if succeeds { @plan.opening.at == max(now, old @plan.opening.at) }
 
+  // What's saved is dated within a minute of the clock. So a charge isn't taken for a later one,
+  // and no window with more than a minute to run is left out as over.
+  claim if succeeds { now <= @plan.opening.at <= now + 60 }
+
   // The charge is never a guess. It was read in the last minute, or the plan projects it this far.
   claim if succeeds { proposed.knows_the_charge(old @plan, now) }
 
