@@ -9,9 +9,6 @@
 - **What if the truth can't be flown?** A low `CHARGE` or a canceled contact is refused like any other
   edit, so the plan keeps the old one, and others go on selling against it without a warning. If
   pictures are the cause, only their own sellers can drop them. Should someone be able to overrule?
-- **What if the clock is behind the plan?** The plan waits at the time of its last commit. After a
-  commit with a clock that was far ahead, or a rehearsal in the real folder, today's windows get `OK`
-  and are ignored as over. The cure is a backup or a new folder. Should the server refuse to start?
 - **Who may remove a picture?** Only the person who sold it. Otherwise anyone could get around
   rule 3 by removing a colleague's picture first. Everyone may change windows and the satellite.
 - **Which picture goes down first?** The oldest. An urgent one doesn't jump the queue.
@@ -31,6 +28,7 @@
 6. Nobody sees my draft until I commit it. It's then saved whole or not at all, and it never undoes
    what someone else has committed.
 7. A picture can't be added, moved or removed once the turn for it has begun.
+8. Nothing is saved while the clock is more than a minute behind the plan.
 
 ## Other rules that a user would notice
 - A new picture's turn begins at least ten minutes after it's placed, which leaves time to commit.
@@ -53,4 +51,7 @@
 - Reloading a target's window with another roll is refused while a picture depends on the old one.
 - A new `turn` or `settle` is checked against the pictures still to be taken, and not those aboard.
   It gets `past` while it would change a turn that's under way.
+- With the clock up to a minute behind, the plan waits at the time of its last commit, and a new
+  commit is dated then too. So such commits can't walk the plan back.
+- `ERR clock` comes before any other refusal of a well-formed request, and leaves a cursor open.
 - A connection that's silent for an hour is closed, and its draft is lost.

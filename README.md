@@ -82,6 +82,7 @@ each reply before you commit. After `ERR down` or no reply, the commit may or ma
 | `no-fit reason` | A picture has no `window`, has no free time to `turn`, or meets a fault at every free time. The first one's is given. |
 | `conflict name` | Someone committed a change to the same thing. `UNDO` yours and look again. For a charge, send a new `CHARGE`. |
 | `past picture`, `not-yours picture` | It has begun, or someone else sold it. |
+| `clock time` | The clock is over a minute behind the last commit, which was at that time. Only `LOGIN` and `ROLLBACK` work. |
 | `timeout` | The search took 10 s. Narrow it with `not-before` and `due`. |
 | `full` | A plan holds 10,000 pictures, and 10,000 windows of each kind. |
 | `unknown`, `bad field`, `missing name`, `exists name`, `no-draft`, `in-draft`, `no-cursor` | The request is mistaken. |
@@ -91,6 +92,16 @@ A timeline row is `time event name`, and then `key=value` fields that end with t
 time. The events are `now`, `sun`, `sun-end`, `contact`, `contact-end`, `target`, `turn`, `picture`,
 `picture-end`, `arrival` and `horizon`. A `picture` row says when it `arrives`. The horizon is the end
 of the last sunlight or contact window, and a row after it has no levels.
+
+### After `ERR clock`
+If the clock is wrong now, set it right, or start the server without the wrong `--now`. While the
+server runs, connections and drafts stay open, and work goes on as soon as the clock is right.
+
+If it was the commit that had the wrong clock, the plan has moved on to that time, and can't go back.
+If that's soon, wait for it. Otherwise stop the server, move the data folder aside, and either restore
+a backup from before that commit, or start on a new folder and load the figures, charge, windows and
+pictures again. To see what's left in the old folder, run a server on it with `--now` at the time in
+the error, and send `SATELLITE` and `TIMELINE`. Whatever was over by that time is only in a backup.
 
 ## How the satellite is modeled
 - Each second, the battery gains the sunlight's watts until it's full. It loses `idle`, and also

@@ -8,6 +8,9 @@ import ./spans { Span }
 import ./steady
 import ./units { Second }
 
+// The clock may be this many seconds behind the last commit, as after a small correction.
+const max_clock_lag = 60
+
 spec fn agree_after<T: Equal>(before: [Span<T>], after: [Span<T>], now: Int) -> Bool {
   every span: Span<T> {
     if span.end > now { after.has(span) == before.has(span) }
@@ -27,6 +30,14 @@ pub spec fn keeps_the_past(plan: Plan, later: Plan) -> Bool {
     and every i, picture in later.pictures {
       turn_begins(later, i) >= now or plan.pictures.has(picture)
     }
+}
+
+// A plan can't go back in time, so with a clock that's far behind it, today's windows would count
+// as over.
+pub fn check_clock(committed: Plan, now: Second) {
+  claim fails == (now < committed.opening.at - 60)
+
+  if committed.opening.at - now > max_clock_lag { fail Refusal.clock(committed.opening.at) }
 }
 
 // Returns what's left of a committed plan at this time. If the clock has been set back, the plan

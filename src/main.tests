@@ -485,12 +485,35 @@ test "after a commit dated tomorrow, today's work is refused, and not thrown awa
   })
 }
 
+test "the clock may be a minute behind the last commit, and no more" {
+  with_server(is_clock_stopped: true, () => {
+    sign_in("first", "ann")
+    send_all("first", ["BEGIN", "SATELLITE {figures}", "CHARGE 40000"])
+    send_all("first", ["SUN s1 {between("09:00:00", "10:00:00")} 11", "COMMIT"])
+
+    // The second round shows that a commit at 08:59:00 doesn't let the clock go further back.
+    for round in 0..2 {
+      restart_at(at("08:58:59"))
+      sign_in("early {round}", "ann")
+      for request in ["BEGIN", "CHECK", "SATELLITE", "TIMELINE"] {
+        expect send("early {round}", request) == "ERR clock {at("09:00:00")}"
+      }
+
+      restart_at(at("08:59:00"))
+      sign_in("close {round}", "ann")
+      send_all("close {round}", ["BEGIN", "COMMIT"])
+      expect send("close {round}", "TIMELINE\nFETCH 1")
+        == "OK 4\nOK 1 3\n{at("09:00:00")} now - charge=40000 captured=0 delivered=0 aboard=0"
+    }
+  })
+}
+
 test "while the clock is behind, no request changes anything, and work goes on once it's right" {
   lag = each(2m, 1h, 24h * 400)
   with_windows(() => {
-    // The plan is dated by this commit, which begins just as its second does.
+    // The plan is dated by this commit, which is made early in its second.
     send_all("ann", ["BEGIN"])
-    wait(Moment.from_seconds(Clock.now().seconds() + 1) - Clock.now())
+    wait(Moment.from_seconds(Clock.now().seconds() + 1) - Clock.now() + 100ms)
     refusal = "ERR clock {units.time_text(Clock.now().seconds())}"
     send_all("ann", ["COMMIT", "BEGIN"])
     expect order("ann", "a", "oslo", 100).starts_with("OK ")

@@ -1,5 +1,5 @@
 // Why a request was refused. The client gets "ERR" and this text.
-import ./units { Name }
+import ./units { Name, Second }
 
 pub type Refusal =
   | unknown          // There's no such command, or it has the wrong number of arguments.
@@ -15,6 +15,7 @@ pub type Refusal =
   | timeout          // The search for a time to take a picture took too long.
   | conflict(Name)   // This has changed in the committed plan since the draft touched it.
   | full             // The plan or the draft holds as much as it may.
+  | clock(Second)    // The clock is too far behind the last commit, which was at this time.
 
 pub Refusal is Shown {
   fn text(self) -> Text {
@@ -32,6 +33,7 @@ pub Refusal is Shown {
       :timeout => "timeout"
       :conflict(name) => "conflict {name}"
       :full => "full"
+      :clock(at) => "clock {units.time_text(at)}"
     }
   }
 }

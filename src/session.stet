@@ -6,6 +6,7 @@ import server/rules
 import server/saved_state
 import ./clock { PlanClock }
 import ./draft { Draft }
+import ./history
 import ./placement { Order, Placed }
 import ./plan { Plan }
 import ./projection
@@ -34,6 +35,7 @@ pub fn Session.respond(edit self, request: Request) -> Text
 
   saved = database.state()
   now = @clock.second_at(Clock.now())
+  if request is not :rollback { history.check_clock(saved.plan, now) }
   match request {
     :begin => {
       if @draft is not none { fail Refusal.in_draft }
