@@ -47,6 +47,8 @@
 - A `CHARGE` gets `conflict charge` if someone else commits one after it was sent, even of the same
   amount. A commit that gives no charge doesn't conflict with it.
 - Once the clock passes the horizon the charge is unknown, and the next draft has to give it.
+- `margin` is 0 at first, and in data that was saved without one. Left out of `SATELLITE`, it stays as
+  the draft has it, or else as committed. Like `reserve`, it's `bad` if it's more than `battery`.
 - The satellite starts at roll 0, and stays at the last picture's roll.
 - Reloading a target's window with another roll is refused while a picture depends on the old one.
 - A new `turn` or `settle` is checked against the pictures still to be taken, and not those aboard.

@@ -62,7 +62,7 @@ These edit the open draft:
 
 | Request | What it does |
 |-|-|
-| `SATELLITE name=value …` | Sets all nine figures, as above. `turn` is in degrees a minute. |
+| `SATELLITE name=value …` | Sets all nine figures, as above, and `margin` if it's given. `turn` is in degrees a minute. |
 | `CHARGE joules` | Says what the battery holds now. What it uses before the commit is taken off. |
 | `SUN name from to watts` | Adds a window, or replaces the one of that name. So do the next two. |
 | `CONTACT name from to bytes-per-second` | |

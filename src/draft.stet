@@ -16,8 +16,11 @@ const max_reading_age = 60
 
 pub type Kind = sun | contact | target | picture
 
+// What SATELLITE gives. With `keeps_margin`, the margin was left out, and stays as it is.
+pub data Figures { satellite: Satellite, keeps_margin: Bool = false }
+
 pub type Edit =
-  | satellite(Satellite)
+  | satellite(Figures)
   | charge(Joules)
   | sun(Span<Watts>)
   | contact(Span<ByteRate>)
@@ -95,7 +98,14 @@ pub fn Draft.apply(edit self, committed: Plan, change: Edit, now: Second) {
   claim if (old @refit) is some(earlier) and @refit is some(made) { made.before == earlier.before }
 
   match change {
-    :satellite(after) => @refit = Refit { before: @refit?.before else committed.satellite, after }
+    :satellite(given) => {
+      var after = given.satellite
+      if given.keeps_margin {
+        after.margin = @refit?.after.margin else committed.satellite.margin
+      }
+
+      @refit = Refit { before: @refit?.before else committed.satellite, after }
+    }
     :charge(charge) => @reading = Reading {
       charge,
       at: now,

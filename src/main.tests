@@ -75,7 +75,7 @@ test "a draft is private until it's committed, and then survives a power failure
     expect send("ann", "SATELLITE {figures}") == "ERR no-draft"
     send_all("ann", ["BEGIN", "SATELLITE {figures}"])
     expect send("ann", "BEGIN") == "ERR in-draft"
-    expect send("ann", "SATELLITE") == "OK {figures}"
+    expect send("ann", "SATELLITE") == "OK {figures} margin=0"
     expect send("bob", "SATELLITE").starts_with("OK battery=0 ")
 
     expect send("ann", "COMMIT") == "ERR no-charge"
@@ -83,7 +83,7 @@ test "a draft is private until it's committed, and then survives a power failure
     power_loss()
     start([])
     sign_in("later", "bob")
-    expect send("later", "SATELLITE") == "OK {figures}"
+    expect send("later", "SATELLITE") == "OK {figures} margin=0"
   })
 }
 
@@ -133,11 +133,11 @@ test "correcting a draft's figures doesn't undo a reserve that someone has raise
     send_all("bob", ["BEGIN", "SATELLITE {raised}", "COMMIT"])
     send_all("ann", ["SATELLITE {figures.replace("idle=10", "idle=12")}"])
     expect send("ann", "COMMIT") == "ERR conflict satellite"
-    expect send("bob", "SATELLITE") == "OK {raised}"
+    expect send("bob", "SATELLITE") == "OK {raised} margin=0"
 
     send_all("ann", ["UNDO SATELLITE"])
     expect send("ann", "UNDO SATELLITE") == "ERR missing satellite"
-    expect send("ann", "SATELLITE") == "OK {raised}"
+    expect send("ann", "SATELLITE") == "OK {raised} margin=0"
     send_all("ann", ["SATELLITE {raised.replace("idle=10", "idle=12")}", "COMMIT"])
   })
 }
@@ -457,6 +457,54 @@ test "whatever fails, a draft is saved whole or not at all, and a confirmed one 
     sign_in("reader", "bob")
     shown = pictures_shown("reader")
     expect shown == ["a", "b"] or (shown == ["old"] and reply != "OK")
+  })
+}
+
+// ## The margin
+
+const lean_figures = "battery=100000 reserve=20000 storage=1000 idle=10 camera=100 wheels=0 "
+  + "radio=0 turn=60 settle=0"
+
+// Commits a plan that ends at 10:00:00 with 43,600 J, and needs 41,000.
+fn with_lean_day(scenario: fn()) {
+  with_server(is_clock_stopped: true, () => {
+    for seller in ["ann", "bob"] { sign_in(seller, seller) }
+    send_all("ann", [
+      "BEGIN",
+      "SATELLITE {lean_figures} margin=21000",
+      "CHARGE 40000",
+      "SUN s1 {between("09:00:00", "10:00:00")} 11",
+      "TARGET v {between("09:30:00", "09:32:00")} x 0",
+      "CONTACT c {between("09:50:00", "09:55:00")} 10",
+      "COMMIT",
+    ])
+    scenario()
+  })
+}
+
+test "a margin that's left out stays as the draft has it, or else as committed" {
+  with_lean_day(() => {
+    send_all("ann", ["BEGIN"])
+    expect send("ann", "SATELLITE {lean_figures} margin=-1") == "ERR bad margin"
+    send_all("ann", ["SATELLITE {lean_figures} margin=23600", "SATELLITE {lean_figures}", "COMMIT"])
+
+    roomier = lean_figures.replace("storage=1000", "storage=2000")
+    send_all("bob", ["BEGIN", "SATELLITE {roomier}", "COMMIT"])
+    expect send("ann", "SATELLITE") == "OK {roomier} margin=23600"
+
+    send_all("bob", ["BEGIN", "SATELLITE {roomier} margin=0", "SATELLITE {roomier}"])
+    expect send("bob", "SATELLITE") == "OK {roomier} margin=0"
+  })
+}
+
+test "the margin conflicts and is undone along with the other figures" {
+  with_lean_day(() => {
+    send_all("ann", ["BEGIN", "SATELLITE {lean_figures} margin=5"])
+    send_all("bob", ["BEGIN", "SATELLITE {lean_figures} margin=22000", "COMMIT"])
+    send_all("ann", ["SATELLITE {lean_figures}"])
+    expect send("ann", "COMMIT") == "ERR conflict satellite"
+    send_all("ann", ["UNDO SATELLITE", "SATELLITE {lean_figures}", "COMMIT"])
+    expect send("bob", "SATELLITE") == "OK {lean_figures} margin=22000"
   })
 }
 

@@ -1,7 +1,7 @@
 // A slow, plain satellite that flies a plan one second at a time, and the tests that compare the
 // planner with it. It's written from README.md's rules, and calls none of the planner's code.
 import random
-import ./draft { Draft, Edit }
+import ./draft { Draft, Edit, Figures }
 import ./fault { Fault }
 import ./history
 import ./placement { Order }
@@ -302,7 +302,7 @@ fn random_edit(edit rng: random.Rng) -> Edit {
     0 => :sun(span("s{rng.below(9)}", start, end, rng.below(9)))
     1 => :contact(span("c{rng.below(9)}", start, end, 1 + rng.below(9)))
     2 => :target(random_view(edit rng, "v{rng.below(9)}"))
-    3 => :satellite(random_satellite(edit rng))
+    3 => :satellite(Figures { satellite: random_satellite(edit rng) })
     4 => :drop(:sun, "s{rng.below(9)}")
     5 | 6 => :drop(:contact, "c{rng.below(9)}")
     7 => :drop(:target, "v{rng.below(9)}")
@@ -311,7 +311,7 @@ fn random_edit(edit rng: random.Rng) -> Edit {
 }
 
 fn draft_sky(sky: Plan, charge: Joules, committed: Plan, now: Second) -> Draft {
-  var edits: List<Edit> = [:satellite(sky.satellite), :charge(charge)]
+  var edits: List<Edit> = [:satellite(Figures { satellite: sky.satellite }), :charge(charge)]
   for window in sky.sunlight { edits.push(:sun(window)) }
   for window in sky.contacts { edits.push(:contact(window)) }
   for window in sky.views { edits.push(:target(window)) }

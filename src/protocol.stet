@@ -1,5 +1,5 @@
 // Reads a line as a request. README.md describes the protocol.
-import ./draft { Edit, Kind }
+import ./draft { Edit, Figures, Kind }
 import ./placement { Order, PictureSeconds }
 import ./plan { Aim }
 import ./refusal { Refusal }
@@ -104,16 +104,17 @@ fn number(word: Str, field: Str) -> Int { word.to_int() else fail bad(field) }
 
 // ## The satellite's figures
 
-const figure_count = 9
+const required_figures = 9
 
-// Each figure has to be given once, as `name=value`, in any order.
-fn parse_satellite(words: [Str]) -> Satellite {
-  if words.size > figure_count { fail Refusal.unknown }
+// Each figure has to be given once, as `name=value`, in any order. The margin may be left out.
+fn parse_satellite(words: [Str]) -> Figures {
+  has_margin = words.any(word => word.starts_with("margin="))
+  if words.size > required_figures + if has_margin { 1 } else { 0 } { fail Refusal.unknown }
   battery = Joules.of(figure(words, "battery")) else fail bad("battery")
   reserve = Joules.of(figure(words, "reserve")) else fail bad("reserve")
   if reserve > battery { fail bad("reserve") }
 
-  Satellite {
+  var satellite = Satellite {
     battery,
     reserve,
     storage: ByteCount.of(figure(words, "storage")) else fail bad("storage"),
@@ -124,6 +125,13 @@ fn parse_satellite(words: [Str]) -> Satellite {
     turn: DegreesPerMinute.of(figure(words, "turn")) else fail bad("turn"),
     settle: SettleSeconds.of(figure(words, "settle")) else fail bad("settle"),
   }
+
+  if has_margin {
+    satellite.margin = Joules.of(figure(words, "margin")) else fail bad("margin")
+    if satellite.margin > battery { fail bad("margin") }
+  }
+
+  Figures { satellite, keeps_margin: not has_margin }
 }
 
 fn figure(words: [Str], name: Str) -> Int {
@@ -138,7 +146,8 @@ fn watts_figure(words: [Str], name: Str) -> Watts {
 
 // Writes the figures as SATELLITE takes them.
 pub fn satellite_text(figures: Satellite) -> Text {
-  Satellite { battery, reserve, storage, idle, camera, wheels, radio, turn, settle } = figures
+  Satellite { battery, reserve, storage, idle, camera, wheels, radio, turn, settle, margin } =
+    figures
   "battery={battery} reserve={reserve} storage={storage} idle={idle} camera={camera} "
-    + "wheels={wheels} radio={radio} turn={turn} settle={settle}"
+    + "wheels={wheels} radio={radio} turn={turn} settle={settle} margin={margin}"
 }

@@ -1,13 +1,31 @@
 const figures = "battery=9 reserve=1 storage=2 idle=3 camera=4 wheels=5 radio=6 turn=7 settle=8"
 
 test "the satellite's figures read back as they're written" (given: Satellite) {
-  expect parse("SATELLITE {satellite_text(given)}") == :change(:satellite(given))
+  line = "SATELLITE {satellite_text(given)}"
+  if given.margin > given.battery {
+    expect parse(line) fails :bad("margin")
+  } else {
+    expect parse(line) == :change(:satellite(Figures { satellite: given }))
+  }
+}
+
+test "the margin takes the same values as the reserve" {
+  value = each("-1", "0", "9", "10", "1000000000001", "1.5", "")
+  is_allowed = value is "0" | "9"
+  for (name, line) in [
+    ("reserve", "SATELLITE {figures.replace("reserve=1", "reserve={value}")}"),
+    ("margin", "SATELLITE margin={value} {figures}"),
+  ] {
+    if is_allowed { _ = parse(line) } else { expect parse(line) fails :bad(name) }
+  }
 }
 
 expect parse("SATELLITE {figures.replace("reserve=1", "reserve=10")}") fails :bad("reserve")
 expect parse("SATELLITE {figures.replace("turn=7", "turn=0")}") fails :bad("turn")
 expect parse("SATELLITE {figures.replace("radio=6", "idle=6")}") fails :bad("radio")
 expect parse("SATELLITE {figures} idle=1") fails :unknown
+expect parse("SATELLITE {figures} margin=1 margin=1") fails :unknown
+expect parse("SATELLITE {figures.replace("settle=8", "margin=8")}") fails :bad("settle")
 expect parse("") fails :unknown
 
 test "a time reads back as it's written" (at: Second) {

@@ -14,6 +14,7 @@ pub data Satellite {
   radio: Watts,   // drawn for the whole of a contact
   turn: DegreesPerMinute,
   settle: SettleSeconds,  // added to every turn, for the shaking to stop
+  margin: Joules = 0,     // what a plan has to end with above the reserve, for the night after it
 } where reserve <= battery
 
 pub fn Satellite.turn_seconds(self, from: Roll, to: Roll) -> Int {
