@@ -508,6 +508,38 @@ test "the margin conflicts and is undone along with the other figures" {
   })
 }
 
+// The last build without a margin saved this: the lean day, with a picture of 27 s.
+const old_folder = embed "../test/before-margin/"
+
+test "a folder that was saved without a margin opens with the same timeline, and a margin of 0" {
+  paths = old_folder.map(((name, _)) => "data/{name}")
+  files = List.filled_by(paths.size, i => (paths[i][..], old_folder[i].1))
+  scenarios.run(main, autostart: false, files: files, () => {
+    start(["--listen", "127.0.0.1:8090", "--now", at("09:00:00"), "TOKENS=ann:{token("ann")}"])
+    sign_in("ann", "ann")
+    expect send("ann", "SATELLITE") == "OK {lean_figures} margin=0"
+    expect send("ann", "TIMELINE") == "OK 10"
+    expect send("ann", "FETCH 10").replace("2027-03-01T", "") == """
+      OK 10 0
+      09:00:00Z now - charge=40000 captured=0 delivered=0 aboard=0
+      09:00:00Z sun s1 from=09:00:00Z to=10:00:00Z watts=11 charge=40000 captured=0 delivered=0 aboard=0
+      09:30:00Z target v from=09:30:00Z to=09:32:00Z target=x roll=0 charge=41800 captured=0 delivered=0 aboard=0
+      09:30:00Z picture p from=09:30:00Z to=09:30:27Z target=x seller=ann bytes=100 due=10:00:00Z arrives=09:50:10Z charge=41800 captured=0 delivered=0 aboard=0
+      09:30:27Z picture-end p charge=39127 captured=100 delivered=0 aboard=100
+      09:50:00Z contact c from=09:50:00Z to=09:55:00Z rate=10 charge=40300 captured=100 delivered=0 aboard=100
+      09:50:10Z arrival p charge=40310 captured=100 delivered=100 aboard=0
+      09:55:00Z contact-end c charge=40600 captured=100 delivered=100 aboard=0
+      10:00:00Z sun-end s1 charge=40900 captured=100 delivered=100 aboard=0
+      10:00:00Z horizon - charge=40900 captured=100 delivered=100 aboard=0
+      """
+
+    send_all("ann", ["BEGIN", "SATELLITE {lean_figures} margin=20900", "COMMIT"])
+    start([])
+    sign_in("later", "ann")
+    expect send("later", "SATELLITE") == "OK {lean_figures} margin=20900"
+  })
+}
+
 // ## A clock that's behind the plan
 
 // Starts the server again on the same folder, with its clock stopped at this time.
