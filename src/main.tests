@@ -508,6 +508,72 @@ test "the margin conflicts and is undone along with the other figures" {
   })
 }
 
+// Asks for a picture in the lean day, which uses 100 J for each of its seconds.
+fn order_lean(connection: Str, name: Str, seconds: Int) -> Text {
+  send(connection, "PICTURE {name} x {seconds} 100 {at("10:00:00")}")
+}
+
+fn next_day() -> Text { "SUN s2 {between("10:35:00", "11:35:00")} 60" }
+
+test "a day can be sold down to its margin and no further, and the next day then loads" {
+  with_lean_day(() => {
+    send_all("ann", ["BEGIN"])
+    expect order_lean("ann", "p", 27) == "ERR no-fit margin {at("10:00:00")}"
+    expect order_lean("ann", "p", 26) == "OK {between("09:30:00", "09:50:10")}"
+    send_all("ann", ["COMMIT"])
+    expect send("ann", "TIMELINE\nFETCH 1000").contains(" horizon - charge=41000 ")
+
+    send_all("ann", ["BEGIN", next_day(), "COMMIT"])
+    rows = send("ann", "TIMELINE\nFETCH 1000")
+    expect rows.lines().any(row => row.contains(" sun s2 ") and row.contains(" charge=20000 "))
+  })
+}
+
+test "dropping the later sunlight doesn't let in a picture that the night can't spare" {
+  with_lean_day(() => {
+    send_all("ann", ["BEGIN", next_day(), "COMMIT", "BEGIN"])
+    expect order_lean("ann", "p", 27) == "ERR no-fit battery {at("10:34:51")}"
+    send_all("ann", ["DROP SUN s2"])
+    expect order_lean("ann", "p", 27) == "ERR no-fit margin {at("10:00:00")}"
+  })
+}
+
+test "two drafts that each leave the margin can't use it up together" {
+  are_together = each(false, true)
+  with_lean_day(() => {
+    for seller in ["ann", "bob"] { send_all(seller, ["BEGIN"]) }
+    expect order_lean("ann", "a", 14) == "OK {between("09:30:00", "09:50:10")}"
+    expect send("bob", "PICTURE b x 14 100 {at("10:00:00")} {at("09:31:00")}")
+      == "OK {between("09:31:00", "09:50:10")}"
+
+    short = "ERR margin {at("10:00:00")}"
+    if are_together {
+      expect commit_together() == [short, "OK"]
+    } else {
+      send_all("ann", ["COMMIT"])
+      for request in ["CHECK", "COMMIT", "TIMELINE"] { expect send("bob", request) == short }
+    }
+  })
+}
+
+test "a margin can't be raised above what the plan ends with" {
+  with_lean_day(() => {
+    send_all("ann", ["BEGIN", "SATELLITE {lean_figures} margin=23601"])
+    expect send("ann", "COMMIT") == "ERR margin {at("10:00:00")}"
+    send_all("ann", ["SATELLITE {lean_figures} margin=23600", "SATELLITE {lean_figures}", "COMMIT"])
+  })
+}
+
+test "before the horizon only the reserve applies, and its fault comes first" {
+  with_lean_day(() => {
+    send_all("ann", ["BEGIN", "CHARGE 19999"])
+    expect send("ann", "CHECK") == "ERR battery {at("09:00:00")}"
+    send_all("ann", ["CHARGE 37399"])
+    expect send("ann", "CHECK") == "ERR margin {at("10:00:00")}"
+    send_all("ann", ["CHARGE 37400", "CHECK"])
+  })
+}
+
 // The last build without a margin saved this: the lean day, with a picture of 27 s.
 const old_folder = embed "../test/before-margin/"
 
