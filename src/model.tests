@@ -29,7 +29,7 @@ data Flight {
   arrivals: Map<Name, Int> = Map(),
 }
 
-type Harm = battery | storage | late | turn | unseen
+type Harm = battery | storage | late | turn | unseen | margin
 
 fn covers<T>(window: Span<T>, now: Int) -> Bool { window.start <= now and now < window.end }
 
@@ -117,6 +117,7 @@ fn last_window_end(plan: Plan) -> Int {
 fn finish(take flight: Flight, plan: Plan) -> Flight {
   while flight.now < last_window_end(plan) { flight.fly_one_second(plan) }
   if plan.pictures.any(picture => not flight.arrivals.has(picture.name)) { fail Harm.late }
+  if flight.charge - plan.satellite.reserve < plan.satellite.margin { fail Harm.margin }
   flight
 }
 
@@ -156,6 +157,10 @@ fn random_sky(edit rng: random.Rng) -> Plan {
   plan.satellite.turn = 30 + rng.below(200)
   plan.satellite.settle = rng.below(3)
   plan.satellite.reserve = 200 + rng.below(600)
+  if rng.below(2) == 0 {
+    plan.satellite.margin = rng.below(craft.battery - plan.satellite.reserve)
+  }
+
   plan.sunlight = [span("dawn", 0, busy_from, 5)]
   for it in random_windows(edit rng, "s", 20) {
     plan.sunlight.push(span(it.name, it.start, it.end, it.what))
@@ -278,6 +283,7 @@ fn random_satellite(edit rng: random.Rng) -> Satellite {
   if rng.below(3) == 0 { figures.wheels = rng.below(20) }
   if rng.below(3) == 0 { figures.radio = rng.below(10) }
   if rng.below(3) == 0 { figures.settle = rng.below(6) }
+  if rng.below(3) == 0 { figures.margin = rng.below(500) }
   figures
 }
 
@@ -292,6 +298,7 @@ fn changed_figures(was: Satellite, now: Satellite) -> List<Text> {
     ("radio", was.radio != now.radio),
     ("turn", was.turn != now.turn),
     ("settle", was.settle != now.settle),
+    ("margin", was.margin != now.margin),
   ].filter_map(((name, has_changed)) => if has_changed { some("{name}") } else { none })
 }
 
@@ -411,7 +418,35 @@ test "whatever sellers commit while it flies, the satellite comes to no harm" {
   }
 
   expect arrived > 300 and commits_in_flight > 1_000 and new_charges > 300
-  expect refits.size == 9 and refits.all((_, count) => count > 20)
+  expect refits.size == 10 and refits.all((_, count) => count > 20)
+}
+
+// The night begins when the last window ends, wherever the sellers have left that.
+test "whatever is sold or dropped, the next day loads if its night uses no more than the margin" {
+  set_time_limit(120s)
+  var loaded = 0
+  for seed in 0..200 {
+    var rng = random.new(u64(seed))
+    var state = commit_sky(random_sky(edit rng)) catch _ { continue }
+    for i in 0..20 {
+      var open = random_draft(edit rng, state.plan, "p{i}")
+      if rng.below(4) == 0 and state.plan.sunlight.last() is some(last) {
+        open.apply(state.plan, :drop(:sun, last.name), 0) catch _ {}
+      }
+
+      state.commit(open, 0) catch _ { continue }
+      figures = state.plan.satellite
+      if figures.margin == 0 or figures.idle == 0 { continue }
+
+      dawn = last_window_end(state.plan) + figures.margin / figures.idle
+      var later = copy state, next_day = Draft.new("ann")
+      next_day.apply(later.plan, :sun(span("next", dawn, dawn + 100, 100)), 0)
+      later.commit(next_day, 0) catch refusal { panic("seed {seed}: {refusal}") }
+      loaded += 1
+    }
+  }
+
+  expect loaded > 500
 }
 
 // Says whether the satellite can go on with this plan from where it has got to.
@@ -502,6 +537,7 @@ test "wherever the committed plan ends, a new charge is never more than the batt
       known_until = busy_from + rng.below(150)
       state = commit_sky(Plan {
         ..sky,
+        satellite: Satellite { ..sky.satellite, margin: 0 },
         sunlight: cut_off(sky.sunlight, known_until),
         contacts: cut_off(sky.contacts, known_until),
       })

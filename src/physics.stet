@@ -96,6 +96,10 @@ pub spec fn keeps_reserve_until(plan: Plan, end: Int) -> Bool {
   every t in plan.opening.at..=end { charge_at(plan, t) >= plan.satellite.reserve }
 }
 
+pub spec fn ends_with_margin(plan: Plan) -> Bool {
+  charge_at(plan, plan.horizon()) >= plan.satellite.reserve + plan.satellite.margin
+}
+
 pub spec fn fits_storage_until(plan: Plan, end: Int) -> Bool {
   every t in plan.opening.at..=end {
     captured_at(plan, t) - delivered_at(plan, t) <= plan.satellite.storage
@@ -142,6 +146,7 @@ pub spec fn is_flyable(plan: Plan) -> Bool {
     and (plan.pictures.is_empty() or not has_arrived(plan, 0, plan.opening.at))
     and plan.opening.charge <= plan.satellite.battery
     and keeps_reserve_until(plan, plan.horizon())
+    and ends_with_margin(plan)
     and fits_storage_until(plan, plan.horizon())
     and first_are_on_time(plan, plan.pictures.size)
     and every window in plan.sunlight { window.end <= plan.horizon() }
