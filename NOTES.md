@@ -1,11 +1,6 @@
 # Notes
 
 ## Open questions about the spec
-- **What happens after the last supplied window?** The plan ends with its last sunlight or contact
-  window, and nothing is projected past that. A picture near the end can use charge that the next
-  night needs, and the next batch of windows is then refused until something is dropped. Loading
-  windows well past what's being sold avoids that, but any seller can drop the later windows, and
-  then commit a picture that was refused for the battery. Should a plan have to end with some margin?
 - **What if the truth can't be flown?** A low `CHARGE` or a canceled contact is refused like any other
   edit, so the plan keeps the old one, and others go on selling against it without a warning. If
   pictures are the cause, only their own sellers can drop them. Should someone be able to overrule?
@@ -29,6 +24,8 @@
    what someone else has committed.
 7. A picture can't be added, moved or removed once the turn for it has begun.
 8. Nothing is saved while the clock is more than a minute behind the plan.
+9. Every committed plan ends with at least its reserve plus its margin in the battery, whichever
+   windows were dropped.
 
 ## Other rules that a user would notice
 - A new picture's turn begins at least ten minutes after it's placed, which leaves time to commit.
@@ -49,6 +46,7 @@
 - Once the clock passes the horizon the charge is unknown, and the next draft has to give it.
 - `margin` is 0 at first, and in data that was saved without one. Left out of `SATELLITE`, it stays as
   the draft has it, or else as committed. Like `reserve`, it's `bad` if it's more than `battery`.
+- A plan with no sunlight or contact left ends at once, so it needs its margin then.
 - The satellite starts at roll 0, and stays at the last picture's roll.
 - Reloading a target's window with another roll is refused while a picture depends on the old one.
 - A new `turn` or `settle` is checked against the pictures still to be taken, and not those aboard.

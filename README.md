@@ -19,7 +19,7 @@ Connect with any line client, such as `nc 127.0.0.1 7000`. What you type is mark
     OK ann
     > BEGIN
     OK
-    > SATELLITE battery=400000 reserve=100000 storage=8000000000 idle=20 camera=150 wheels=30 radio=40 turn=60 settle=10
+    > SATELLITE battery=400000 reserve=100000 storage=8000000000 idle=20 camera=150 wheels=30 radio=40 turn=60 settle=10 margin=61200
     OK
     > CHARGE 300000
     OK
@@ -77,6 +77,7 @@ each reply before you commit. After `ERR down` or no reply, the commit may or ma
 | `ERR` | Why |
 |-|-|
 | `battery time`, `storage time`, `late picture` | The plan would go below the reserve, overfill storage, or miss a due time. |
+| `margin time` | The plan would end, at that time, with less than the reserve plus the margin. It has no other fault. |
 | `turn a b`, `unseen picture`, `overlap a b` | There's no time to turn, a picture has no window, or two contacts or sunlight windows overlap. |
 | `no-charge`, `overcharged`, `stale-charge` | The charge is unknown, is more than the battery holds, or was given over a minute before the commit. Send `CHARGE`. |
 | `no-fit reason` | A picture has no `window`, has no free time to `turn`, or meets a fault at every free time. The first one's is given. |
@@ -92,6 +93,13 @@ A timeline row is `time event name`, and then `key=value` fields that end with t
 time. The events are `now`, `sun`, `sun-end`, `contact`, `contact-end`, `target`, `turn`, `picture`,
 `picture-end`, `arrival` and `horizon`. A `picture` row says when it `arrives`. The horizon is the end
 of the last sunlight or contact window, and a row after it has no levels.
+
+### The night after the last window
+At the horizon, the battery has to hold the reserve plus `margin` joules. Before then, only the
+reserve applies. Nothing else past the horizon is checked, and the server doesn't guess at the night.
+So set `margin` to what the longest night uses, or the next day's windows may get `ERR battery` after
+this day is sold. It's 0 until you do. The example allows for 35 minutes at 20 W, and 8 minutes of
+radio at 40 W.
 
 ### After `ERR clock`
 If the clock is wrong now, set it right, or start the server without the wrong `--now`. While the
@@ -117,6 +125,7 @@ the error, and send `SATELLITE` and `TIMELINE`. Whatever was over by that time i
 src/physics.stet defines the model second by second. Against that, it's proved that in any plan that
 a commit stores, from the commit to the horizon:
 - The battery is never below its reserve, and storage is never overfull, at any second.
+- At the horizon, the battery holds at least the reserve plus the margin, whichever windows were dropped.
 - Every picture is on the ground by its due time, whichever contacts were removed or changed.
 - Every picture still to be taken is inside a window of its target, with time to turn from the one
   before.

@@ -10,6 +10,7 @@ pub type Fault =
   | battery(Second)      // The charge is below the reserve at this time.
   | storage(Second)      // More is aboard than storage holds at this time.
   | late(Name)           // This picture doesn't reach the ground by its due time.
+  | margin(Second)       // The plan ends at this time with less than the reserve plus the margin.
 
 pub Fault is Shown {
   fn text(self) -> Text {
@@ -22,6 +23,7 @@ pub Fault is Shown {
       :battery(at) => "battery {units.time_text(at)}"
       :storage(at) => "storage {units.time_text(at)}"
       :late(picture) => "late {picture}"
+      :margin(at) => "margin {units.time_text(at)}"
     }
   }
 }

@@ -212,6 +212,7 @@ test "a plan is accepted exactly when it can be flown, and projected as it's flo
     outcomes.add(harm)
     forecast = projection.check(plan) catch fault {
       expect (seed, fault, harm is none) == (seed, fault, false)
+      expect (seed, fault == :margin(last_window_end(plan))) == (seed, harm == :margin)
       continue
     }
 
@@ -509,7 +510,7 @@ test "a charge that's committed a little after it was read is never more than th
       if rng.below(20) == 0 { state.commit(Draft.new("bob"), flight.now) }
     }
 
-    state.commit(open, flight.now) catch Fault.battery(_) { continue }
+    state.commit(open, flight.now) catch Fault.battery(_) | Fault.margin(_) { continue }
     expect (seed, harm_in(flight, state.plan)) == (seed, none)
     expect state.plan.opening.charge <= flight.charge
     expect state.plan.opening.charge == found - (flight.drained - drained_before)
@@ -550,7 +551,7 @@ test "wherever the committed plan ends, a new charge is never more than the batt
     waited = rng.below(61)
     for _ in 0..waited { flight.fly_one_second(sky) }
 
-    state.commit(open, flight.now) catch Fault.battery(_) { continue }
+    state.commit(open, flight.now) catch Fault.battery(_) | Fault.margin(_) { continue }
     charge = state.plan.opening.charge
     expect (seed, charge <= flight.charge) == (seed, true)
 

@@ -48,6 +48,20 @@ test "a picture uses a later window if the first is taken" {
   expect start_of(plan, order("oslo")) fails NoFit.turn
 }
 
+test "a picture uses a later window if turning for the first would eat into the margin" {
+  var plan = Plan { ..with_pictures([]), sunlight: [span("day", 0, 700, 30)] }
+  plan.views.push(span("first", 800, 810, Aim { target: "oslo", roll: 1 }))
+  plan.views.push(span("second", 900, 910, Aim { target: "oslo", roll: 0 }))
+
+  // The plan ends with 300. The picture takes 100 of that, and its turn 15 or 10.
+  plan.satellite.reserve = 0
+  plan.satellite.margin = 190
+  expect start_of(plan, order("oslo")) == 900
+  plan.satellite.margin = 191
+  expect start_of(plan, order("oslo")) fails NoFit.fault(:margin(1_100))
+  expect start_of(plan, order("oslo", due: 1_004)) fails NoFit.fault(:late("new"))
+}
+
 test "an order that doesn't fit says why" {
   plan = with_pictures([])
   expect start_of(plan, order("nowhere")) fails NoFit.window

@@ -104,6 +104,7 @@ pub fn run(plan: Plan, from: Stop) -> List<Stop> {
   claim if succeeds and starts_safely {
     every stop in result { is_reached_safely(plan, stop) }
       and physics.keeps_reserve_until(plan, plan.horizon())
+      and physics.ends_with_margin(plan)
       and physics.fits_storage_until(plan, plan.horizon())
       and physics.first_are_on_time(plan, plan.pictures.size)
   }
@@ -123,6 +124,12 @@ pub fn run(plan: Plan, from: Stop) -> List<Stop> {
   }
 
   if plan.pictures.get(stop.arrived) is some(stranded) { fail Fault.late(stranded.name) }
+
+  // This comes last, since it's only named if there's no other fault.
+  if stop.level.charge < plan.satellite.reserve + plan.satellite.margin {
+    fail Fault.margin(plan.horizon())
+  }
+
   stops
 }
 

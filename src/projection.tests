@@ -34,6 +34,22 @@ test "the opening charge has to be known, and between the reserve and a full bat
   expect check(plan) fails :no_charge
 }
 
+test "a plan with no windows ends at once, and needs its margin then" {
+  var plan = empty_plan()
+  plan.satellite.margin = 800
+  _ = check(plan)
+  plan.satellite.margin = 801
+  expect check(plan) fails :margin(0)
+}
+
+test "a contact after the last sunlight moves the horizon, where the margin is needed" {
+  var plan = Plan { ..empty_plan(), sunlight: [span("day", 0, 100, 11)] }
+  plan.satellite.margin = 800
+  _ = check(plan)
+  plan.contacts = [span("pass", 100, 101, 1)]
+  expect check(plan) fails :margin(101)
+}
+
 // The link sends 2 bytes a second from 500 to 600.
 fn with_pictures(pictures: List<Span<Picture>>) -> Plan {
   Plan { ..sunny_plan(), contacts: [span("pass", 500, 600, 2)], pictures }
