@@ -9,6 +9,7 @@ from concurrent.futures import ThreadPoolExecutor
 ORBITS = 10_000
 ORBIT_SECONDS = 5_700
 TOKEN = "0123456789abcdef"
+FIGURES = "battery=400000 reserve=100000 storage=64000000000 idle=20 camera=150 wheels=30 radio=40 turn=60 settle=10"
 PORT = int(os.environ["PORT"])
 
 
@@ -51,10 +52,7 @@ class Client:
 def load_windows():
     client = Client()
     client.expect("BEGIN")
-    client.expect(
-        "SATELLITE battery=400000 reserve=100000 storage=64000000000 "
-        "idle=20 camera=150 wheels=30 radio=40 turn=60 settle=10"
-    )
+    client.expect(f"SATELLITE {FIGURES} margin=58000")
     client.expect("CHARGE 400000")
     for i in range(ORBITS):
         client.expect(f"SUN s{i} {at(i)} {at(i, 3600)} 80")
@@ -91,6 +89,19 @@ def search_hopelessly(pool):
     slow.expect("CHECK")
 
 
+def ask_for_more_margin():
+    # The last orbit leaves the sun full, and uses 32,000 J by the end of its contact.
+    client, horizon = Client(), at(ORBITS - 1, 4400)
+    client.expect("BEGIN")
+    client.expect(f"SATELLITE {FIGURES} margin=268001")
+    client.expect("COMMIT", f"ERR margin {horizon}")
+    client.expect(f"SATELLITE {FIGURES} margin=268000")
+    client.expect("CHECK")
+    client.expect(f"TARGET dusk {at(ORBITS - 1, 3600)} {at(ORBITS - 1, 3900)} dusk 0")
+    client.expect("DROP TARGET v0")
+    client.expect(f"PICTURE last dusk 20 1 {horizon}", f"ERR no-fit margin {horizon}")
+
+
 server = start()
 try:
     load_windows()
@@ -98,6 +109,7 @@ try:
         list(pool.map(sell, range(10)))
         search_hopelessly(pool)
 
+    ask_for_more_margin()
     rows = Client().timeline()
     assert len(rows) == 2 + 5 * ORBITS + 4 * 200
     assert rows[-1].endswith("captured=400000000000 delivered=400000000000 aboard=0\n")
