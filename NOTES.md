@@ -1,18 +1,5 @@
 # Notes
 
-## Open questions about the spec
-- **What if the truth can't be flown?** A low `CHARGE` or a canceled contact is refused like any other
-  edit, so the plan keeps the old one, and others go on selling against it without a warning. If
-  pictures are the cause, only their own sellers can drop them. Should someone be able to overrule?
-- **Who may remove a picture?** Only the person who sold it. Otherwise anyone could get around
-  rule 3 by removing a colleague's picture first. Everyone may change windows and the satellite.
-- **Which picture goes down first?** The oldest. An urgent one doesn't jump the queue.
-- **What is a `CHARGE` worth by the time it's committed?** What the plan drained meanwhile is taken
-  off, and what the sun gave isn't added, so it errs low. Time past the committed plan's horizon, as
-  for the very first reading, counts as dark with the radio on. But inside the horizon, a draft's own
-  windows and figures only count from its commit. If they show that the committed plan is wrong about
-  that very minute, the charge can be high by the difference.
-
 ## Rules that must always hold
 1. The committed plan never drains the battery below its reserve, at any moment.
 2. The committed plan never overfills storage, at any moment.
@@ -28,6 +15,12 @@
    windows were dropped.
 
 ## Other rules that a user would notice
+- Nobody can overrule. A plan that breaks a rule is never committed, even if its charge or lost contact
+  is the truth. Everyone goes on seeing the plan as it was.
+- Only its seller removes a picture. Everyone may change windows and the satellite.
+- The oldest picture is sent first. An urgent one doesn't jump the queue.
+- A `CHARGE` loses what the committed plan drained before its commit, and can be high if that plan was
+  wrong about that minute. README.md has the details.
 - A new picture's turn begins at least ten minutes after it's placed, which leaves time to commit.
 - A draft holds no time for its seller. If someone else commits first and the two don't fit, the
   commit is refused. The picture isn't moved, since its time may have been quoted.

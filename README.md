@@ -62,8 +62,8 @@ These edit the open draft:
 
 | Request | What it does |
 |-|-|
-| `SATELLITE name=value …` | Sets all nine figures, as above, and `margin` if it's given. `turn` is in degrees a minute. |
-| `CHARGE joules` | Says what the battery holds now. What it uses before the commit is taken off. |
+| `SATELLITE name=value …` | Sets the figures, as above. Only `margin` may be left out, and then stays as it is. `turn` is in degrees a minute. |
+| `CHARGE joules` | Says what the battery holds now. What the committed plan drains before the commit is taken off. |
 | `SUN name from to watts` | Adds a window, or replaces the one of that name. So do the next two. |
 | `CONTACT name from to bytes-per-second` | |
 | `TARGET name from to target roll` | `roll` is how far to lean, from -90 to 90. |
@@ -120,6 +120,10 @@ the error, and send `SATELLITE` and `TIMELINE`. Whatever was over by that time i
   each byte as it's sent, and pause while the camera runs.
 - A new picture gets the earliest second that breaks no rule, in the first window that has one. No
   other picture is moved.
+- A `CHARGE` loses what the committed plan drained between the reading and its commit, at most a minute
+  later by the server's clock. What the sun gave isn't added, and time past the horizon counts as dark
+  with the radio on. A draft's own windows and figures only count from its commit. So if the committed
+  plan was wrong about that minute, the saved charge can be high by the difference.
 
 ## What's proved, and what isn't
 src/physics.stet defines the model second by second. Against that, it's proved that in any plan that
@@ -139,6 +143,7 @@ These are proved of each commit, against the plan before it (`State.commit` in s
   them, or found them after an `UNDO`. A charge is only saved if nobody has committed one since it
   was given.
 - It gives a charge that's at most a minute old, or else the earlier plan's horizon hasn't passed.
+- The clock is at most a minute behind the plan, and the new plan is dated within a minute of it.
 - Another seller's picture is never altered, or removed before it has arrived.
 - No picture is added, moved or removed once the turn for it has begun.
 
@@ -161,16 +166,18 @@ Checked on every commit, and not proved: that the byte counts at the start of th
 pictures, that neither they nor the time go back, and that a turn that's under way keeps its start.
 
 Only tested, against a separate satellite that flies each second (src/model.tests): that a flyable
-plan is never refused, before or during its flight, that placement finds the earliest time, that an
-arrival stays as quoted through its commit, that the rest of the plan's turns, levels and arrivals
-stay the same as time passes, and that a charge committed after it was read is no more than the
-battery holds, if the committed plan was right about the time between.
+plan is never refused, before or during its flight, that `margin` is named only when there's no other
+fault, that the next day loads after a night that the margin covers, that placement finds the
+earliest time, that an arrival stays as quoted through its commit, that the rest of the plan's turns,
+levels and arrivals stay the same as time passes, and that a charge committed after it was read is no
+more than the battery holds, if the committed plan was right about the time between.
 
 Only tested, against a plain ledger of drafts (src/ledger.tests): that each request makes the right
 edit and notes what was committed then, that a draft without a conflict is accepted, and what each
-seller sees. Also only tested: parsing, the printing of times and levels, a cursor's order and pages,
-sign-in, that replies are the same with and without someone else's draft, commits that race, and that
-a commit survives crashes and power cuts.
+seller sees. Also only tested: that a margin that's left out is kept, that older data opens with a
+margin of 0, which requests get `ERR clock` and that they change nothing, parsing, the printing of
+times and levels, a cursor's order and pages, sign-in, that replies are the same with and without
+someone else's draft, commits that race, and that a commit survives crashes and power cuts.
 
 ## The code
 | In src/ | |

@@ -34,9 +34,10 @@ data Refit { before: Satellite, after: Satellite }
 // `readings` and `drained` are the committed plan's counts when this one was given.
 data Reading { charge: Joules, at: Second, readings: Int, drained: Int }
 
-// The battery holds at least this much by a later level. What the sun has given meanwhile isn't
-// added, since the battery may have been full. Past the committed plan's horizon there are no
-// pictures, but nothing else is known, so that time counts as dark with the radio on.
+// What's left by a later level, which can be too high if the committed plan was wrong about the
+// time between. What the sun has given meanwhile isn't added, since the battery may have been full.
+// Past the committed plan's horizon there are no pictures, but nothing else is known, so that time
+// counts as dark with the radio on.
 fn Reading.left_at(self, level: Level, horizon: Second, figures: Satellite) -> Joules {
   planned = max(level.drained - @drained, 0)  // The clock may have been set back.
   unplanned_seconds = max(level.at - max(@at, horizon), 0)

@@ -488,7 +488,7 @@ test "an edit in flight is accepted exactly when the rest of the plan can be flo
 }
 
 // The battery really holds what was read, and goes on being used until the commit.
-test "a charge that's committed a little after it was read is never more than the battery holds" {
+test "if the plan is right, a charge that's committed late is no more than the battery holds" {
   set_time_limit(120s)
   var committed = 0, had_fallen = 0
   for seed in 0..300 {
@@ -527,7 +527,7 @@ fn cut_off<T: Copy>(windows: [Span<T>], end: Second) -> List<Span<T>> {
 
 // The satellite flies the whole sky, of which the server has been told none, or only the first
 // part. The rest comes with the charge, so the horizon may pass before, during or after the wait.
-test "wherever the committed plan ends, a new charge is never more than the battery holds" {
+test "wherever a correct plan ends, a new charge is no more than the battery holds" {
   set_time_limit(120s)
   var committed = 0, had_fallen = 0
   for seed in 0..600 {
