@@ -13,17 +13,22 @@
 8. Nothing is saved while the clock is more than a minute behind the plan.
 9. Every committed plan ends with at least its reserve plus its margin in the battery, whichever
    windows were dropped.
+10. A move changes only a picture's start and roll. It keeps its seller, target, length, bytes and due
+    time, is never lost, and never starts before its `not-before`.
+11. After `REFIT` gets `OK`, `CHECK` would at that moment. A bare `REFIT` moves nothing in a plan that
+    passes `CHECK`.
+12. Another seller's picture changes only by a move that a `REFIT` reply listed.
 
 ## Other rules that a user would notice
 - Nobody can overrule. A plan that breaks a rule is never committed, even if its charge or lost contact
   is the truth. Everyone goes on seeing the plan as it was.
-- Only its seller removes a picture. Everyone may change windows and the satellite.
+- Only its seller removes a picture. Everyone may change windows and the satellite, and `REFIT`.
 - The oldest picture is sent first. An urgent one doesn't jump the queue.
 - A `CHARGE` loses what the committed plan drained before its commit, and can be high if that plan was
   wrong about that minute. README.md has the details.
 - A new picture's turn begins at least ten minutes after it's placed, which leaves time to commit.
 - A draft holds no time for its seller. If someone else commits first and the two don't fit, the
-  commit is refused. The picture isn't moved, since its time may have been quoted.
+  commit is refused. Only `REFIT` moves a picture, since its time may have been quoted.
 - The promise is the due time. A later commit may put off a picture's arrival, but not past that.
 - `DROP CONTACT` is refused at once if it makes a picture late or overfills storage. To swap a
   contact, load the new one first. Other edits to windows are only checked by `CHECK` and `COMMIT`.
@@ -33,7 +38,7 @@
   the totals, so the server is no record of past sales.
 - A draft notes a thing when it first edits it, and not when the seller looks at it. So an edit
   replaces, without a conflict, whatever was committed before that.
-- `CHECK` doesn't mind how old a `CHARGE` is. Only `COMMIT` does.
+- `CHECK` doesn't mind how old a `CHARGE` is. Only `COMMIT` does, and it goes by the server's clock.
 - A `CHARGE` gets `conflict charge` if someone else commits one after it was sent, even of the same
   amount. A commit that gives no charge doesn't conflict with it.
 - Once the clock passes the horizon the charge is unknown, and the next draft has to give it.
@@ -41,10 +46,18 @@
   the draft has it, or else as committed. Like `reserve`, it's `bad` if it's more than `battery`.
 - A plan with no sunlight or contact left ends at once, so it needs its margin then.
 - The satellite starts at roll 0, and stays at the last picture's roll.
-- Reloading a target's window with another roll is refused while a picture depends on the old one.
+- Reloading a target's window with another roll is refused while a picture depends on the old one,
+  until `REFIT` gives it the new roll.
 - A new `turn` or `settle` is checked against the pictures still to be taken, and not those aboard.
   It gets `past` while it would change a turn that's under way.
 - With the clock up to a minute behind, the plan waits at the time of its last commit, and a new
   commit is dated then too. So such commits can't walk the plan back.
 - `ERR clock` comes before any other refusal of a well-formed request, and leaves a cursor open.
+- `REFIT` measures "nearest" from the start that the draft has, and not from the quoted one.
+- `REFIT` gets `past` if the draft has dropped or moved a picture whose turn has since begun in the
+  committed plan. `UNDO PICTURE` mends that. An uncommitted picture whose time has passed is moved.
+- If a commit or the clock spoils what `REFIT` found while it searched, it starts again, within the
+  same 10 seconds.
+- `UNDO PICTURE` forgets all that the draft did to a picture: every move, and the order itself if
+  that isn't committed yet.
 - A connection that's silent for an hour is closed, and its draft is lost.
