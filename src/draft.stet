@@ -29,7 +29,7 @@ pub type Edit =
   | undo(Kind, Name)
   | undo_satellite
 
-data Refit { before: Satellite, after: Satellite }
+data NewFigures { before: Satellite, after: Satellite }
 
 // `readings` and `drained` are the committed plan's counts when this one was given.
 data Reading { charge: Joules, at: Second, readings: Int, drained: Int }
@@ -46,7 +46,7 @@ fn Reading.left_at(self, level: Level, horizon: Second, figures: Satellite) -> J
 
 pub type Draft {
   pub readonly seller: Name,
-  refit: Refit? = none,
+  figures: NewFigures? = none,
   reading: Reading? = none,
   sunlight: Changes<Watts> = Changes.new(),
   contacts: Changes<ByteRate> = Changes.new(),
@@ -84,7 +84,7 @@ pub fn Draft.apply(edit self, committed: Plan, change: Edit, now: Second) {
   claim if fails { identical(self, old self) }
 
   // An edit touches only what it names.
-  claim change is :satellite(_) | :undo_satellite or @refit == old @refit
+  claim change is :satellite(_) | :undo_satellite or @figures == old @figures
   claim change is :charge(_) or @reading == old @reading
   claim every kind: Kind {
     every name: Name {
@@ -96,16 +96,18 @@ pub fn Draft.apply(edit self, committed: Plan, change: Edit, now: Second) {
 
   // As with a window, a second edit doesn't count as having seen what was committed since the
   // first.
-  claim if (old @refit) is some(earlier) and @refit is some(made) { made.before == earlier.before }
+  claim if (old @figures) is some(earlier) and @figures is some(made) {
+    made.before == earlier.before
+  }
 
   match change {
     :satellite(given) => {
       var after = given.satellite
       if given.keeps_margin {
-        after.margin = @refit?.after.margin else committed.satellite.margin
+        after.margin = @figures?.after.margin else committed.satellite.margin
       }
 
-      @refit = Refit { before: @refit?.before else committed.satellite, after }
+      @figures = NewFigures { before: @figures?.before else committed.satellite, after }
     }
     :charge(charge) => @reading = Reading {
       charge,
@@ -125,8 +127,8 @@ pub fn Draft.apply(edit self, committed: Plan, change: Edit, now: Second) {
     :undo(:target, name) => @views.undo(name)
     :undo(:picture, name) => @pictures.undo(name)
     :undo_satellite => {
-      if @refit is none { fail Refusal.missing("satellite") }
-      @refit = none
+      if @figures is none { fail Refusal.missing("satellite") }
+      @figures = none
     }
   }
 }
@@ -196,7 +198,7 @@ pub fn Draft.proposal(self, committed: Plan, now: Second) -> Plan {
   claim if is_usual { history.keeps_the_past(committed, result) }
 
   current = history.as_of(committed, now)
-  if @refit is some(refit) and refit.before != current.satellite {
+  if @figures is some(figures) and figures.before != current.satellite {
     fail Refusal.conflict("satellite")
   }
 
@@ -205,7 +207,7 @@ pub fn Draft.proposal(self, committed: Plan, now: Second) -> Plan {
   }
 
   opens = current.opening.at
-  satellite = @refit?.after else current.satellite
+  satellite = @figures?.after else current.satellite
   charge =
     @reading?.left_at(current.opening, committed.horizon(), satellite) else current.opening.charge
   proposal = Plan {
@@ -234,7 +236,7 @@ pub spec fn Draft.is_saved_in(self, before: Plan, after: Plan) -> Bool {
     and @contacts.are_made_in(after.contacts, now)
     and @views.are_made_in(after.views, now)
     and @pictures.are_made_in(after.pictures, 0)
-    and (@refit is none or @refit?.after == after.satellite)
+    and (@figures is none or @figures?.after == after.satellite)
     and match @reading {
       none => true
       some(reading) => after.opening.charge
@@ -269,7 +271,7 @@ pub spec fn Draft.keeps_the_rest(self, before: Plan, after: Plan) -> Bool {
     and every picture in after.pictures {
       @pictures.touches(picture.name) or before.pictures.has(picture)
     }
-    and (@refit is not none or after.satellite == before.satellite)
+    and (@figures is not none or after.satellite == before.satellite)
     and (@reading is not none or after.readings == before.readings)
     and (now > before.horizon() or @keeps_levels(before, after.opening))
 }
@@ -292,6 +294,6 @@ pub spec fn Draft.has_seen(self, before: Plan, now: Int) -> Bool {
         or physics.has_arrived(before, i, now)
     }
     and every picture: Span<Picture> { not @pictures.saw(picture) or before.pictures.has(picture) }
-    and (@refit is none or @refit?.before == before.satellite)
+    and (@figures is none or @figures?.before == before.satellite)
     and (@reading is none or @reading?.readings == before.readings)
 }

@@ -366,7 +366,7 @@ fn random_draft(edit rng: random.Rng, committed: Plan, picture_name: Name) -> Dr
 // committed at each second. So this also fails if a commit rewrites the past.
 test "whatever sellers commit while it flies, the satellite comes to no harm" {
   set_time_limit(120s)
-  var arrived = 0, commits_in_flight = 0, new_charges = 0, refits = Map<Text, Int>()
+  var arrived = 0, commits_in_flight = 0, new_charges = 0, new_figures = Map<Text, Int>()
   for seed in 0..300 {
     var rng = random.new(u64(seed)), flight = Flight { charge: craft.battery }
     var state = commit_sky(random_sky(edit rng)) catch _ { continue }
@@ -395,7 +395,7 @@ test "whatever sellers commit while it flies, the satellite comes to no harm" {
         figures = state.plan.satellite
         state.commit(open, flight.now) catch _ { continue }
         commits_in_flight += 1
-        for name in changed_figures(figures, state.plan.satellite) { refits.increment(name) }
+        for name in changed_figures(figures, state.plan.satellite) { new_figures.increment(name) }
         if found is some(charge) {
           flight.charge = charge
           new_charges += 1
@@ -419,7 +419,7 @@ test "whatever sellers commit while it flies, the satellite comes to no harm" {
   }
 
   expect arrived > 300 and commits_in_flight > 1_000 and new_charges > 300
-  expect refits.size == 10 and refits.all((_, count) => count > 20)
+  expect new_figures.size == 10 and new_figures.all((_, count) => count > 20)
 }
 
 // The night begins when the last window ends, wherever the sellers have left that.
