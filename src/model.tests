@@ -5,7 +5,7 @@ import ./draft { Draft, Edit, Figures }
 import ./fault { Fault }
 import ./history
 import ./placement { Order }
-import ./plan { Aim, Level, Picture, Plan }
+import ./plan { Aim, Level, Picture, Plan, Sale }
 import ./projection
 import ./refusal { Refusal }
 import ./satellite { Satellite }
@@ -187,7 +187,8 @@ fn random_order(edit rng: random.Rng, name: Name) -> Order {
 }
 
 fn with_picture(take plan: Plan, order: Order, view: Span<Aim>, start: Second) -> Plan {
-  what = Picture { seller: "ann", aim: view.what, bytes: order.bytes, due: order.due }
+  sale = Sale { not_before: order.not_before, quoted: start }
+  what = Picture { seller: "ann", aim: view.what, bytes: order.bytes, due: order.due, sale }
   plan.pictures.push(span(order.name, start, start + order.seconds, what))
   plan.pictures.sort_by(picture => picture.start)
   plan

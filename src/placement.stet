@@ -1,7 +1,7 @@
 // Finds a time for a new picture, without moving any other.
 import ./fault { Fault }
 import ./physics
-import ./plan { Aim, Picture, Plan }
+import ./plan { Aim, Picture, Plan, Sale }
 import ./projection { Forecast }
 import ./spans { Span }
 import ./steady
@@ -40,6 +40,7 @@ pub spec fn Placed.fills(self, order: Order, seller: Name) -> Bool {
   (name, what.aim.target, what.bytes, what.due)
       == (order.name, order.target, order.bytes, order.due)
     and what.seller == seller
+    and what.sale == Sale { not_before: order.not_before, quoted: start }
     and end - start == order.seconds
     and order.not_before <= start < @arrival <= order.due
 }
@@ -98,6 +99,8 @@ pub fn place(plan: Plan, order: Order, seller: Name) -> Placed {
         continue
       }
 
+      quoted = trial.pictures[index].start
+      trial.pictures[index].what.sale = Sale { not_before: order.not_before, quoted }
       arrival = projection.check(trial).arrival(index)
       proof steady.arrival_can_be_quoted(trial, index, arrival)
       return Placed { picture: trial.pictures[index], arrival, in_plan: proof_only(trial) }

@@ -7,8 +7,21 @@ import ./units { ByteRate, Joules, Name, PictureSize, Roll, Second, Watts }
 // What the camera points at, and how the satellite has to lean to see it.
 pub data Aim { target: Name, roll: Roll }
 
-// `due` is when the customer has been promised that it will be on the ground.
-pub data Picture { seller: Name, aim: Aim, bytes: PictureSize, due: Second }
+// The earliest start that a picture's order allowed, and the start that its seller was told.
+pub data Sale { not_before: Second, quoted: Second }
+
+pub data Picture {
+  seller: Name,
+  aim: Aim,
+  bytes: PictureSize,
+  due: Second,         // when the customer has been promised that it will be on the ground
+  sale: Sale? = none,  // Older data has none, so read it with `sale_of`.
+}
+
+// A picture that was saved without a sale has never moved, and its start counts as both times.
+pub fn sale_of(picture: Span<Picture>) -> Sale {
+  picture.what.sale else Sale { not_before: picture.start, quoted: picture.start }
+}
 
 // The state of the satellite at one time. Bytes are counted from the very first picture.
 pub data Level {

@@ -1,7 +1,7 @@
 // A cursor over a plan's timeline. It keeps the plan as it was when the cursor was opened, so its
 // pages agree with each other whatever is edited or committed meanwhile.
 import ./physics { arrives_at }
-import ./plan { Level, Plan }
+import ./plan { Level, Picture, Plan, sale_of }
 import ./projection { Forecast }
 import ./spans { Span }
 import ./units { Second, time_text }
@@ -118,7 +118,8 @@ fn Cursor.subject(self, event: Event) -> Text {
   claim if event.kind is :arrival { result == @plan.pictures[event.index].name }
   claim if event.kind is :picture {
     any time: Second {
-      arrives_at(@plan, event.index, time) and result.ends_with("arrives={time_text(time)}")
+      arrives_at(@plan, event.index, time)
+        and result.ends_with("arrives={time_text(time)}{quote_text(@plan.pictures[event.index])}")
     }
   }
 
@@ -138,10 +139,16 @@ fn Cursor.subject(self, event: Event) -> Text {
       picture = @plan.pictures[i].what
       "{span_text(@plan.pictures[i])} target={picture.aim.target} seller={picture.seller} "
         + "bytes={picture.bytes} due={time_text(picture.due)} "
-        + "arrives={time_text(@forecast.arrival(i))}"
+        + "arrives={time_text(@forecast.arrival(i))}{quote_text(@plan.pictures[i])}"
     }
     :picture_end | :arrival => @plan.pictures[i].name
   }
+}
+
+// Shows a seller which customers were told of another start.
+fn quote_text(picture: Span<Picture>) -> Text {
+  quoted = sale_of(picture).quoted
+  if picture.start == quoted { "" } else { " quoted={time_text(quoted)}" }
 }
 
 fn span_text<T>(span: Span<T>) -> Text {

@@ -1,4 +1,5 @@
 import ./history
+import ./plan { Sale }
 import ./samples { aim, empty_plan, picture, span }
 
 fn small_plan() -> Plan {
@@ -41,6 +42,14 @@ test "what's under way or still aboard is listed at the opening" {
     32 picture a from=10 to=15 target=at3 seller=ann bytes=10 due=45 arrives=35 charge=837 captured=10 delivered=4 aboard=6
     35 arrival a charge=825 captured=10 delivered=10 aboard=0
     """
+}
+
+test "a picture's row has its quoted start only while that isn't its start" {
+  var sold = small_plan()
+  sold.pictures[0].what.sale = Sale { not_before: 5, quoted: 10 }
+  expect rows(sold) == rows(small_plan())
+  sold.pictures[0].what.sale = Sale { not_before: 5, quoted: 12 }
+  expect rows(sold) == rows(small_plan()).replace("arrives=35", "arrives=35 quoted=12")
 }
 
 test "a cursor can start partway" {
