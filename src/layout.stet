@@ -41,7 +41,7 @@ fn check_views(plan: Plan) {
 }
 
 // The right window is usually among the last to have opened, so the search goes backward.
-fn is_in_view(plan: Plan, picture: Span<Picture>) -> Bool {
+pub fn is_in_view(plan: Plan, picture: Span<Picture>) -> Bool {
   opened = plan.views.partition_point(view => view.start <= picture.start)
   for view in reverse plan.views[..opened] {
     is_inside = view.start <= picture.start and picture.end <= view.end

@@ -7,6 +7,7 @@ import ./history
 import ./placement { Order }
 import ./plan { Aim, Level, Picture, Plan, Sale }
 import ./projection
+import ./refit { Stuck }
 import ./refusal { Refusal }
 import ./satellite { Satellite }
 import ./samples { craft, empty_plan, span }
@@ -602,4 +603,112 @@ test "a picture lands when it was quoted, and the timeline says so all through t
   }
 
   expect sold > 200
+}
+
+// ## Refitting
+
+// Shifts, shortens, tilts or loses some of the windows, as a new prediction would.
+fn random_prediction(edit rng: random.Rng, plan: Plan) -> List<Edit> {
+  var edits = List<Edit>()
+  for view in plan.views {
+    start = view.start + rng.below(21) - 10
+    seconds = if rng.below(4) == 0 { 1 + rng.below(12) } else { view.end - view.start }
+    aim = if rng.below(4) == 0 { Aim { ..view.what, roll: rng.below(11) - 5 } } else { view.what }
+    if rng.below(2) == 0 {
+      edits.push(:target(span(view.name, start, start + seconds, aim)))
+    }
+  }
+
+  for _ in 0..rng.below(3) { edits.push(random_edit(edit rng)) }
+  edits
+}
+
+fn plus(take plan: Plan, picture: Span<Picture>) -> Plan {
+  plan.pictures.push(picture)
+  plan.pictures.sort_by(it => it.start)
+  plan
+}
+
+fn has_notice(flight: Flight, plan: Plan, picture: Span<Picture>) -> Bool {
+  roll = plan.pictures.last_where(it => it.start < picture.start)?.what.aim.roll else flight.roll
+  turn = Flight { ..flight, roll }.turn_needed(plan, picture.what.aim.roll)
+  picture.start - turn >= plan.opening.at + 600
+}
+
+// Tries every second of every window of the picture's target.
+fn nearest_flyable(flight: Flight, plan: Plan, picture: Span<Picture>) -> Span<Picture>? {
+  sale = picture.what.sale else panic("this build sold it")
+  seconds = picture.end - picture.start
+  var choices = List<Span<Picture>>()
+  for view in plan.views.filter(view => view.what.target == picture.what.aim.target) {
+    for start in max(view.start, sale.not_before)..=view.end - seconds {
+      what = Picture { ..picture.what, aim: view.what }
+      choices.push(span(picture.name, start, start + seconds, what))
+    }
+  }
+
+  choices.sort_by(it => ((it.start - picture.start).abs(), it.start))
+  try choices.first_where(it => has_notice(flight, plan, it) and can_follow(flight, plus(plan, it)))
+}
+
+data Refitted { plan: Plan, moved: List<Span<Picture>> = [], stuck: List<Text> = [] }
+
+// The reason that a picture is stuck is defined as PICTURE's, so this asks the planner for that.
+fn refit_by_flying(flight: Flight, fixed: Plan, waiting: [Span<Picture>]) -> Refitted {
+  var done = Refitted { plan: fixed }
+  for picture in waiting.sorted_by(it => it.name[..]).sorted_by(it => it.start) {
+    if can_follow(flight, plus(done.plan, picture)) {
+      done.plan = plus(done.plan, picture)
+    } else if nearest_flyable(flight, done.plan, picture) is some(nearest) {
+      done.plan = plus(done.plan, nearest)
+      done.moved.push(nearest)
+    } else {
+      Picture { seller, aim, bytes, due, sale } = picture.what
+      (name, seconds) = (picture.name, picture.end - picture.start)
+      not_before = sale?.not_before else panic("this build sold it")
+      order = Order { name, target: aim.target, seconds, bytes, due, not_before }
+      _ = placement.place(done.plan, order, seller) catch reason {
+        done.stuck.push("{name} {seller} {reason}")
+        continue
+      }
+
+      panic("{name} was placed where it can't be flown")
+    }
+  }
+
+  done
+}
+
+test "pictures are put back at the nearest times that can be flown, and stuck only if there's none" {
+  set_time_limit(120s)
+  var earlier = 0, later = 0, reasons = Set<Text>()
+  for seed in 0..800 {
+    var rng = random.new(u64(seed)), open = Draft.new("bob")
+    var state = commit_sky(random_sky(edit rng)) catch _ { continue }
+    sell_pictures(edit rng, edit state)
+    for change in random_prediction(edit rng, state.plan) {
+      open.apply(state.plan, change, 0) catch _ {}
+    }
+
+    proposal = open.proposal(state.plan, 0)
+    fixed = Plan { ..proposal, pictures: [] }
+    _ = projection.check(fixed) catch _ { continue }
+    var flight = Flight { charge: craft.battery }
+    while flight.now < busy_from - 50 { flight.fly_one_second(fixed) }
+
+    expected = refit_by_flying(flight, fixed, proposal.pictures)
+    moves = refit.put_back(fixed, proposal.pictures) catch Stuck(stuck) {
+      expect (seed, stuck.text())
+        == (seed, "stuck {expected.stuck.size}\n{expected.stuck.join("\n")}")
+      for line in expected.stuck { reasons.add(line.words().list()[3]) }
+      continue
+    }
+
+    expect (seed, moves.map(it => it.to), expected.stuck) == (seed, expected.moved, [])
+    earlier += moves.count(it => it.to.start < it.from.start)
+    later += moves.count(it => it.to.start > it.from.start)
+  }
+
+  expect earlier > 10 and later > 100
+  expect reasons.keys().sorted() == ["battery", "late", "margin", "storage", "turn", "window"]
 }

@@ -111,7 +111,7 @@ pub fn place(plan: Plan, order: Order, seller: Name) -> Placed {
 }
 
 // Where a picture that starts at this time would go in the plan's list.
-fn position(plan: Plan, start: Int) -> Size {
+pub fn position(plan: Plan, start: Int) -> Size {
   plan.pictures.partition_point(picture => picture.start < start)
 }
 
@@ -132,6 +132,36 @@ fn starts_in_gap(plan: Plan, order: Order, aim: Aim, index: Size, allowed: Start
   next = plan.pictures.get(index) else return Starts { first, last: allowed.last }
   turn_out = plan.satellite.turn_seconds(aim.roll, next.what.aim.roll)
   Starts { first, last: min(allowed.last, next.start - turn_out - order.seconds) }
+}
+
+// Says whether this is a window of the order's target, with enough of the time that it allows.
+pub fn has_time_in(plan: Plan, order: Order, view: Span<Aim>) -> Bool {
+  allowed = starts_in_view(plan, order, view)
+  allowed.first <= allowed.last and view.what.target == order.target
+}
+
+// Returns the order's first start in a window that leaves time to turn, and isn't before `from`.
+pub fn free_start_from(plan: Plan, order: Order, view: Span<Aim>, from: Int) -> Second? {
+  var allowed = starts_in_view(plan, order, view)
+  allowed.first = max(allowed.first, from)
+  for index in position(plan, allowed.first)..=position(plan, allowed.last) {
+    starts = starts_in_gap(plan, order, view.what, index, allowed)
+    if starts.first <= starts.last { return starts.first }
+  }
+
+  none
+}
+
+// Returns the last such start that isn't after `latest`.
+pub fn free_start_by(plan: Plan, order: Order, view: Span<Aim>, latest: Int) -> Second? {
+  var allowed = starts_in_view(plan, order, view)
+  allowed.last = min(allowed.last, latest)
+  for index in reverse position(plan, allowed.first)..position(plan, allowed.last) + 1 {
+    starts = starts_in_gap(plan, order, view.what, index, allowed)
+    if starts.first <= starts.last { return starts.last }
+  }
+
+  none
 }
 
 // Moves the new picture later, a second at a time, until the plan has no fault. If there's no such

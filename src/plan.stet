@@ -23,6 +23,11 @@ pub fn sale_of(picture: Span<Picture>) -> Sale {
   picture.what.sale else Sale { not_before: picture.start, quoted: picture.start }
 }
 
+pub fn moved(picture: Span<Picture>, start: Second, roll: Roll) -> Span<Picture> {
+  what = Picture { ..picture.what, aim: Aim { ..picture.what.aim, roll }, sale: sale_of(picture) }
+  Span { name: picture.name, start, end: start + (picture.end - picture.start), what }
+}
+
 // The state of the satellite at one time. Bytes are counted from the very first picture.
 pub data Level {
   at: Second = 0,

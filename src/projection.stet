@@ -64,6 +64,13 @@ pub fn Forecast.stop_by(self, time: Int) -> Stop {
   @stops[@stops.partition_point(stop => stop.level.at <= time) - 1]
 }
 
+// Projects the rest of a plan that has changed from this time on. A fault leaves it as it was.
+pub fn Forecast.revise(edit self, plan: Plan, time: Int) {
+  rest = run(plan, @stop_by(time))
+  @stops.truncate(@stops.partition_point(stop => stop.level.at < rest[0].level.at))
+  @stops.append(rest)
+}
+
 pub fn opening_stop(plan: Plan) -> Stop {
   Stop { level: plan.opening, arrived: 0, arrived_bytes: plan.retired_bytes }
 }

@@ -1,0 +1,137 @@
+// Puts sold pictures back into a plan whose windows have changed, each as near as it can to where
+// it was. It makes one pass, and never moves a picture that's already back.
+import ./fault { Fault }
+import ./layout
+import ./placement { NoFit, Order }
+import ./plan { Picture, Plan, moved, sale_of }
+import ./projection { Forecast }
+import ./spans { Span }
+import ./units { Name, Second }
+
+pub data Move { from: Span<Picture>, to: Span<Picture> }
+
+pub data StuckPicture { name: Name, seller: Name, reason: NoFit }
+
+// The client gets "ERR" and this text.
+pub data Stuck { pictures: List<StuckPicture> }
+
+pub Stuck is Shown {
+  fn text(self) -> Text {
+    var text = "stuck {@pictures.size}"
+    for picture in @pictures {
+      text.add("\n{picture.name} {picture.seller} {picture.reason}")
+    }
+
+    text
+  }
+}
+
+// `fixed` has just the pictures that have begun, and this fails with its Fault if it has one.
+// Returns the moves in the order that they were made.
+pub fn put_back(fixed: Plan, waiting: [Span<Picture>]) -> List<Move> {
+  var so_far = Refill { plan: fixed, forecast: projection.check(fixed) }
+  var moves = List<Move>(), stuck = List<StuckPicture>()
+  for picture in waiting.sorted_by(it => (it.start, it.name[..])) {
+    if so_far.keep(picture) { continue }
+    to = so_far.add_nearest(picture) catch reason {
+      stuck.push(StuckPicture { name: picture.name, seller: picture.what.seller, reason })
+      continue
+    }
+
+    moves.push(Move { from: picture, to })
+  }
+
+  if not stuck.is_empty() { fail Stuck { pictures: stuck } }
+  moves
+}
+
+// The plan so far, which can be flown. Its forecast is kept up to date, so that a picture only has
+// to be checked against its neighbors, and projected from its own turn.
+type Refill { plan: Plan, forecast: Forecast }
+
+// Puts a picture back just as it was, if CHECK would accept that.
+fn Refill.keep(edit self, picture: Span<Picture>) -> Bool {
+  layout.is_in_view(@plan, picture) and has_time_to_turn(@plan, picture) and @add(picture) is none
+}
+
+// A picture that keeps its start needs no notice, but its turn can't begin in the past.
+fn has_time_to_turn(plan: Plan, picture: Span<Picture>) -> Bool {
+  index = placement.position(plan, picture.start)
+  roll = picture.what.aim.roll
+  free_from = max(plan.opening.at, plan.pictures.get(index - 1)?.end else 0)
+  turn_in = plan.satellite.turn_seconds(plan.roll_before(index), roll)
+  if picture.start < free_from + turn_in { return false }
+
+  next = plan.pictures.get(index) else return true
+  picture.end + plan.satellite.turn_seconds(roll, next.what.aim.roll) <= next.start
+}
+
+// Adds a picture that's in view and has time to turn, or else returns the fault that it causes.
+fn Refill.add(edit self, take picture: Span<Picture>) -> Fault? {
+  index = placement.position(@plan, picture.start)
+  @plan.pictures.insert(index, picture)
+  @forecast.revise(@plan, @plan.turn_start(index)) catch fault {
+    _ = @plan.pictures.remove(index)
+    return fault
+  }
+
+  none
+}
+
+// ## The nearest start
+
+// The next free start to try in one window, on one side of the picture's old start. The nearest
+// comes first, then the earliest, and then the first window.
+data Candidate { distance: Int, start: Second, view: Size }
+
+Candidate is Ordered
+
+// Adds a picture at the nearest start that PICTURE would allow, and returns it as it is there.
+// Fails as PICTURE would.
+fn Refill.add_nearest(edit self, picture: Span<Picture>) -> Span<Picture> {
+  order = order_for(picture)
+  var candidates = Heap<Candidate>(), obstacle = NoFit.window
+  var first_free: (Size, Second)? = none  // PICTURE gives the fault at this window and start.
+  for index, view in @plan.views {
+    if not placement.has_time_in(@plan, order, view) { continue }
+    obstacle = :turn
+    first = placement.free_start_from(@plan, order, view, view.start) else continue
+    if first_free is none { first_free = (index, first) }
+
+    earlier = placement.free_start_by(@plan, order, view, picture.start)
+    later = placement.free_start_from(@plan, order, view, picture.start + 1)
+    for start in [earlier, later] { offer(edit candidates, picture.start, start, index) }
+  }
+
+  while candidates.pop((a, b) => a < b) is some(Candidate { start, view: index, .. }) {
+    trial = moved(picture, start, @plan.views[index].what.roll)
+    fault = @add(trial) else return trial
+    if first_free == (index, start) { obstacle = :fault(fault) }
+
+    next = if start <= picture.start {
+      placement.free_start_by(@plan, order, @plan.views[index], start - 1)
+    } else {
+      placement.free_start_from(@plan, order, @plan.views[index], start + 1)
+    }
+
+    offer(edit candidates, picture.start, next, index)
+  }
+
+  fail obstacle
+}
+
+fn offer(edit candidates: Heap<Candidate>, old_start: Second, found: Second?, view: Size) {
+  start = found else return
+  candidates.push(Candidate { distance: (start - old_start).abs(), start, view }, (a, b) => a < b)
+}
+
+fn order_for(picture: Span<Picture>) -> Order {
+  Order {
+    name: picture.name,
+    target: picture.what.aim.target,
+    seconds: picture.end - picture.start,
+    bytes: picture.what.bytes,
+    due: picture.what.due,
+    not_before: sale_of(picture).not_before,
+  }
+}
