@@ -32,6 +32,8 @@ pub spec fn Changes.wants<T: Copy + Equal>(self, span: Span<T>) -> Bool {
   @by_name.get(span.name) is some(change) and change.after == span
 }
 
+pub spec fn Changes.wanted<T: Copy>(self, name: Name) -> Span<T>? { (try @by_name.get(name)).after }
+
 // Under the names that they don't touch, nothing is lost, altered or added.
 pub spec fn Changes.keep_the_rest<T: Copy + Equal>(
   self,

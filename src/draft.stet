@@ -4,8 +4,9 @@ import ./changes { Changes }
 import ./fault { Fault }
 import ./history
 import ./physics
-import ./plan { Aim, Level, Picture, Plan }
+import ./plan { Aim, Level, Picture, Plan, is_move, moved }
 import ./projection
+import ./refit { Move }
 import ./refusal { Refusal }
 import ./satellite { Satellite }
 import ./spans { Span }
@@ -53,9 +54,11 @@ pub type Draft {
   views: Changes<Aim> = Changes.new(),
   pictures: Changes<Picture> = Changes.new(),
 }
-  // A draft only ever replaces or removes its own seller's pictures.
+  // A draft only ever replaces or removes its own seller's pictures. It may move anyone's.
   claim every picture: Span<Picture> {
-    if @pictures.saw(picture) { picture.what.seller == @seller }
+    if @pictures.saw(picture) and picture.what.seller != @seller {
+      @pictures.wanted(picture.name) is some(to) and is_move(picture, to)
+    }
   }
 
 pub fn Draft.new(seller: Name) -> Draft { Draft { seller } }
@@ -198,6 +201,13 @@ pub fn Draft.proposal(self, committed: Plan, now: Second) -> Plan {
   claim if is_usual { history.keeps_the_past(committed, result) }
 
   current = history.as_of(committed, now)
+  proposal = @laid_over(current, committed.horizon())
+  history.check_same_past(current, proposal)
+  proposal
+}
+
+// `current` is what's left of the committed plan, which ended at `horizon`.
+fn Draft.laid_over(self, current: Plan, horizon: Second) -> Plan {
   if @figures is some(figures) and figures.before != current.satellite {
     fail Refusal.conflict("satellite")
   }
@@ -208,9 +218,8 @@ pub fn Draft.proposal(self, committed: Plan, now: Second) -> Plan {
 
   opens = current.opening.at
   satellite = @figures?.after else current.satellite
-  charge =
-    @reading?.left_at(current.opening, committed.horizon(), satellite) else current.opening.charge
-  proposal = Plan {
+  charge = @reading?.left_at(current.opening, horizon, satellite) else current.opening.charge
+  Plan {
     ..current,
     satellite,
     opening: Level { ..current.opening, charge },
@@ -219,12 +228,37 @@ pub fn Draft.proposal(self, committed: Plan, now: Second) -> Plan {
     sunlight: @sunlight.laid_over(current.sunlight, opens),
     contacts: @contacts.laid_over(current.contacts, opens),
     views: @views.laid_over(current.views, opens),
-    // A picture whose time has passed is refused below, and not quietly left out like a window.
+    // A picture whose time has passed is refused later, and not quietly left out like a window.
     pictures: @pictures.laid_over(current.pictures),
   }
+}
 
-  history.check_same_past(current, proposal)
-  proposal
+// ## Refitting
+
+pub data Refitted { draft: Draft, moves: List<Move> }
+
+// Returns the draft without this contact, and with its pictures moved so that it can be flown.
+pub fn Draft.refitted(self, committed: Plan, contact: Name?, now: Second) -> Refitted {
+  var edited = self
+  if contact is some(name) { edited.contacts.remove(committed.contacts, name) }
+
+  // Every picture would be kept, and this finds that out with one projection.
+  if edited.passes_check(committed, now) { return Refitted { draft: edited, moves: [] } }
+
+  current = history.as_of(committed, now)
+  proposal = edited.laid_over(current, committed.horizon())
+  begun = history.names_begun(current)
+  fixed = Plan { ..proposal, pictures: proposal.pictures.filter(it => begun.has(it.name)) }
+  history.check_same_past(current, fixed)
+
+  moves = refit.put_back(fixed, proposal.pictures.filter(it => not begun.has(it.name)))
+  for move in moves { edited.pictures.put(current.pictures, move.to) }
+  Refitted { draft: edited, moves }
+}
+
+fn Draft.passes_check(self, committed: Plan, now: Second) -> Bool {
+  _ = projection.check(@proposal(committed, now)) catch _ { return false }
+  true
 }
 
 // ## What a commit owes the draft, and everyone else (rule 6)

@@ -1,12 +1,12 @@
 // The passing of time. Whatever is over is folded into the plan's opening levels, so a plan doesn't
 // grow with age.
 import ./physics { turn_begins }
-import ./plan { Level, Picture, Plan }
+import ./plan { Level, Picture, Plan, are_one_sale }
 import ./projection
 import ./refusal { Refusal }
 import ./spans { Span }
 import ./steady
-import ./units { Second }
+import ./units { Name, Second }
 
 // The clock may be this many seconds behind the last commit, as after a small correction.
 const max_clock_lag = 60
@@ -97,9 +97,12 @@ spec fn is_under_way(plan: Plan, picture: Span<Picture>) -> Bool {
   any i, it in plan.pictures { it == picture and turn_begins(plan, i) < plan.opening.at }
 }
 
+// It makes no difference if a draft has moved the picture from where the plan has it.
 pub fn has_begun(plan: Plan, picture: Span<Picture>) -> Bool {
-  begun(plan).any(it => it.picture == picture)
+  begun(plan).any(it => are_one_sale(it.picture, picture))
 }
+
+pub fn names_begun(plan: Plan) -> Set<Name> { Set.of(begun(plan).map(it => it.picture.name)) }
 
 // Fails unless two plans with the same opening have begun the same pictures and turns.
 pub fn check_same_past(current: Plan, proposal: Plan) {

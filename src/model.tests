@@ -651,11 +651,11 @@ fn nearest_flyable(flight: Flight, plan: Plan, picture: Span<Picture>) -> Span<P
   try choices.first_where(it => has_notice(flight, plan, it) and can_follow(flight, plus(plan, it)))
 }
 
-data Refitted { plan: Plan, moved: List<Span<Picture>> = [], stuck: List<Text> = [] }
+data Refilled { plan: Plan, moved: List<Span<Picture>> = [], stuck: List<Text> = [] }
 
 // The reason that a picture is stuck is defined as PICTURE's, so this asks the planner for that.
-fn refit_by_flying(flight: Flight, fixed: Plan, waiting: [Span<Picture>]) -> Refitted {
-  var done = Refitted { plan: fixed }
+fn refit_by_flying(flight: Flight, fixed: Plan, waiting: [Span<Picture>]) -> Refilled {
+  var done = Refilled { plan: fixed }
   for picture in waiting.sorted_by(it => it.name[..]).sorted_by(it => it.start) {
     if can_follow(flight, plus(done.plan, picture)) {
       done.plan = plus(done.plan, picture)
@@ -711,4 +711,79 @@ test "pictures are put back at the nearest times that can be flown, and stuck on
 
   expect earlier > 10 and later > 100
   expect reasons.keys().sorted() == ["battery", "late", "margin", "storage", "turn", "window"]
+}
+
+fn repeated<T: Copy>(windows: [Span<T>], after: Int) -> List<Span<T>> {
+  windows + windows.map(it => span("{it.name}-again", it.start + after, it.end + after, it.what))
+}
+
+// The same sky comes round again, late enough to give notice of from the first.
+fn two_orbits(take sky: Plan) -> Plan {
+  orbit = last_window_end(sky)
+  sky.sunlight = repeated(sky.sunlight, orbit)
+  sky.contacts = repeated(sky.contacts, orbit)
+  sky.views = repeated(sky.views, orbit)
+  sky
+}
+
+// Bob's own picture was placed before Ann sold hers, so it may clash with them, or be in the past.
+test "a refit in flight leaves what has begun, and commits a plan that can be followed" {
+  set_time_limit(120s)
+  var moved = 0, untouched = 0, stuck_count = 0
+  for seed in 0..250 {
+    var rng = random.new(u64(seed)), open = Draft.new("bob"), flight = before_the_rush()
+    var state = commit_sky(two_orbits(random_sky(edit rng))) catch _ { continue }
+    var sales = Draft.new("ann")
+    for i in 0..2 + rng.below(6) {
+      order = Order { ..random_order(edit rng, "p{i}"), due: 2_000 }
+      edit seller = if i == 0 { open } else { sales }
+      try_order(edit seller, state.plan, order, seller.seller) catch _ {}
+    }
+
+    state.commit(sales, 0)
+    now = busy_from + rng.below(50)
+    while flight.now < now { flight.fly_one_second(state.plan) }
+    for change in random_prediction(edit rng, state.plan) {
+      open.apply(state.plan, change, now) catch _ {}
+    }
+
+    has_begun = state.plan.pictures.count(it => it.start < now) + min(flight.turned_for, 1)
+    begun = state.plan.pictures[..has_begun]
+    sky = open.proposal(state.plan, 0)
+    waiting = sky.pictures.filter(it => not begun.has(it))
+    current = history.as_of(state.plan, now)
+    fixed = Plan {
+      ..sky,
+      opening: flight.level(),
+      sunlight: sky.sunlight.filter(it => it.end > now),
+      contacts: sky.contacts.filter(it => it.end > now),
+      pictures: begun.filter(it => not flight.arrivals.has(it.name)),
+      retired_bytes: current.retired_bytes,
+      retired_roll: current.retired_roll,
+    }
+
+    done = open.refitted(state.plan, none, now) catch e {
+      match e {
+        Stuck(stuck) => {
+          expect stuck.text().lines()[1..].join("/")
+            == refit_by_flying(flight, fixed, waiting).stuck.join("/")
+          stuck_count += 1
+        }
+        Fault(fault) => expect fault is :overlap(_, _) or not can_follow(flight, fixed)
+        Refusal(reason) =>
+          expect reason is :past(_) and flight.turned_for > 0 and sky.satellite != current.satellite
+      }
+
+      continue
+    }
+
+    expected = refit_by_flying(flight, fixed, waiting)
+    expect (seed, done.moves.map(it => it.to), expected.stuck) == (seed, expected.moved, [])
+    expect done.draft.refitted(state.plan, none, now).moves == []
+    state.commit(done.draft, now)
+    expect state.plan.pictures == expected.plan.pictures and can_follow(flight, state.plan)
+    if done.moves.is_empty() { untouched += 1 } else { moved += 1 }
+  }
+
+  expect moved > 30 and untouched > 10 and stuck_count > 30
 }

@@ -23,9 +23,27 @@ pub fn sale_of(picture: Span<Picture>) -> Sale {
   picture.what.sale else Sale { not_before: picture.start, quoted: picture.start }
 }
 
+// Only the start and the roll differ, and the start is one that the order allowed (rule 10).
+pub spec fn is_move(from: Span<Picture>, to: Span<Picture>) -> Bool {
+  (to.name, to.what.seller, to.what.aim.target, to.what.bytes, to.what.due)
+      == (from.name, from.what.seller, from.what.aim.target, from.what.bytes, from.what.due)
+    and to.end - to.start == from.end - from.start
+    and to.what.sale is some(sale)
+    and sale.not_before == (from.what.sale?.not_before else from.start)
+    and sale.quoted == (from.what.sale?.quoted else from.start)
+    and to.start >= sale.not_before
+}
+
 pub fn moved(picture: Span<Picture>, start: Second, roll: Roll) -> Span<Picture> {
+  claim is_move(picture, result) == (start >= sale_of(picture).not_before)
+
   what = Picture { ..picture.what, aim: Aim { ..picture.what.aim, roll }, sale: sale_of(picture) }
   Span { name: picture.name, start, end: start + (picture.end - picture.start), what }
+}
+
+// Says whether two pictures are the same, apart from any moves.
+pub fn are_one_sale(a: Span<Picture>, b: Span<Picture>) -> Bool {
+  moved(a, start: 0, roll: 0) == moved(b, start: 0, roll: 0)
 }
 
 // The state of the satellite at one time. Bytes are counted from the very first picture.

@@ -4,7 +4,7 @@ import server/store
 import ./draft { Draft }
 import ./history
 import ./physics
-import ./plan { Plan }
+import ./plan { Plan, is_move }
 import ./projection
 import ./units { Joules, Second }
 
@@ -61,10 +61,13 @@ pub fn State.commit(edit self, proposed: Draft, now: Second) {
     proposed.keeps_the_rest(old @plan, @plan) and proposed.has_seen(old @plan, @plan.opening.at)
   }
 
-  // Whatever is in a draft, nobody else's customer loses a picture, or has its times changed.
+  // Whatever is in a draft, nobody else's customer loses a picture, or has it changed except by
+  // one of the draft's moves.
   claim if succeeds and is_sound(old @plan) {
     every i, picture in (old @plan).pictures {
-      picture.what.seller == proposed.seller or history.keeps_picture(old @plan, @plan, i)
+      picture.what.seller == proposed.seller
+        or history.keeps_picture(old @plan, @plan, i)
+        or any to in @plan.pictures { proposed.has_picture(to) and is_move(picture, to) }
     }
   }
 
