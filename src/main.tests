@@ -577,12 +577,18 @@ test "before the horizon only the reserve applies, and its fault comes first" {
 // The last build without a margin saved this: the lean day, with a picture of 27 s.
 const old_folder = embed "../test/before-margin/"
 
-test "a folder that was saved without a margin opens with the same timeline, and a margin of 0" {
+fn with_old_folder(scenario: fn()) {
   paths = old_folder.map(((name, _)) => "data/{name}")
   files = List.filled_by(paths.size, i => (paths[i][..], old_folder[i].1))
   scenarios.run(main, autostart: false, files: files, () => {
     start(["--listen", "127.0.0.1:8090", "--now", at("09:00:00"), "TOKENS=ann:{token("ann")}"])
     sign_in("ann", "ann")
+    scenario()
+  })
+}
+
+test "a folder that was saved without a margin opens with the same timeline, and a margin of 0" {
+  with_old_folder(() => {
     expect send("ann", "SATELLITE") == "OK {lean_figures} margin=0"
     expect send("ann", "TIMELINE") == "OK 10"
     expect send("ann", "FETCH 10").replace("2027-03-01T", "") == """
@@ -669,7 +675,7 @@ test "while the clock is behind, no request changes anything, and work goes on o
     move_clock(-lag)
     sign_in("new", "bob")
     var requests: List<Text> = ["BEGIN", "CHECK", "COMMIT", "SATELLITE", "TIMELINE", "FETCH 1000"]
-    requests.append(["DROP PICTURE a", "UNDO PICTURE a", "UNDO SATELLITE"])
+    requests.append(["DROP PICTURE a", "UNDO PICTURE a", "UNDO SATELLITE", "REFIT", "REFIT first"])
     for thing in Thing.all {
       requests.push(ledger.Action.put(thing, Version { seller: "ann", number: 1 }).request())
     }
@@ -694,6 +700,226 @@ test "while the clock is behind, no request changes anything, and work goes on o
     shown = send("bob", "SATELLITE\nTIMELINE\nFETCH 1000")
     first = ledger.first_things()
     expect Thing.all.filter(it => not ledger.shows(shown.lines(), it, first.get(it))) == []
+  })
+}
+
+// ## Refitting
+
+// Like `send`, but with times of day in place of full times, and " / " between a reply's lines.
+fn ask(connection: Str, request: Str) -> Text {
+  words = request.words().map(word => if word.has(':') { at(word) } else { "{word}" })
+  send(connection, words.join(" ")).replace("2027-03-01T", "").replace("Z", "").replace("\n", " / ")
+}
+
+fn tell(connection: Str, requests: [Str]) {
+  for request in requests {
+    expect (request, ask(connection, request)) == (request, "OK")
+  }
+}
+
+fn commit_order(connection: Str, request: Str) {
+  tell(connection, ["BEGIN"])
+  expect ask(connection, request).starts_with("OK ")
+  tell(connection, ["COMMIT"])
+}
+
+fn picture_row(connection: Str, name: Str) -> Text {
+  expect ask(connection, "TIMELINE").starts_with("OK ")
+  rows = ask(connection, "FETCH 1000")
+  rows.split_text(" / ").first_where(row => row.contains(" picture {name} "))
+    else panic("no {name}")
+}
+
+fn restart_both_at(time_of_day: Str) {
+  restart_at(at(time_of_day))
+  for seller in ["ann", "bob"] {
+    close(seller)
+    sign_in(seller, seller)
+  }
+}
+
+// Ann's picture a starts at 09:30:00, and Bob's b at 09:30:20. Ann has a new draft.
+fn with_two_sold(is_clock_stopped: Bool = true, scenario: fn()) {
+  with_server(is_clock_stopped, () => {
+    for seller in ["ann", "bob"] { sign_in(seller, seller) }
+    tell("ann", [
+      "BEGIN",
+      "SATELLITE {lean_figures}",
+      "CHARGE 40000",
+      "SUN s 09:00:00 12:00:00 11",
+      "TARGET x1 09:30:00 09:31:00 x 0",
+      "TARGET y1 09:30:00 09:31:00 y 10",
+      "TARGET y2 10:30:00 10:31:00 y 20",
+      "CONTACT c1 09:50:00 09:55:00 10",
+      "CONTACT c2 11:00:00 11:05:00 10",
+      "COMMIT",
+    ])
+    commit_order("ann", "PICTURE a x 10 100 12:00:00")
+    commit_order("bob", "PICTURE b y 10 100 12:00:00 09:30:15")
+    tell("ann", ["BEGIN"])
+    scenario()
+  })
+}
+
+fn refit_three_seconds_later(connection: Str) {
+  tell(connection, ["TARGET x1 09:30:03 09:31:03 x 0"])
+  expect ask(connection, "CHECK") == "ERR unseen a"
+  expect ask(connection, "REFIT")
+    == "OK 2 / a ann 09:30:00 09:30:03 09:50:10 / b bob 09:30:20 09:30:23 09:50:20"
+}
+
+test "a refit moves anyone's pictures in private, and the quoted start survives a restart" {
+  with_two_sold(() => {
+    as_sold = picture_row("bob", "b")
+    refit_three_seconds_later("ann")
+    expect ask("ann", "REFIT") == "OK 0"
+    expect ask("ann", "DROP PICTURE b") == "ERR not-yours b"
+    expect ask("ann", "PICTURE b y 10 100 12:00:00") == "ERR exists b"
+    expect picture_row("bob", "b") == as_sold
+    tell("ann", ["COMMIT"])
+
+    restart_both_at("09:00:00")
+    expect picture_row("bob", "b")
+      == "09:30:23 picture b from=09:30:23 to=09:30:33 target=y seller=bob bytes=100 due=12:00:00 "
+        + "arrives=09:50:20 quoted=09:30:20 charge=40823 captured=100 delivered=0 aboard=100"
+  })
+}
+
+test "a picture moves back as far as its not-before, which survives a restart" {
+  with_two_sold(() => {
+    restart_both_at("09:00:00")
+    tell("ann", ["BEGIN", "TARGET x1 09:29:00 09:30:05 x 0", "TARGET y1 09:29:00 09:30:24 y 10"])
+    expect ask("ann", "REFIT")
+      == "OK 2 / a ann 09:30:00 09:29:55 09:50:10 / b bob 09:30:20 10:30:00 11:00:10"
+    tell("ann", ["UNDO PICTURE b", "TARGET y1 09:29:00 09:30:25 y 10"])
+    expect ask("ann", "REFIT") == "OK 1 / b bob 09:30:20 09:30:15 09:50:20"
+  })
+}
+
+test "a new roll is listed as a move, and the earlier of two starts is taken" {
+  with_two_sold(() => {
+    tell("ann", ["TARGET x1 09:30:00 09:31:00 x 5"])
+    expect ask("ann", "REFIT") == "OK 1 / a ann 09:30:00 09:30:00 09:50:10"
+    expect not picture_row("ann", "a").contains("quoted")
+    tell("ann", ["TARGET x1 09:31:00 09:32:00 x 0", "TARGET x0 09:28:00 09:29:10 x 0"])
+    expect ask("ann", "REFIT") == "OK 1 / a ann 09:30:00 09:29:00 09:50:10"
+  })
+}
+
+test "a refit waits for the battery, but can't mend a fault that no picture causes" {
+  with_two_sold(() => {
+    tell("ann", ["CHARGE 19999"])
+    expect ask("ann", "REFIT") == "ERR battery 09:00:00"
+    tell("ann", ["CHARGE 20000"])
+    expect ask("ann", "REFIT") == "OK 1 / b bob 09:30:20 10:30:00 11:00:10"
+    tell("ann", ["COMMIT"])
+  })
+}
+
+test "a refit drops a contact only if no picture is stuck" {
+  with_two_sold(() => {
+    commit_order("bob", "PICTURE d y 10 900 12:00:00 10:00:00")
+    expect ask("ann", "DROP CONTACT c1") == "ERR storage 10:30:01"
+    expect ask("ann", "REFIT c1") == "ERR stuck 1 / d bob no-fit storage 10:30:01"
+    tell("ann", ["CHECK", "TARGET y3 11:02:00 11:03:00 y 0"])
+    expect ask("ann", "REFIT c1") == "OK 1 / d bob 10:30:00 11:02:00 11:03:40"
+    expect ask("ann", "REFIT c1") == "ERR missing c1"
+    tell("ann", ["COMMIT"])
+  })
+}
+
+test "every stuck picture is listed, and the refit works once their seller has dropped them" {
+  with_two_sold(() => {
+    for name in ["e", "d"] { commit_order("bob", "PICTURE {name} y 10 100 10:00:00") }
+    expect ask("ann", "REFIT c1") == "ERR stuck 2 / e bob no-fit late e / d bob no-fit late d"
+    tell("bob", ["BEGIN", "DROP PICTURE e", "DROP PICTURE d", "COMMIT"])
+    expect ask("ann", "REFIT c1") == "OK 0"
+    tell("ann", ["COMMIT"])
+    expect picture_row("bob", "a").contains(" arrives=11:00:10 charge=")
+    expect picture_row("bob", "b").contains(" arrives=11:00:20 charge=")
+  })
+}
+
+test "a move conflicts with its seller's drop, whichever is committed first" {
+  first = each("ann", "bob", "either")
+  with_two_sold(() => {
+    refit_three_seconds_later("ann")
+    tell("bob", ["BEGIN", "DROP PICTURE b"])
+    if first == "either" {
+      expect commit_together() == ["ERR conflict b", "OK"]
+    } else {
+      tell(first, ["COMMIT"])
+      second = if first == "ann" { "bob" } else { "ann" }
+      for request in ["COMMIT", "REFIT"] { expect ask(second, request) == "ERR conflict b" }
+      tell(second, ["UNDO PICTURE b", "COMMIT"])
+    }
+  })
+}
+
+test "a picture that has begun stays, and one that moves needs ten minutes' notice" {
+  with_two_sold(() => {
+    restart_both_at("09:30:05")
+    expect ask("ann", "REFIT") == "ERR no-draft"
+    tell("ann", ["BEGIN"])
+    expect ask("ann", "REFIT") == "OK 0"
+    tell("ann", ["TARGET y1 09:30:23 09:31:23 y 10"])
+    expect ask("ann", "REFIT") == "OK 1 / b bob 09:30:20 10:30:00 11:00:10"
+    tell("ann", ["DROP TARGET x1"])
+    expect ask("ann", "REFIT") == "ERR unseen a"
+  })
+}
+
+test "a refit that leaves one picture stuck doesn't move the others" {
+  with_two_sold(() => {
+    tell("ann", ["TARGET x1 09:30:03 09:31:03 x 0", "DROP TARGET y1", "DROP TARGET y2"])
+    expect ask("ann", "REFIT c1") == "ERR stuck 1 / b bob no-fit window"
+    expect ask("ann", "UNDO PICTURE a") == "ERR missing a"
+    expect ask("ann", "UNDO CONTACT c1") == "ERR missing c1"
+  })
+}
+
+test "the quote is PICTURE's own however often it moves, and isn't shown once it's back" {
+  with_two_sold(() => {
+    expect ask("ann", "PICTURE c y 10 100 12:00:00 10:00:00") == "OK 10:30:00 11:00:10"
+    for (window, shown) in [
+      ("10:30:05 10:31:00", "quoted=10:30:00"),
+      ("10:20:00 10:21:00", "quoted=10:30:00"),
+      ("10:30:00 10:31:00", "charge="),
+    ] {
+      tell("ann", ["TARGET y2 {window} y 20"])
+      expect ask("ann", "REFIT").starts_with("OK 1 / c ann ")
+      tell("ann", ["COMMIT", "BEGIN"])
+      expect picture_row("bob", "c").contains(" arrives=11:00:10 {shown}")
+    }
+  })
+}
+
+test "a move comes too late once the picture has begun where it was" {
+  with_two_sold(is_clock_stopped: false, () => {
+    tell("ann", ["TARGET x1 10:40:00 10:41:00 x 0"])
+    expect ask("ann", "REFIT") == "OK 1 / a ann 09:30:00 10:40:00 11:00:10"
+    wait(35m)
+    for request in ["CHECK", "COMMIT", "REFIT", "DROP PICTURE a"] {
+      expect (request, ask("ann", request)) == (request, "ERR past a")
+    }
+
+    tell("ann", ["UNDO PICTURE a", "COMMIT"])
+  })
+}
+
+test "in older data, a picture's start is both its not-before and its quote" {
+  with_old_folder(() => {
+    tell("ann", ["BEGIN", "TARGET v 09:29:00 09:30:26 x 0"])
+    expect ask("ann", "REFIT") == "ERR stuck 1 / p ann no-fit window"
+    tell("ann", ["TARGET w 09:40:00 09:41:00 x 0"])
+    expect ask("ann", "REFIT") == "OK 1 / p ann 09:30:00 09:40:00 09:50:10"
+    tell("ann", ["COMMIT"])
+
+    start([])
+    sign_in("later", "ann")
+    expect picture_row("later", "p").contains(" quoted=09:30:00 ")
+    tell("later", ["BEGIN", "DROP TARGET w", "TARGET v 09:29:00 09:30:27 x 0"])
+    expect ask("later", "REFIT") == "OK 1 / p ann 09:40:00 09:30:00 09:50:10"
   })
 }
 

@@ -14,6 +14,7 @@ pub type Request =
   | begin
   | change(Edit)
   | picture(Order)
+  | refit(contact: Name?)
   | check
   | commit
   | rollback
@@ -33,6 +34,8 @@ pub fn parse(line: [u8]) -> Request {
   match words {
     ["SATELLITE"] => :show_satellite
     ["BEGIN"] => :begin
+    ["REFIT"] => :refit(none)
+    ["REFIT", contact] => :refit(parse_name(contact, "contact"))
     ["CHECK"] => :check
     ["COMMIT"] => :commit
     ["ROLLBACK"] => :rollback

@@ -48,6 +48,8 @@ expect parse("PICTURE p oslo 0 1 2027-03-01T10:00:00Z") fails :bad("seconds")
 expect parse("PICTURE p oslo 1 0 2027-03-01T10:00:00Z") fails :bad("bytes")
 expect parse("DROP MOON m") fails :bad("kind")
 expect parse("DROP SUN a/b") fails :bad("name")
+expect parse("REFIT a/b") fails :bad("contact")
+expect parse("REFIT a b") fails :unknown
 
 test "no line makes the parser panic" (line: List<u8>) {
   _ = parse_login(line)

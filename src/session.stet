@@ -5,12 +5,13 @@ import tasks
 import server/rules
 import server/saved_state
 import ./clock { PlanClock }
-import ./draft { Draft }
+import ./draft { Draft, Refitted }
 import ./history
 import ./placement { Order, Placed }
 import ./plan { Plan }
 import ./projection
 import ./protocol { Request }
+import ./refit { Move }
 import ./refusal { Refusal }
 import ./state { database }
 import ./timeline { Cursor }
@@ -43,6 +44,7 @@ pub fn Session.respond(edit self, request: Request) -> Text
     }
     :change(change) => @open_draft().apply(saved.plan, change, now)
     :picture(order) => return @add_picture(saved.plan, order, now)
+    :refit(contact) => return tasks.limit_waits(max_search_time, () => @refit(contact))
     :check => _ = projection.check(@visible_plan(saved.plan, now))
     :commit => {
       commit(@draft else fail Refusal.no_draft, @clock)
@@ -80,6 +82,42 @@ fn Session.add_picture(edit self, committed: Plan, order: Order, now: Second) ->
 
   open.add_picture(proposal, placed.picture)
   "OK {time_text(placed.picture.start)} {time_text(placed.arrival)}"
+}
+
+// Time passes and others commit during the search, so its answer is checked against the plan as it
+// is afterward. If that has spoiled it, the search starts again.
+fn Session.refit(edit self, contact: Name?) -> Text {
+  clock = @clock
+  edit open = @open_draft()
+  loop {
+    (committed, now) = committed_now(clock)
+    found = cores.compute(() => open.refitted(committed, contact, now)) else fail Refusal.timeout
+    (latest, later) = committed_now(clock)
+    reply = list_moves(found, latest, later) catch _ { continue }
+    open = found.draft
+    return reply
+  }
+}
+
+fn committed_now(clock: PlanClock) -> (Plan, Second) {
+  saved = database.state()
+  now = clock.second_at(Clock.now())
+  history.check_clock(saved.plan, now)
+  (saved.plan, now)
+}
+
+// Fails if CHECK would.
+fn list_moves(found: Refitted, committed: Plan, now: Second) -> Text {
+  finished = found.draft.proposal(committed, now)
+  forecast = projection.check(finished)
+  var reply = "OK {found.moves.size}"
+  for Move { from, to } in found.moves {
+    arrival = forecast.arrival(placement.position(finished, to.start))
+    reply.add("\n{to.name} {to.what.seller} ")
+    reply.add("{time_text(from.start)} {time_text(to.start)} {time_text(arrival)}")
+  }
+
+  reply
 }
 
 fn Session.open_cursor(edit self, committed: Plan, from: Second, now: Second) -> Text {

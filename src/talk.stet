@@ -8,6 +8,7 @@ import ./clock { PlanClock }
 import ./fault { Fault }
 import ./placement { NoFit }
 import ./protocol
+import ./refit { Stuck }
 import ./refusal { Refusal }
 import ./session { Session }
 import ./units { Name }
@@ -37,6 +38,7 @@ pub fn handle_connection(
         Refusal(reason) => "ERR {reason}"
         Fault(reason) => "ERR {reason}"
         NoFit(reason) => "ERR {reason}"
+        Stuck(pictures) => "ERR {pictures}"
         error.Error(failure) => {
           Log.line("can't save a change: {failure}")
           return connection.send("ERR down\n")
