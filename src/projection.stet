@@ -64,13 +64,6 @@ pub fn Forecast.stop_by(self, time: Int) -> Stop {
   @stops[@stops.partition_point(stop => stop.level.at <= time) - 1]
 }
 
-// Projects the rest of a plan that has changed from this time on. A fault leaves it as it was.
-pub fn Forecast.revise(edit self, plan: Plan, time: Int) {
-  rest = run(plan, @stop_by(time))
-  @stops.truncate(@stops.partition_point(stop => stop.level.at < rest[0].level.at))
-  @stops.append(rest)
-}
-
 pub fn opening_stop(plan: Plan) -> Stop {
   Stop { level: plan.opening, arrived: 0, arrived_bytes: plan.retired_bytes }
 }
@@ -130,14 +123,37 @@ pub fn run(plan: Plan, from: Stop) -> List<Stop> {
     stops.push(stop)
   }
 
+  check_ending(plan, stop)
+  stops
+}
+
+fn check_ending(plan: Plan, stop: Stop) {
   if plan.pictures.get(stop.arrived) is some(stranded) { fail Fault.late(stranded.name) }
 
   // This comes last, since it's only named if there's no other fault.
   if stop.level.charge < plan.satellite.reserve + plan.satellite.margin {
     fail Fault.margin(plan.horizon())
   }
+}
 
-  stops
+// Brings a flyable plan's stops up to date with a new picture, whose turn begins at `time`, or
+// fails with the fault that it causes. The stops may end early: once every picture has arrived and
+// the battery is full, the rest is as safe as it was.
+pub fn revise(edit stops: List<Stop>, plan: Plan, time: Int) {
+  var stop = stops[stops.partition_point(it => it.level.at <= time) - 1], changed = List<Stop>()
+  while stop.arrived < plan.pictures.size or stop.level.charge < plan.satellite.battery {
+    if stop.level.at == plan.horizon() {
+      check_ending(plan, stop)
+      break
+    }
+
+    // A stop before the turn is right with or without the picture, so it's kept for the next try.
+    stop = step(plan, stop, plan.horizon())
+    if stop.level.at < time { stops.push(stop) } else { changed.push(stop) }
+  }
+
+  stops.truncate(stops.partition_point(it => it.level.at <= time))
+  stops.append(changed)
 }
 
 // Moves on to a later time, in a plan that has passed `check`.

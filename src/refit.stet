@@ -4,7 +4,7 @@ import ./fault { Fault }
 import ./layout
 import ./placement { NoFit, Order }
 import ./plan { Picture, Plan, moved, sale_of }
-import ./projection { Forecast }
+import ./projection { Stop }
 import ./spans { Span }
 import ./units { Name, Second }
 
@@ -29,7 +29,7 @@ pub Stuck is Shown {
 // `fixed` has just the pictures that have begun, and this fails with its Fault if it has one.
 // Returns the moves in the order that they were made.
 pub fn put_back(fixed: Plan, waiting: [Span<Picture>]) -> List<Move> {
-  var so_far = Refill { plan: fixed, forecast: projection.check(fixed) }
+  var so_far = Refill { plan: fixed, stops: projection.check(fixed).stops }
   var moves = List<Move>(), stuck = List<StuckPicture>()
   for picture in waiting.sorted_by(it => (it.start, it.name[..])) {
     if so_far.keep(picture) { continue }
@@ -45,9 +45,9 @@ pub fn put_back(fixed: Plan, waiting: [Span<Picture>]) -> List<Move> {
   moves
 }
 
-// The plan so far, which can be flown. Its forecast is kept up to date, so that a picture only has
+// The plan so far, which can be flown. Its stops are kept up to date, so that a picture only has
 // to be checked against its neighbors, and projected from its own turn.
-type Refill { plan: Plan, forecast: Forecast }
+type Refill { plan: Plan, stops: List<Stop> }
 
 // Puts a picture back just as it was, if CHECK would accept that.
 fn Refill.keep(edit self, picture: Span<Picture>) -> Bool {
@@ -70,7 +70,7 @@ fn has_time_to_turn(plan: Plan, picture: Span<Picture>) -> Bool {
 fn Refill.add(edit self, take picture: Span<Picture>) -> Fault? {
   index = placement.position(@plan, picture.start)
   @plan.pictures.insert(index, picture)
-  @forecast.revise(@plan, @plan.turn_start(index)) catch fault {
+  projection.revise(edit @stops, @plan, @plan.turn_start(index)) catch fault {
     _ = @plan.pictures.remove(index)
     return fault
   }

@@ -59,3 +59,15 @@ test "a picture that's stuck is skipped, and leaves its time to the rest" {
     ],
   }
 }
+
+// The first picture is paid for by 703, and the night takes all that a full battery can spare.
+test "a night long after a picture's arrival counts, unless the battery has filled in between" {
+  plan = Plan {
+    ..with_views([view(600, 2_000)]),
+    sunlight: [span("day", 0, 2_000, 6), span("next", 2_800, 2_900, 6)],
+    contacts: [span("pass", 0, 2_000, 10)],
+  }
+
+  // A picture and its turn drain 96, and 2 a second come back.
+  expect moves_in(plan, [sold("a", 650), sold("b", 1_980)]) == ["b 1947 0"]
+}
