@@ -17,9 +17,9 @@ def at(orbit, seconds=0):
     return time.strftime("%Y-%m-%dT%H:%M:%SZ", time.gmtime(1_803_891_600 + orbit * ORBIT_SECONDS + seconds))
 
 
-def start():
+def start(folder="data"):
     server = subprocess.Popen(
-        [os.environ["PROGRAM"], "--listen", f"127.0.0.1:{PORT}", "--now", at(0)],
+        [os.environ["PROGRAM"], "--listen", f"127.0.0.1:{PORT}", "--data", folder, "--now", at(0)],
         env={**os.environ, "TOKENS": f"ann:{TOKEN}"},
         stdout=subprocess.PIPE,
     )
@@ -40,6 +40,11 @@ class Client:
     def expect(self, request, expected="OK"):
         reply = self.ask(request)
         assert reply == expected, (request, reply)
+
+    def refit(self):
+        status, count = self.ask("REFIT").split(maxsplit=1)
+        assert status == "OK", count
+        return [self.file.readline().rstrip("\n") for _ in range(int(count))]
 
     def timeline(self):
         left, rows = int(self.ask("TIMELINE").split()[1]), []
@@ -102,6 +107,67 @@ def ask_for_more_margin():
     client.expect(f"PICTURE last dusk 20 1 {horizon}", f"ERR no-fit margin {horizon}")
 
 
+def refit_a_month():
+    # Three pictures are sold in each orbit, at the very start of their windows.
+    client, month = Client(), [(n, n // 3, 1000 + 600 * (n % 3)) for n in range(1_400)]
+
+    def load_orbits(orbits):
+        for i in orbits:
+            client.expect(f"SUN s{i} {at(i)} {at(i, 3600)} 80")
+            client.expect(f"CONTACT c{i} {at(i, 4000)} {at(i, 4400)} 10000000")
+
+    def load_targets(shift):
+        for n, i, start in month:
+            client.expect(f"TARGET v{n} {at(i, start + shift)} {at(i, start + shift + 200)} t{n % 100} {n % 60 - 30}")
+
+    def arrival(n):
+        return at(n // 3, 4100 + 100 * (n % 3))
+
+    client.expect("BEGIN")
+    client.expect(f"SATELLITE {FIGURES}")
+    client.expect("CHARGE 400000")
+    load_orbits(range(500))
+    load_targets(0)
+    for n, i, start in month:
+        client.expect(f"PICTURE p{n} t{n % 100} 20 1000000000 {at(ORBITS)} {at(i)}", f"OK {at(i, start)} {arrival(n)}")
+    load_orbits(range(500, ORBITS))
+    client.expect("COMMIT")
+
+    client.expect("BEGIN")
+    load_targets(3)
+    assert client.refit() == [f"p{n} ann {at(i, start)} {at(i, start + 3)} {arrival(n)}" for n, i, start in month]
+    client.expect("COMMIT")
+
+
+def refit_slowly(pool):
+    # Storage holds one picture, so without the first contact b is tried at each second until the next.
+    slow, other = Client(), Client()
+    slow.expect("BEGIN")
+    slow.expect(f"SATELLITE {FIGURES}")
+    slow.expect("CHARGE 400000")
+    slow.expect(f"SUN always {at(0)} {at(100 * ORBITS)} 80")
+    slow.expect(f"TARGET always {at(0)} {at(100 * ORBITS)} anywhere 0")
+    slow.expect(f"CONTACT first {at(1)} {at(2)} 1000000000")
+    slow.expect(f"CONTACT next {at(99 * ORBITS)} {at(99 * ORBITS + 1)} 1000000000")
+    for name in "ab":
+        assert slow.ask(f"PICTURE {name} anywhere 20 64000000000 {at(100 * ORBITS)}").startswith("OK ")
+    slow.expect("COMMIT")
+
+    slow.expect("BEGIN")
+    slow.expect("REFIT first", "ERR timeout")
+    slow.expect("UNDO CONTACT first", "ERR missing first")
+
+    # This search finds a time for b, which has been dropped by then.
+    slow.expect(f"CONTACT next {at(1_500)} {at(1_501)} 1000000000")
+    other.expect("BEGIN")
+    other.expect("DROP PICTURE b")
+    search = pool.submit(slow.ask, "REFIT first")
+    time.sleep(0.05)
+    other.expect("COMMIT")
+    assert search.result() == "OK 0"
+    slow.expect("CHECK")
+
+
 server = start()
 try:
     load_windows()
@@ -120,5 +186,14 @@ try:
     assert Client().timeline() == rows
     server.terminate()
     assert server.wait(20) == 0
+
+    server = start("month")
+    refit_a_month()
+    server.kill()
+    server.wait()
+
+    server = start("slow")
+    with ThreadPoolExecutor(1) as pool:
+        refit_slowly(pool)
 finally:
     server.kill()
