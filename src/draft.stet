@@ -97,6 +97,11 @@ pub fn Draft.apply(edit self, committed: Plan, change: Edit, now: Second) {
     }
   }
 
+  // No edit moves a picture (rule 12).
+  claim every picture: Span<Picture> {
+    if @has_picture(picture) { (old self).has_picture(picture) }
+  }
+
   // As with a window, a second edit doesn't count as having seen what was committed since the
   // first.
   claim if (old @figures) is some(earlier) and @figures is some(made) {
@@ -167,12 +172,20 @@ pub spec fn Draft.has_picture(self, picture: Span<Picture>) -> Bool { @pictures.
 // Adds a picture that has been placed in this draft's proposal.
 pub fn Draft.add_picture(edit self, proposal: Plan, picture: Span<Picture>) {
   claim if succeeds { @has_picture(picture) }
+  claim every other: Span<Picture> {
+    if @has_picture(other) { other == picture or (old self).has_picture(other) }
+  }
+
   claim identical(self, Draft { ..old self, pictures: @pictures })
   claim every name: Name {
     name == picture.name or @pictures.touches(name) == (old @pictures).touches(name)
   }
 
   check_room_for(proposal, picture.name)
+  if @pictures.get(proposal.pictures, picture.name) is not none {
+    panic("the proposal has all of the draft's pictures")
+  }
+
   @pictures.put(proposal.pictures, picture)
 }
 
@@ -239,6 +252,21 @@ pub data Refitted { draft: Draft, moves: List<Move> }
 
 // Returns the draft without this contact, and with its pictures moved so that it can be flown.
 pub fn Draft.refitted(self, committed: Plan, contact: Name?, now: Second) -> Refitted {
+  // Only starts and rolls change, and only as the moves say (rules 10 and 12).
+  claim if succeeds {
+    every move in result.moves { is_move(move.from, move.to) }
+  }
+
+  claim if succeeds { changes_only(@pictures, result.draft.pictures, result.moves) }
+  claim if succeeds {
+    identical(self, Draft { ..result.draft, contacts: @contacts, pictures: @pictures })
+  }
+
+  // A plan that passes CHECK is left alone (rule 11).
+  claim if contact is none and @passes_check(committed, now) {
+    succeeds and result.moves.is_empty() and identical(result.draft, self)
+  }
+
   var edited = self
   if contact is some(name) { edited.contacts.remove(committed.contacts, name) }
 
@@ -252,11 +280,31 @@ pub fn Draft.refitted(self, committed: Plan, contact: Name?, now: Second) -> Ref
   history.check_same_past(current, fixed)
 
   moves = refit.put_back(fixed, proposal.pictures.filter(it => not begun.has(it.name)))
-  for move in moves { edited.pictures.put(current.pictures, move.to) }
+  for move in moves {
+    invariant changes_only(@pictures, edited.pictures, moves)
+
+    edited.make_move(current, move)
+  }
+
   Refitted { draft: edited, moves }
 }
 
-fn Draft.passes_check(self, committed: Plan, now: Second) -> Bool {
+// Under each name, the draft has what it had or what a move gave it. So no picture is dropped.
+spec fn changes_only(before: Changes<Picture>, after: Changes<Picture>, moves: [Move]) -> Bool {
+  every name: Name {
+    (after.touches(name) == before.touches(name) and after.wanted(name) == before.wanted(name))
+      or any move in moves { after.wanted(name) == move.to }
+  }
+}
+
+fn Draft.make_move(edit self, current: Plan, move: Move) {
+  require @pictures.get(current.pictures, move.from.name) == move.from
+  proved require is_move(move.from, move.to)
+
+  @pictures.put(current.pictures, move.to)
+}
+
+pub fn Draft.passes_check(self, committed: Plan, now: Second) -> Bool {
   _ = projection.check(@proposal(committed, now)) catch _ { return false }
   true
 }

@@ -142,6 +142,8 @@ pub fn has_time_in(plan: Plan, order: Order, view: Span<Aim>) -> Bool {
 
 // Returns the order's first start in a window that leaves time to turn, and isn't before `from`.
 pub fn free_start_from(plan: Plan, order: Order, view: Span<Aim>, from: Int) -> Second? {
+  claim if result is some(start) { start >= order.not_before }
+
   var allowed = starts_in_view(plan, order, view)
   allowed.first = max(allowed.first, from)
   for index in position(plan, allowed.first)..=position(plan, allowed.last) {
@@ -154,6 +156,8 @@ pub fn free_start_from(plan: Plan, order: Order, view: Span<Aim>, from: Int) -> 
 
 // Returns the last such start that isn't after `latest`.
 pub fn free_start_by(plan: Plan, order: Order, view: Span<Aim>, latest: Int) -> Second? {
+  claim if result is some(start) { start >= order.not_before }
+
   var allowed = starts_in_view(plan, order, view)
   allowed.last = min(allowed.last, latest)
   for index in reverse position(plan, allowed.first)..position(plan, allowed.last) + 1 {

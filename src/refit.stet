@@ -3,7 +3,7 @@
 import ./fault { Fault }
 import ./layout
 import ./placement { NoFit, Order }
-import ./plan { Picture, Plan, moved, sale_of }
+import ./plan { Picture, Plan, is_move, moved, sale_of }
 import ./projection { Stop }
 import ./spans { Span }
 import ./units { Name, Second }
@@ -29,6 +29,10 @@ pub Stuck is Shown {
 // `fixed` has just the pictures that have begun, and this fails with its Fault if it has one.
 // Returns the moves in the order that they were made.
 pub fn put_back(fixed: Plan, waiting: [Span<Picture>]) -> List<Move> {
+  claim if succeeds {
+    every move in result { is_move(move.from, move.to) }
+  }
+
   var so_far = Refill { plan: fixed, stops: projection.check(fixed).stops }
   var moves = List<Move>(), stuck = List<StuckPicture>()
   for picture in waiting.sorted_by(it => (it.start, it.name[..])) {
@@ -89,10 +93,14 @@ Candidate is Ordered
 // Adds a picture at the nearest start that PICTURE would allow, and returns it as it is there.
 // Fails as PICTURE would.
 fn Refill.add_nearest(edit self, picture: Span<Picture>) -> Span<Picture> {
+  claim if succeeds { is_move(picture, result) }
+
   order = order_for(picture)
   var candidates = Heap<Candidate>(), obstacle = NoFit.window
   var first_free: (Size, Second)? = none  // PICTURE gives the fault at this window and start.
   for index, view in @plan.views {
+    invariant every it in candidates.items() { it.start >= order.not_before }
+
     if not placement.has_time_in(@plan, order, view) { continue }
     obstacle = :turn
     first = placement.free_start_from(@plan, order, view, view.start) else continue
@@ -104,6 +112,8 @@ fn Refill.add_nearest(edit self, picture: Span<Picture>) -> Span<Picture> {
   }
 
   while candidates.pop((a, b) => a < b) is some(Candidate { start, view: index, .. }) {
+    invariant every it in candidates.items() { it.start >= order.not_before }
+
     trial = moved(picture, start, @plan.views[index].what.roll)
     fault = @add(trial) else return trial
     if first_free == (index, start) { obstacle = :fault(fault) }

@@ -87,6 +87,15 @@ fn Session.add_picture(edit self, committed: Plan, order: Order, now: Second) ->
 // Time passes and others commit during the search, so its answer is checked against the plan as it
 // is afterward. If that has spoiled it, the search starts again.
 fn Session.refit(edit self, contact: Name?) -> Text {
+  // The draft that's kept is the one that was checked for the reply, and so can be flown (rule 11).
+  claim if succeeds {
+    @draft is some(kept) and any found: Refitted {
+      identical(found.draft, kept) and last list_moves(found, _, _) returned result
+    }
+  }
+
+  claim if fails { identical(@draft, old @draft) }
+
   clock = @clock
   edit open = @open_draft()
   loop {
@@ -108,6 +117,8 @@ fn committed_now(clock: PlanClock) -> (Plan, Second) {
 
 // Fails if CHECK would.
 fn list_moves(found: Refitted, committed: Plan, now: Second) -> Text {
+  claim succeeds == found.draft.passes_check(committed, now)
+
   finished = found.draft.proposal(committed, now)
   forecast = projection.check(finished)
   var reply = "OK {found.moves.size}"
