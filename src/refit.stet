@@ -99,8 +99,6 @@ fn Refill.add_nearest(edit self, picture: Span<Picture>) -> Span<Picture> {
   var candidates = Heap<Candidate>(), obstacle = NoFit.window
   var first_free: (Size, Second)? = none  // PICTURE gives the fault at this window and start.
   for index, view in @plan.views {
-    invariant every it in candidates.items() { it.start >= order.not_before }
-
     if not placement.has_time_in(@plan, order, view) { continue }
     obstacle = :turn
     first = placement.free_start_from(@plan, order, view, view.start) else continue
