@@ -8,11 +8,12 @@ import ./clock { PlanClock }
 import ./draft { Draft, Refitted }
 import ./history
 import ./placement { Order, Placed }
-import ./plan { Plan }
+import ./plan { Picture, Plan }
 import ./projection
 import ./protocol { Request }
 import ./refit { Move }
 import ./refusal { Refusal }
+import ./spans { Span }
 import ./state { database }
 import ./timeline { Cursor }
 import ./units { Name, Second, time_text }
@@ -69,6 +70,9 @@ fn Session.add_picture(edit self, committed: Plan, order: Order, now: Second) ->
         and placed.fills(order, @seller)
         and placed.is_true_of(before.proposal(committed, now))
         and after.has_picture(placed.picture)
+        and every other: Span<Picture> {
+          if after.has_picture(other) { other == placed.picture or before.has_picture(other) }
+        }
     }
   }
 
@@ -91,6 +95,15 @@ fn Session.refit(edit self, contact: Name?) -> Text {
   claim if succeeds {
     @draft is some(kept) and any found: Refitted {
       identical(found.draft, kept) and last list_moves(found, _, _) returned result
+    }
+  }
+
+  claim if succeeds {
+    (old @draft) is some(before) and @draft is some(kept) and any seen: Plan {
+      any at: Second {
+        before.refitted(seen, contact, at) succeeds
+          and identical(kept, before.refitted(seen, contact, at).draft)
+      }
     }
   }
 
