@@ -44,6 +44,18 @@ Connect with any line client, such as `nc 127.0.0.1 7000`. What you type is mark
     2027-03-01T10:13:20Z arrival harbor charge=376000 captured=2000000000 delivered=2000000000 aboard=0
     2027-03-01T10:18:00Z contact-end svalbard-1 charge=359200 captured=2000000000 delivered=2000000000 aboard=0
 
+A new orbit prediction has Oslo in view 3 seconds later. Load it, refit, and commit:
+
+    > TARGET oslo-1 2027-03-01T09:30:03Z 2027-03-01T09:32:03Z oslo 15
+    OK
+    > CHECK
+    ERR unseen harbor
+    > REFIT
+    OK 1
+    harbor ann 2027-03-01T09:30:00Z 2027-03-01T09:30:03Z 2027-03-01T10:13:20Z
+    > COMMIT
+    OK
+
 ## The protocol
 A request is one line over TCP, and its reply begins with `OK` or `ERR`. Times are RFC 3339, in whole
 seconds, and a window includes its start but not its end. Numbers are whole: watts, joules, bytes,
@@ -68,6 +80,7 @@ These edit the open draft:
 | `CONTACT name from to bytes-per-second` | |
 | `TARGET name from to target roll` | `roll` is how far to lean, from -90 to 90. |
 | `PICTURE name target seconds bytes due [not-before]` | Places a picture, and replies `OK start arrival`. |
+| `REFIT [contact]` | Moves pictures so that the plan can be flown, and drops the contact in the same step. See below. |
 | `DROP kind name` | Removes a `SUN`, `CONTACT`, `TARGET` or `PICTURE`. |
 | `UNDO kind name`, `UNDO SATELLITE` | Forgets what the draft did to that one. |
 
@@ -81,10 +94,11 @@ each reply before you commit. After `ERR down` or no reply, the commit may or ma
 | `turn a b`, `unseen picture`, `overlap a b` | There's no time to turn, a picture has no window, or two contacts or sunlight windows overlap. |
 | `no-charge`, `overcharged`, `stale-charge` | The charge is unknown, is more than the battery holds, or was given over a minute before the commit. Send `CHARGE`. |
 | `no-fit reason` | A picture has no `window`, has no free time to `turn`, or meets a fault at every free time. The first one's is given. |
+| `stuck n` | `REFIT` found no time for n pictures. A line follows for each: `name seller no-fit reason`. |
 | `conflict name` | Someone committed a change to the same thing. `UNDO` yours and look again. For a charge, send a new `CHARGE`. |
 | `past picture`, `not-yours picture` | It has begun, or someone else sold it. |
 | `clock time` | The clock is over a minute behind the last commit, which was at that time. Only `LOGIN` and `ROLLBACK` work. |
-| `timeout` | The search took 10 s. Narrow it with `not-before` and `due`. |
+| `timeout` | The search took 10 s. For a `PICTURE`, narrow it with `not-before` and `due`. |
 | `full` | A plan holds 10,000 pictures, and 10,000 windows of each kind. |
 | `unknown`, `bad field`, `missing name`, `exists name`, `no-draft`, `in-draft`, `no-cursor` | The request is mistaken. |
 | `login`, `busy`, `too-long`, `down` | The token is wrong, the server is full, the line is over 1,024 bytes, or the disk failed. The connection is closed. |
@@ -93,6 +107,22 @@ A timeline row is `time event name`, and then `key=value` fields that end with t
 time. The events are `now`, `sun`, `sun-end`, `contact`, `contact-end`, `target`, `turn`, `picture`,
 `picture-end`, `arrival` and `horizon`. A `picture` row says when it `arrives`. The horizon is the end
 of the last sunlight or contact window, and a row after it has no levels.
+
+### Moving pictures with `REFIT`
+Pictures whose turn has begun in the committed plan stay. If the draft has a conflict, or a fault with
+only those, that's the reply. The rest, whoever sold them, are put back in order of start and then name,
+and each is judged only against those already back. A picture keeps its start and roll if it can.
+Otherwise it gets the nearest start that `PICTURE` would allow its order, with ten minutes' notice and
+its `not-before`. It takes the earlier of two, and the roll of the first window that works then.
+
+The reply is `OK n`, and a line for each picture whose start or roll changed:
+`name seller old-start new-start arrival`. Each move is an edit in your draft, which can conflict or be
+undone. If any picture is stuck, nothing changes and the contact stays. Only its seller can drop it.
+`REFIT` makes one pass, so it can call a picture stuck that another arrangement would fit.
+
+To see which customers to call, look for `quoted=` after `arrives` in a `picture` row. It's the start
+that `PICTURE` replied with, and is shown while the start differs. For a picture that was saved before
+there was a `REFIT`, the start that it was saved with counts as both its quote and its `not-before`.
 
 ### The night after the last window
 At the horizon, the battery has to hold the reserve plus `margin` joules. Before then, only the
@@ -144,7 +174,8 @@ These are proved of each commit, against the plan before it (`State.commit` in s
   was given.
 - It gives a charge that's at most a minute old, or else the earlier plan's horizon hasn't passed.
 - The clock is at most a minute behind the plan, and the new plan is dated within a minute of it.
-- Another seller's picture is never altered, or removed before it has arrived.
+- Another seller's picture is never removed before it has arrived, or altered except by a move that's
+  in the draft.
 - No picture is added, moved or removed once the turn for it has begun.
 
 Most of those take it that the earlier plan was flyable, and had no two things of a kind under one
@@ -162,22 +193,35 @@ These are proved of what a seller is told:
 - Only `COMMIT` writes to the store, and it gets `OK` only once the store has taken the change. The
   compiler checks that sessions share no other state, which is what keeps a draft private.
 
+These are proved of `REFIT`:
+- A move changes only a picture's start and roll, and never starts it before its `not-before`. Its
+  seller, target, length, bytes, due time and quote stay.
+- It drops no picture, and changes none but by its list of moves. No other edit puts a picture in a
+  draft, except that `PICTURE` adds the seller's own. Printing that list as the reply is only tested.
+- With no contact, it leaves a draft that passes `CHECK` as it is.
+
+Checked on every `REFIT`, after its search: that the draft passes `CHECK` against the plan and the clock
+as they are then. If it doesn't, the search starts again. It's proved that no `OK` skips that check.
+
 Checked on every commit, and not proved: that the byte counts at the start of the plan agree with its
 pictures, that neither they nor the time go back, and that a turn that's under way keeps its start.
 
 Only tested, against a separate satellite that flies each second (src/model.tests): that a flyable
 plan is never refused, before or during its flight, that `margin` is named only when there's no other
-fault, that the next day loads after a night that the margin covers, that placement finds the
-earliest time, that an arrival stays as quoted through its commit, that the rest of the plan's turns,
-levels and arrivals stay the same as time passes, and that a charge committed after it was read is no
-more than the battery holds, if the committed plan was right about the time between.
+fault, that the next day loads after a night that the margin covers, that placement finds the earliest
+time, that `REFIT` keeps what it can, finds the nearest time and calls a picture stuck only if there's
+none, that an arrival stays as quoted through its commit, that the rest of the plan's turns, levels
+and arrivals stay the same as time passes, and that a charge committed after it was read is no more
+than the battery holds, if the committed plan was right about the time between.
 
 Only tested, against a plain ledger of drafts (src/ledger.tests): that each request makes the right
 edit and notes what was committed then, that a draft without a conflict is accepted, and what each
 seller sees. Also only tested: that a margin that's left out is kept, that older data opens with a
-margin of 0, which requests get `ERR clock` and that they change nothing, parsing, the printing of
-times and levels, a cursor's order and pages, sign-in, that replies are the same with and without
-someone else's draft, commits that race, and that a commit survives crashes and power cuts.
+margin of 0, when a row has `quoted=`, that the quote and `not-before` survive a restart, that a
+month's 1,400 pictures refit in time, which requests get `ERR clock` and that they change nothing,
+parsing, the printing of times and levels, a cursor's order and pages, sign-in, that replies are the
+same with and without someone else's draft, commits that race, and that a commit survives crashes and
+power cuts.
 
 ## The code
 | In src/ | |
@@ -186,5 +230,5 @@ someone else's draft, commits that race, and that a commit survives crashes and 
 | draft, changes, state | A draft, how it's laid over the committed plan, and the commit |
 | plan, spans, satellite, units, fault, refusal, clock | The data |
 | layout, conditions, projection | The check of a plan |
-| placement, timeline, history | Placing a picture, the cursor, and the passing of time |
+| placement, refit, timeline, history | Placing a picture, moving those that were sold, the cursor, and the passing of time |
 | physics, steady | The definitions and lemmas that the proofs use |
