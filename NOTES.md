@@ -1,5 +1,9 @@
 # Notes
 
+## Open question
+- Should a seller be able to give `DUE` for a colleague's picture? Its ticket doesn't say whose pictures
+  it works on, and rule 12 forbids that. So it gets `not-yours`, and the picture's seller has to send it.
+
 ## Rules that must always hold
 1. The committed plan never drains the battery below its reserve, at any moment.
 2. The committed plan never overfills storage, at any moment.
@@ -18,18 +22,27 @@
 11. After `REFIT` gets `OK`, `CHECK` would at that moment. A bare `REFIT` moves nothing in a plan that
     passes `CHECK`.
 12. Another seller's picture changes only by a move that a `REFIT` reply listed.
+13. `DUE` changes nothing but that one due time. Every picture keeps its start, roll, `not-before`,
+    quoted start and arrival.
+14. A committed due time survives a restart, and any later move.
 
 ## Other rules that a user would notice
 - Nobody can overrule. A plan that breaks a rule is never committed, even if its charge or lost contact
   is the truth. Everyone goes on seeing the plan as it was.
-- Only its seller removes a picture. Everyone may change windows and the satellite, and `REFIT`.
+- Only its seller removes a picture or changes its due time. Everyone may change windows and the
+  satellite, and `REFIT`.
 - The oldest picture is sent first. An urgent one doesn't jump the queue.
 - A `CHARGE` loses what the committed plan drained before its commit, and can be high if that plan was
   wrong about that minute. README.md has the details.
 - A new picture's turn begins at least ten minutes after it's placed, which leaves time to commit.
 - A draft holds no time for its seller. If someone else commits first and the two don't fit, the
   commit is refused. Only `REFIT` moves a picture, since its time may have been quoted.
-- The promise is the due time. A later commit may put off a picture's arrival, but not past that.
+- The promise is the due time, as `DUE` last gave it. A later commit may put off a picture's arrival,
+  but not past that.
+- `DUE` takes any time, even one that's past. If the picture can't arrive by then, the draft has the
+  fault `late`. Giving the same time again still counts as an edit, and can conflict.
+- If a picture arrives before its `DUE` is committed, the draft gets `conflict` until `UNDO PICTURE`.
+  Another `DUE` for it gets `missing`, as it does once someone has committed its removal.
 - `DROP CONTACT` is refused at once if it makes a picture late or overfills storage. To swap a
   contact, load the new one first. Other edits to windows are only checked by `CHECK` and `COMMIT`.
 - A draft with a fault can't place a picture or show a timeline until it's mended.
@@ -58,6 +71,6 @@
   committed plan. `UNDO PICTURE` mends that. An uncommitted picture whose time has passed is moved.
 - If a commit or the clock spoils what `REFIT` found while it searched, it starts again, within the
   same 10 seconds.
-- `UNDO PICTURE` forgets all that the draft did to a picture: every move, and the order itself if
-  that isn't committed yet.
+- `UNDO PICTURE` forgets all that the draft did to a picture: every move and due time, and the order
+  itself if that isn't committed yet.
 - A connection that's silent for an hour is closed, and its draft is lost.
