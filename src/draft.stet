@@ -4,7 +4,7 @@ import ./changes { Changes }
 import ./fault { Fault }
 import ./history
 import ./physics
-import ./plan { Aim, Level, Picture, Plan, is_move, moved }
+import ./plan { Aim, Level, Picture, Plan, is_move, is_same_but_for_due, moved, with_due }
 import ./projection
 import ./refit { Move }
 import ./refusal { Refusal }
@@ -26,6 +26,7 @@ pub type Edit =
   | sun(Span<Watts>)
   | contact(Span<ByteRate>)
   | target(Span<Aim>)
+  | due(Name, Second)
   | drop(Kind, Name)
   | undo(Kind, Name)
   | undo_satellite
@@ -77,6 +78,7 @@ spec fn Edit.is_about(self, kind: Kind, name: Name) -> Bool {
     :sun(window) => kind is :sun and name == window.name
     :contact(window) => kind is :contact and name == window.name
     :target(window) => kind is :target and name == window.name
+    :due(its_name, _) => kind is :picture and name == its_name
     :drop(its_kind, its_name) => kind == its_kind and name == its_name
     :satellite(_) | :charge(_) | :undo(_, _) | :undo_satellite => false
   }
@@ -97,9 +99,15 @@ pub fn Draft.apply(edit self, committed: Plan, change: Edit, now: Second) {
     }
   }
 
-  // No edit moves a picture (rule 12).
+  // No edit moves a picture (rule 12), and DUE changes just the due time of one (rule 13).
   claim every picture: Span<Picture> {
-    if @has_picture(picture) { (old self).has_picture(picture) }
+    if @has_picture(picture) and not (old self).has_picture(picture) {
+      change == :due(picture.name, picture.what.due)
+        and picture.what.seller == @seller
+        and any was: Span<Picture> {
+          is_same_but_for_due(was, picture) and (old self).shows_picture(committed, was)
+        }
+    }
   }
 
   // As with a window, a second edit doesn't count as having seen what was committed since the
@@ -126,6 +134,7 @@ pub fn Draft.apply(edit self, committed: Plan, change: Edit, now: Second) {
     :sun(window) => @sunlight.put(committed.sunlight, window)
     :contact(window) => @contacts.put(committed.contacts, window)
     :target(window) => @views.put(committed.views, window)
+    :due(name, due) => @set_due(history.as_of(committed, now), name, due)
     :drop(:sun, name) => @sunlight.remove(committed.sunlight, name)
     :drop(:contact, name) => @drop_contact(committed, name, now)
     :drop(:target, name) => @views.remove(committed.views, name)
@@ -167,7 +176,23 @@ fn Draft.drop_picture(edit self, current: Plan, name: Name) {
   @pictures.remove(current.pictures, name)
 }
 
+// The plan isn't checked, since this may be the cure for its fault.
+fn Draft.set_due(edit self, current: Plan, name: Name, due: Second) {
+  picture = @pictures.get(current.pictures, name) else fail Refusal.missing(name)
+  if picture.what.seller != @seller { fail Refusal.not_yours(name) }
+  @pictures.put(current.pictures, with_due(picture, due))
+}
+
 pub spec fn Draft.has_picture(self, picture: Span<Picture>) -> Bool { @pictures.wants(picture) }
+
+// The picture is the draft's own version, or else a committed one that it hasn't touched.
+spec fn Draft.shows_picture(self, committed: Plan, picture: Span<Picture>) -> Bool {
+  if @pictures.touches(picture.name) {
+    @has_picture(picture)
+  } else {
+    committed.pictures.has(picture)
+  }
+}
 
 // Adds a picture that has been placed in this draft's proposal.
 pub fn Draft.add_picture(edit self, proposal: Plan, picture: Span<Picture>) {

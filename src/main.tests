@@ -676,6 +676,7 @@ test "while the clock is behind, no request changes anything, and work goes on o
     sign_in("new", "bob")
     var requests: List<Text> = ["BEGIN", "CHECK", "COMMIT", "SATELLITE", "TIMELINE", "FETCH 1000"]
     requests.append(["DROP PICTURE a", "UNDO PICTURE a", "UNDO SATELLITE", "REFIT", "REFIT first"])
+    requests.push("DUE a {at("11:30:00")}")
     for thing in Thing.all {
       requests.push(ledger.Action.put(thing, Version { seller: "ann", number: 1 }).request())
     }
@@ -920,6 +921,143 @@ test "in older data, a picture's start is both its not-before and its quote" {
     expect picture_row("later", "p").contains(" quoted=09:30:00 ")
     tell("later", ["BEGIN", "DROP TARGET w", "TARGET v 09:29:00 09:30:27 x 0"])
     expect ask("later", "REFIT") == "OK 1 / p ann 09:40:00 09:30:00 09:50:10"
+  })
+}
+
+// ## Changing a due time
+
+// Bob's e starts at 09:30:30, arrives at 09:50:30 and is due at 10:00:00. Both have a new draft.
+fn with_three_sold(is_clock_stopped: Bool = true, scenario: fn()) {
+  with_two_sold(is_clock_stopped, () => {
+    commit_order("bob", "PICTURE e y 10 100 10:00:00")
+    tell("bob", ["BEGIN"])
+    scenario()
+  })
+}
+
+test "a new due time is private until it's committed, and then survives a restart" {
+  with_three_sold(() => {
+    tell("bob", ["DUE e 11:30:00"])
+    expect picture_row("ann", "e").contains(" due=10:00:00 ")
+    tell("bob", ["COMMIT"])
+
+    restart_both_at("09:00:00")
+    expect picture_row("bob", "e")
+      == "09:30:30 picture e from=09:30:30 to=09:30:40 target=y seller=bob bytes=100 due=11:30:00 "
+        + "arrives=09:50:30 charge=39830 captured=200 delivered=0 aboard=200"
+  })
+}
+
+test "once a stuck picture's seller has committed a later due time, the refit works" {
+  with_three_sold(() => {
+    expect ask("ann", "REFIT c1") == "ERR stuck 1 / e bob no-fit late e"
+    tell("bob", ["DUE e 11:00:30", "COMMIT"])
+    expect ask("ann", "REFIT c1") == "OK 0"
+    tell("ann", ["COMMIT"])
+  })
+}
+
+test "a due time can mend a draft's fault, and can be undone" {
+  with_three_sold(() => {
+    tell("bob", ["CONTACT c1 09:59:35 10:05:00 10"])
+    expect ask("bob", "CHECK") == "ERR late e"
+    tell("bob", ["DUE e 10:00:05", "CHECK", "UNDO PICTURE e"])
+    expect ask("bob", "CHECK") == "ERR late e"
+  })
+}
+
+test "a due time that can't be met is taken, but can't be committed" {
+  due = each("09:50:29", "09:30:00", "08:00:00")
+  with_three_sold(() => {
+    tell("bob", ["DUE e {due}"])
+    for request in ["CHECK", "COMMIT"] { expect ask("bob", request) == "ERR late e" }
+    expect ask("bob", "REFIT").starts_with("ERR stuck 1 / e bob no-fit ")
+    tell("bob", ["DUE e 09:50:30", "COMMIT"])
+  })
+}
+
+test "a refit goes by the new due time, and a moved picture keeps its quote through another" {
+  with_three_sold(() => {
+    tell("bob", ["TARGET y1 09:30:00 09:30:35 y 10"])
+    expect ask("bob", "REFIT") == "ERR stuck 1 / e bob no-fit turn"
+    tell("bob", ["DUE e 12:00:00"])
+    expect ask("bob", "REFIT") == "OK 1 / e bob 09:30:30 10:30:00 11:00:10"
+    tell("bob", ["DUE e 11:30:00", "COMMIT"])
+    expect picture_row("bob", "e").contains(" due=11:30:00 arrives=11:00:10 quoted=09:30:30 ")
+  })
+}
+
+fn refit_all_three(connection: Str) {
+  tell(connection, ["TARGET x1 09:30:03 09:31:03 x 0"])
+  expect ask(connection, "REFIT").starts_with("OK 3 / ")
+}
+
+test "a move doesn't undo a due time that was committed after it was made" {
+  with_three_sold(() => {
+    refit_all_three("ann")
+    tell("bob", ["DUE e 11:30:00", "COMMIT"])
+    expect ask("ann", "COMMIT") == "ERR conflict e"
+    tell("ann", ["UNDO PICTURE e"])
+    expect ask("ann", "REFIT") == "OK 1 / e bob 09:30:30 09:30:33 09:50:30"
+    tell("ann", ["COMMIT"])
+    expect picture_row("bob", "e").contains(" due=11:30:00 arrives=09:50:30 quoted=09:30:30 ")
+  })
+}
+
+test "a due time doesn't undo a move, even if it's the same time or is given again" {
+  due = each("10:00:00", "11:30:00")
+  with_three_sold(() => {
+    tell("bob", ["DUE e {due}"])
+    refit_all_three("ann")
+    tell("ann", ["COMMIT"])
+    tell("bob", ["DUE e {due}"])
+    expect ask("bob", "COMMIT") == "ERR conflict e"
+    tell("bob", ["UNDO PICTURE e", "DUE e {due}", "COMMIT"])
+    expect picture_row("ann", "e").contains(" due={due} arrives=09:50:30 quoted=09:30:30 ")
+  })
+}
+
+test "of an earlier due time and a lost contact that are committed together, one is refused" {
+  with_two_sold(() => {
+    tell("ann", ["DROP CONTACT c1"])
+    tell("bob", ["BEGIN", "DUE b 10:00:00"])
+    expect commit_together() == ["ERR late b", "OK"]
+  })
+}
+
+test "DUE needs a draft, and works on a picture that it has added but not one that it has dropped" {
+  with_three_sold(() => {
+    tell("bob", ["ROLLBACK"])
+    expect ask("bob", "DUE e 11:30:00") == "ERR no-draft"
+    tell("bob", ["BEGIN"])
+    expect ask("bob", "DUE e soon") == "ERR bad due"
+    expect ask("bob", "DUE f 13:00:00") == "ERR missing f"
+    expect ask("bob", "PICTURE f y 10 100 11:30:00 10:00:00") == "OK 10:30:00 11:00:10"
+    tell("bob", ["DUE f 13:00:00", "DROP PICTURE e"])
+    expect ask("bob", "DUE e 11:30:00") == "ERR missing e"
+    tell("bob", ["COMMIT"])
+    expect picture_row("bob", "f").contains(" due=13:00:00 arrives=11:00:10 charge=")
+  })
+}
+
+test "only its seller can change a picture's due time, even after moving it" {
+  with_three_sold(() => {
+    expect ask("ann", "DUE e 11:30:00") == "ERR not-yours e"
+    refit_all_three("ann")
+    expect ask("ann", "DUE e 11:30:00") == "ERR not-yours e"
+    tell("ann", ["COMMIT"])
+    expect picture_row("bob", "e").contains(" due=10:00:00 ")
+  })
+}
+
+test "in older data, a new due time leaves the start as the not-before and the quote" {
+  with_old_folder(() => {
+    tell("ann", ["BEGIN", "DUE p 13:00:00", "COMMIT"])
+    tell("ann", ["BEGIN", "TARGET v 09:29:00 09:30:26 x 0"])
+    expect ask("ann", "REFIT") == "ERR stuck 1 / p ann no-fit window"
+    tell("ann", ["TARGET w 09:40:00 09:41:00 x 0"])
+    expect ask("ann", "REFIT") == "OK 1 / p ann 09:30:00 09:40:00 09:50:10"
+    expect picture_row("ann", "p").contains(" due=13:00:00 arrives=09:50:10 quoted=09:30:00 ")
   })
 }
 

@@ -41,6 +41,16 @@ pub fn moved(picture: Span<Picture>, start: Second, roll: Roll) -> Span<Picture>
   Span { name: picture.name, start, end: start + (picture.end - picture.start), what }
 }
 
+// Everything is the same, except perhaps the due time (rule 13).
+pub spec fn is_same_but_for_due(a: Span<Picture>, b: Span<Picture>) -> Bool {
+  (a.name, a.start, a.end) == (b.name, b.start, b.end)
+    and a.what == Picture { ..b.what, due: a.what.due }
+}
+
+pub fn with_due(picture: Span<Picture>, due: Second) -> Span<Picture> {
+  Span { ..picture, what: Picture { ..picture.what, due } }
+}
+
 // Says whether two pictures are the same, apart from any moves.
 pub fn are_one_sale(a: Span<Picture>, b: Span<Picture>) -> Bool {
   moved(a, start: 0, roll: 0) == moved(b, start: 0, roll: 0)

@@ -62,6 +62,7 @@ fn parse_edit(words: [Str]) -> Edit {
       :contact(window(name, from, to, ByteRate.of(number(rate, "rate")) else fail bad("rate")))
     ["TARGET", name, from, to, target, roll] =>
       :target(window(name, from, to, parse_aim(target, roll)))
+    ["DUE", name, due] => :due(parse_name(name, "name"), parse_time(due, "due"))
     ["DROP", kind, name] => :drop(parse_kind(kind), parse_name(name, "name"))
     ["UNDO", "SATELLITE"] => :undo_satellite
     ["UNDO", kind, name] => :undo(parse_kind(kind), parse_name(name, "name"))

@@ -50,6 +50,10 @@ expect parse("DROP MOON m") fails :bad("kind")
 expect parse("DROP SUN a/b") fails :bad("name")
 expect parse("REFIT a/b") fails :bad("contact")
 expect parse("REFIT a b") fails :unknown
+expect parse("DUE p 1970-01-01T01:00:10+01:00") == :change(:due("p", 10))
+expect parse("DUE a/b 2027-03-01T10:00:00Z") fails :bad("name")
+expect parse("DUE p 2027-03-01T10:00:00.5Z") fails :bad("due")
+expect parse("DUE p") fails :unknown
 
 test "no line makes the parser panic" (line: List<u8>) {
   _ = parse_login(line)
