@@ -68,6 +68,9 @@ pub fn Changes.get<T: Copy>(self, committed: [Span<T>], name: Name) -> Span<T>? 
   try committed.first_where(span => span.name == name)
 }
 
+// Returns what was committed under this name when the draft first touched it.
+pub fn Changes.first_seen<T: Copy>(self, name: Name) -> Span<T>? { (try @by_name.get(name)).before }
+
 // Adds a span, or replaces the one that has its name.
 pub fn Changes.put<T: Copy + Equal + Owned>(edit self, committed: [Span<T>], span: Span<T>) {
   @set(committed, span.name, span)

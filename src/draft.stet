@@ -4,7 +4,9 @@ import ./changes { Changes }
 import ./fault { Fault }
 import ./history
 import ./physics
-import ./plan { Aim, Level, Picture, Plan, is_move, is_same_but_for_due, moved, with_due }
+import ./plan {
+  Aim, Level, Picture, Plan, are_one_sale, is_move, is_same_but_for_due, moved, with_due,
+}
 import ./projection
 import ./refit { Move }
 import ./refusal { Refusal }
@@ -179,8 +181,16 @@ fn Draft.drop_picture(edit self, current: Plan, name: Name) {
 // The plan isn't checked, since this may be the cure for its fault.
 fn Draft.set_due(edit self, current: Plan, name: Name, due: Second) {
   picture = @pictures.get(current.pictures, name) else fail Refusal.missing(name)
+  if @has_outlasted(current, picture) { fail Refusal.missing(name) }
   if picture.what.seller != @seller { fail Refusal.not_yours(name) }
   @pictures.put(current.pictures, with_due(picture, due))
+}
+
+// A draft still holds its version of a committed picture after that has arrived or been removed.
+fn Draft.has_outlasted(self, current: Plan, picture: Span<Picture>) -> Bool {
+  sold = @pictures.first_seen(picture.name) else return false
+  are_one_sale(sold, picture)
+    and not current.pictures.any(it => it.name == sold.name and are_one_sale(it, sold))
 }
 
 pub spec fn Draft.has_picture(self, picture: Span<Picture>) -> Bool { @pictures.wants(picture) }

@@ -1,7 +1,7 @@
 // The passing of time. Whatever is over is folded into the plan's opening levels, so a plan doesn't
 // grow with age.
 import ./physics { turn_begins }
-import ./plan { Level, Picture, Plan, are_one_sale }
+import ./plan { Level, Picture, Plan, are_one_sale, is_same_but_for_due, with_due }
 import ./projection
 import ./refusal { Refusal }
 import ./spans { Span }
@@ -23,13 +23,17 @@ pub spec fn keeps_picture(plan: Plan, later: Plan, i: Int) -> Bool {
     and (later.pictures.has(picture) or physics.has_arrived(plan, i, later.opening.at))
 }
 
-// No picture is added, moved or removed once the turn for it has begun (rule 7).
+// No picture is added, moved or removed once the turn for it has begun (rule 7). Only its due time
+// can still change.
 pub spec fn keeps_the_past(plan: Plan, later: Plan) -> Bool {
   now = later.opening.at
-  every i in 0..plan.pictures.size { turn_begins(plan, i) >= now or keeps_picture(plan, later, i) }
-    and every i, picture in later.pictures {
-      turn_begins(later, i) >= now or plan.pictures.has(picture)
-    }
+  every i, picture in plan.pictures {
+    turn_begins(plan, i) >= now or takes(later, picture) or physics.has_arrived(plan, i, now)
+  } and every i, picture in later.pictures { turn_begins(later, i) >= now or takes(plan, picture) }
+}
+
+spec fn takes(plan: Plan, picture: Span<Picture>) -> Bool {
+  any it in plan.pictures { is_same_but_for_due(it, picture) }
 }
 
 // A plan can't go back in time, so with a clock that's far behind it, today's windows would count
@@ -90,14 +94,17 @@ pub fn as_of(plan: Plan, now: Second) -> Plan {
   }
 }
 
-// A picture has begun once its turn has. Only a turn that's still going on is recorded.
+// A picture has begun once its turn has. Only a turn that's still going on is recorded. The due
+// time isn't part of the past, so it's 0 here.
 data Begun { picture: Span<Picture>, turning_since: Int? }
 
 spec fn is_under_way(plan: Plan, picture: Span<Picture>) -> Bool {
-  any i, it in plan.pictures { it == picture and turn_begins(plan, i) < plan.opening.at }
+  any i, it in plan.pictures {
+    is_same_but_for_due(it, picture) and turn_begins(plan, i) < plan.opening.at
+  }
 }
 
-// It makes no difference if a draft has moved the picture from where the plan has it.
+// It makes no difference if a draft has moved the picture, or given it another due time.
 pub fn has_begun(plan: Plan, picture: Span<Picture>) -> Bool {
   begun(plan).any(it => are_one_sale(it.picture, picture))
 }
@@ -123,15 +130,15 @@ pub fn check_same_past(current: Plan, proposal: Plan) {
 
 fn begun(plan: Plan) -> List<Begun> {
   claim every picture: Span<Picture> {
-    is_under_way(plan, picture) == any it in result { it.picture == picture }
+    is_under_way(plan, picture) == any it in result { it.picture == with_due(picture, 0) }
   }
 
   var found = List<Begun>()
   for index, picture in plan.pictures {
     if picture.start < plan.opening.at {
-      found.push(Begun { picture, turning_since: none })
+      found.push(Begun { picture: with_due(picture, 0), turning_since: none })
     } else if plan.turn_start(index) < plan.opening.at {
-      found.push(Begun { picture, turning_since: plan.turn_start(index) })
+      found.push(Begun { picture: with_due(picture, 0), turning_since: plan.turn_start(index) })
     }
   }
 

@@ -1050,6 +1050,80 @@ test "only its seller can change a picture's due time, even after moving it" {
   })
 }
 
+test "a contact can be dropped once the picture that's aboard is due no sooner than the next" {
+  request = each("REFIT c1", "DROP CONTACT c1")
+  with_three_sold(() => {
+    restart_both_at("09:40:00")
+    tell("bob", ["BEGIN"])
+    expect ask("bob", "DROP CONTACT c1") == "ERR late e"
+    tell("bob", ["DUE e 11:00:29"])
+    expect ask("bob", "DROP CONTACT c1") == "ERR late e"
+    tell("bob", ["DUE e 11:00:30"])
+    expect ask("bob", request) == if request == "REFIT c1" { "OK 0" } else { "OK" }
+    tell("bob", ["COMMIT"])
+    expect picture_row("ann", "e").contains(" due=11:00:30 arrives=11:00:30 charge=")
+  })
+}
+
+test "a due time can change while its picture is partly sent, but not once it has arrived" {
+  with_three_sold(() => {
+    restart_both_at("09:50:25")
+    tell("bob", ["BEGIN"])
+    for name in ["a", "b"] {
+      expect ask("bob", "DUE {name} 13:00:00") == "ERR missing {name}"
+    }
+
+    tell("bob", ["DUE e 09:55:00", "COMMIT"])
+    expect picture_row("bob", "e")
+      == "09:50:25 picture e from=09:30:30 to=09:30:40 target=y seller=bob bytes=100 due=09:55:00 "
+        + "arrives=09:50:30 charge=40025 captured=300 delivered=250 aboard=50"
+  })
+}
+
+test "a picture that has begun can get a new due time, and still can't be dropped or moved" {
+  // The satellite is turning for b, taking it, holding it or sending it.
+  now = each("09:30:15", "09:30:25", "09:40:00", "09:50:19")
+  with_two_sold(() => {
+    restart_both_at(now)
+    tell("bob", ["BEGIN", "DUE b 09:50:19"])
+    for request in ["CHECK", "REFIT"] { expect ask("bob", request) == "ERR late b" }
+    tell("bob", ["DUE b 09:50:20"])
+    expect ask("bob", "DROP PICTURE b") == "ERR past b"
+    tell("bob", ["COMMIT"])
+    expect picture_row("ann", "b").contains(" due=09:50:20 arrives=09:50:20 charge=")
+  })
+}
+
+test "a due time can be committed after its picture has begun, but doesn't let a late move in" {
+  with_three_sold(is_clock_stopped: false, () => {
+    tell("bob", ["DUE e 11:30:00", "TARGET y1 09:30:00 09:30:35 y 10"])
+    expect ask("bob", "REFIT") == "OK 1 / e bob 09:30:30 10:30:00 11:00:10"
+    tell("ann", ["DUE a 11:30:00"])
+    wait(35m)
+    tell("ann", ["COMMIT"])
+    expect picture_row("ann", "a").contains(" due=11:30:00 arrives=09:50:10 charge=")
+    tell("bob", ["DUE e 11:45:00"])
+    expect ask("bob", "COMMIT") == "ERR past e"
+  })
+}
+
+test "a draft's due time neither brings back a picture that has arrived, nor passes to its namesake" {
+  is_name_reused = each(false, true)
+  with_three_sold(is_clock_stopped: false, () => {
+    tell("bob", ["DUE e 11:30:00"])
+    wait(55m)
+    if is_name_reused {
+      expect ask("ann", "PICTURE e y 10 100 12:00:00") == "OK 10:30:00 11:00:10"
+      tell("ann", ["COMMIT"])
+    }
+
+    expect ask("bob", "DUE e 11:45:00") == "ERR missing e"
+    for request in ["CHECK", "REFIT", "COMMIT"] { expect ask("bob", request) == "ERR conflict e" }
+    tell("bob", ["UNDO PICTURE e", "COMMIT"])
+    expect pictures_shown("ann") == if is_name_reused { ["e"] } else { [] }
+  })
+}
+
 test "in older data, a new due time leaves the start as the not-before and the quote" {
   with_old_folder(() => {
     tell("ann", ["BEGIN", "DUE p 13:00:00", "COMMIT"])

@@ -51,9 +51,9 @@ pub fn with_due(picture: Span<Picture>, due: Second) -> Span<Picture> {
   Span { ..picture, what: Picture { ..picture.what, due } }
 }
 
-// Says whether two pictures are the same, apart from any moves.
+// Says whether two pictures are the same, apart from any moves and new due times.
 pub fn are_one_sale(a: Span<Picture>, b: Span<Picture>) -> Bool {
-  moved(a, start: 0, roll: 0) == moved(b, start: 0, roll: 0)
+  with_due(moved(a, start: 0, roll: 0), b.what.due) == moved(b, start: 0, roll: 0)
 }
 
 // The state of the satellite at one time. Bytes are counted from the very first picture.
