@@ -13,18 +13,26 @@ pub table Thing | kind: Str   | label: Str {
   lima          | "PICTURE"   | "y"
 }
 
-// What a seller gave for a thing. No two have the same number, which is under 60.
-pub data Version { seller: Text, number: Int }
+// What a seller gave for a thing. No two have the same number, which is under 60. A picture may
+// since have been given a due time, which has a number of its own.
+pub data Version { seller: Text, number: Int, new_due: Int? = none }
 
-pub type Action = put(Thing, Version) | drop(Thing) | undo(Thing) | commit | rollback
+pub type Action =
+  | put(Thing, Version)
+  | due(Thing, Int)
+  | drop(Thing)
+  | undo(Thing)
+  | commit
+  | rollback
 
 pub fn random_action(edit rng: random.Rng, version: Version) -> Action {
   named = Thing.all[2 + rng.below(Thing.all.size - 2)]
-  match rng.below(16) {
+  match rng.below(19) {
     0..=6 => :put(Thing.all[rng.below(Thing.all.size)], version)
     7..=9 => :drop(named)
     10 => :undo(if rng.below(4) == 0 { :satellite } else { named })
     11 => :rollback
+    12..=14 => :due(if rng.below(2) == 0 { :oslo } else { :lima }, version.number)
     else => :commit
   }
 }
@@ -36,6 +44,7 @@ fn at(minute: Str, second: Int = 0) -> Text { "2027-03-01T{minute}:{second.zero_
 pub fn Action.request(self) -> Text {
   match self {
     :put(thing, version) => "{thing.kind} {arguments(thing, version.number)}"
+    :due(thing, number) => "DUE {thing.label} {at("11:00", number)}"
     :drop(thing) => "DROP {thing.kind} {thing.label}"
     :undo(:satellite) => "UNDO SATELLITE"
     :undo(thing) => "UNDO {thing.kind} {thing.label}"
@@ -66,8 +75,8 @@ pub fn shows(lines: [Str], thing: Thing, version: Version?) -> Bool {
   }
 
   found = lines.filter(line => line.contains(heading))
-  Version { seller, number: n } = version else return found.is_empty()
-  sale = "seller={seller} bytes={n} due={at("11:00", n)}"
+  Version { seller, number: n, new_due } = version else return found.is_empty()
+  sale = "seller={seller} bytes={n} due={at("11:00", new_due else n)}"
   fields: List<Text> = match thing {
     :satellite => ["storage={1_000 + n}"]
     :charge => ["charge={100_000 - n}"]
@@ -122,6 +131,12 @@ pub fn Sheet.act(edit self, edit committed: Things, action: Action) -> List<Text
       if thing is :charge { @entries.swap_remove(thing) }
       @want(committed, thing, version)
     }
+    :due(thing, number) => {
+      version = @get(committed, thing) else return ["ERR missing {thing.label}"]
+      if @has_lost(committed, thing) { return ["ERR missing {thing.label}"] }
+      if version.seller != @seller { return ["ERR not-yours {thing.label}"] }
+      @want(committed, thing, Version { ..version, new_due: number })
+    }
     :drop(thing) => {
       version = @get(committed, thing) else return ["ERR missing {thing.label}"]
       if thing.kind == "PICTURE" and version.seller != @seller {
@@ -144,6 +159,12 @@ pub fn Sheet.act(edit self, edit committed: Things, action: Action) -> List<Text
   }
 
   []
+}
+
+// Says whether the sheet's picture is a committed one that someone has since removed.
+fn Sheet.has_lost(self, committed: Things, thing: Thing) -> Bool {
+  Entry { seen, wanted } = @entries.get(thing) else return false
+  seen?.number == wanted?.number and committed.get(thing)?.number != seen?.number
 }
 
 fn Sheet.want(edit self, committed: Things, thing: Thing, wanted: Version?) {
