@@ -107,6 +107,18 @@ def ask_for_more_margin():
     client.expect(f"PICTURE last dusk 20 1 {horizon}", f"ERR no-fit margin {horizon}")
 
 
+def lose_a_contact():
+    client, i = Client(), ORBITS - 2
+    client.expect("BEGIN")
+    client.expect(f"DUE p{i} {at(i + 1, 4199)}")
+    client.expect(f"DUE p{i + 1} {at(i + 1, 4400)}")
+    client.expect(f"DROP CONTACT c{i}", f"ERR late p{i}")
+    client.expect(f"DUE p{i} {at(i + 1, 4200)}")
+    client.expect(f"DROP CONTACT c{i}")
+    client.expect("CHECK")
+    client.expect("ROLLBACK")
+
+
 def refit_a_month():
     # Three pictures are sold in each orbit, at the very start of their windows.
     client, month = Client(), [(n, n // 3, 1000 + 600 * (n % 3)) for n in range(1_400)]
@@ -134,9 +146,16 @@ def refit_a_month():
     client.expect("COMMIT")
 
     client.expect("BEGIN")
+    for n, i, _ in month:
+        client.expect(f"DUE p{n} {at(i + 1)}")
+    client.expect("COMMIT")
+
+    client.expect("BEGIN")
     load_targets(3)
     assert client.refit() == [f"p{n} ann {at(i, start)} {at(i, start + 3)} {arrival(n)}" for n, i, start in month]
     client.expect("COMMIT")
+    dues = [word for row in client.timeline() for word in row.split() if word.startswith("due=")]
+    assert dues == [f"due={at(i + 1)}" for _, i, _ in month]
 
 
 def refit_slowly(pool):
@@ -176,6 +195,7 @@ try:
         search_hopelessly(pool)
 
     ask_for_more_margin()
+    lose_a_contact()
     rows = Client().timeline()
     assert len(rows) == 2 + 5 * ORBITS + 4 * 200
     assert rows[-1].endswith("captured=400000000000 delivered=400000000000 aboard=0\n")
