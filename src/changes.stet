@@ -34,6 +34,10 @@ pub spec fn Changes.wants<T: Copy + Equal>(self, span: Span<T>) -> Bool {
 
 pub spec fn Changes.wanted<T: Copy>(self, name: Name) -> Span<T>? { (try @by_name.get(name)).after }
 
+pub spec fn Changes.agree_on<T: Copy + Equal>(self, others: Changes<T>, name: Name) -> Bool {
+  @by_name.get(name) == others.by_name.get(name)
+}
+
 // Under the names that they don't touch, nothing is lost, altered or added.
 pub spec fn Changes.keep_the_rest<T: Copy + Equal>(
   self,

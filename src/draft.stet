@@ -112,6 +112,13 @@ pub fn Draft.apply(edit self, committed: Plan, change: Edit, now: Second) {
     }
   }
 
+  // DUE does give that time, and leaves the rest of the draft alone.
+  claim if succeeds and change is :due(name, due) {
+    @pictures.wanted(name)?.what.due == due
+      and identical(self, Draft { ..old self, pictures: @pictures })
+      and every other: Name { other == name or @pictures.agree_on(old @pictures, other) }
+  }
+
   // As with a window, a second edit doesn't count as having seen what was committed since the
   // first.
   claim if (old @figures) is some(earlier) and @figures is some(made) {

@@ -71,7 +71,7 @@ pub fn State.commit(edit self, proposed: Draft, now: Second) {
     }
   }
 
-  // No picture is added, moved or removed once the turn for it has begun.
+  // No picture is added, moved or removed once the turn for it has begun. Its due time may change.
   claim if succeeds and is_sound(old @plan) { history.keeps_the_past(old @plan, @plan) }
 
   history.check_clock(@plan, now)
