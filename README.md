@@ -56,6 +56,22 @@ A new orbit prediction has Oslo in view 3 seconds later. Load it, refit, and com
     > COMMIT
     OK
 
+The contact is lost, and the next one is too late for the picture. The customer agrees to wait, so
+record the new due time, and then drop the contact:
+
+    > BEGIN
+    OK
+    > CONTACT svalbard-2 2027-03-01T12:00:00Z 2027-03-01T12:08:00Z 10000000
+    OK
+    > DROP CONTACT svalbard-1
+    ERR late harbor
+    > DUE harbor 2027-03-01T12:30:00Z
+    OK
+    > DROP CONTACT svalbard-1
+    OK
+    > COMMIT
+    OK
+
 ## The protocol
 A request is one line over TCP, and its reply begins with `OK` or `ERR`. Times are RFC 3339, in whole
 seconds, and a window includes its start but not its end. Numbers are whole: watts, joules, bytes,
@@ -80,6 +96,7 @@ These edit the open draft:
 | `CONTACT name from to bytes-per-second` | |
 | `TARGET name from to target roll` | `roll` is how far to lean, from -90 to 90. |
 | `PICTURE name target seconds bytes due [not-before]` | Places a picture, and replies `OK start arrival`. |
+| `DUE name time` | Gives your picture a new due time, earlier or later, and changes nothing else. It works until the picture has arrived, and in a draft with a fault. |
 | `REFIT [contact]` | Moves pictures so that the plan can be flown, and drops the contact in the same step. See below. |
 | `DROP kind name` | Removes a `SUN`, `CONTACT`, `TARGET` or `PICTURE`. |
 | `UNDO kind name`, `UNDO SATELLITE` | Forgets what the draft did to that one. |
@@ -117,8 +134,9 @@ its `not-before`. It takes the earlier of two, and the roll of the first window 
 
 The reply is `OK n`, and a line for each picture whose start or roll changed:
 `name seller old-start new-start arrival`. Each move is an edit in your draft, which can conflict or be
-undone. If any picture is stuck, nothing changes and the contact stays. Only its seller can drop it.
-`REFIT` makes one pass, so it can call a picture stuck that another arrangement would fit.
+undone. If any picture is stuck, nothing changes and the contact stays. Only its seller can drop it,
+or give it a later `DUE`. `REFIT` makes one pass, so it can call a picture stuck that another
+arrangement would fit.
 
 To see which customers to call, look for `quoted=` after `arrives` in a `picture` row. It's the start
 that `PICTURE` replied with, and is shown while the start differs. For a picture that was saved before
@@ -176,7 +194,7 @@ These are proved of each commit, against the plan before it (`State.commit` in s
 - The clock is at most a minute behind the plan, and the new plan is dated within a minute of it.
 - Another seller's picture is never removed before it has arrived, or altered except by a move that's
   in the draft.
-- No picture is added, moved or removed once the turn for it has begun.
+- No picture is added, moved or removed once the turn for it has begun. Only its due time can change.
 
 Most of those take it that the earlier plan was flyable, and had no two things of a kind under one
 name. That's proved of the first plan, and every change to the store is proved to keep it so. The
@@ -185,7 +203,8 @@ store is trusted to give back what it saved.
 These are proved of what a seller is told:
 - The reply to `PICTURE` has the start of the picture that was ordered, and the very second at which
   its last byte lands in the draft's plan with that picture added. That's after its start, and no
-  later than its due time. A later edit or commit may still move the arrival, but not past the due time.
+  later than its due time. A later edit or commit may still move the arrival, but not past the due time
+  that the picture then has.
 - A cursor has an `arrival` for each picture, at that very second, and a `picture` row's `arrives` is
   the same. The levels worked out for a row are the model's, with bytes captured equal to bytes
   delivered plus bytes aboard.
@@ -197,11 +216,16 @@ These are proved of `REFIT`:
 - A move changes only a picture's start and roll, and never starts it before its `not-before`. Its
   seller, target, length, bytes, due time and quote stay.
 - It drops no picture, and changes none but by its list of moves. No other edit puts a picture in a
-  draft, except that `PICTURE` adds the seller's own. Printing that list as the reply is only tested.
+  draft, except that `PICTURE` adds the seller's own and `DUE` changes the due time of one. Printing
+  that list as the reply is only tested.
 - With no contact, it leaves a draft that passes `CHECK` as it is.
 
 Checked on every `REFIT`, after its search: that the draft passes `CHECK` against the plan and the clock
 as they are then. If it doesn't, the search starts again. It's proved that no `OK` skips that check.
+
+It's proved that a `DUE` that gets `OK` gives the named picture that due time, and changes nothing else
+about it or the draft. It never alters another seller's picture. Only tested: which pictures it's refused
+for, that every arrival stays the same, and that the new time survives a restart.
 
 Checked on every commit, and not proved: that the byte counts at the start of the plan agree with its
 pictures, that neither they nor the time go back, and that a turn that's under way keeps its start.
