@@ -174,78 +174,90 @@ the error, and send `SATELLITE` and `TIMELINE`. Whatever was over by that time i
   plan was wrong about that minute, the saved charge can be high by the difference.
 
 ## What's proved, and what isn't
-src/physics.stet defines the model second by second. Against that, it's proved that in any plan that
-a commit stores, from the commit to the horizon:
+The proofs are about the model above, which src/physics.stet defines second by second. A picture is
+"on the ground" when the model says so, since the server hears nothing from the satellite.
+
+They cover the code that checks a plan, edits a draft and commits it. What feeds that code is only
+tested: reading a request, signing in, and handing it the right seller, draft, plan and time. So is
+printing its answers. The store is trusted to give back what it saved.
+
+### Proved
+Every committed plan can be flown, from its commit to its horizon:
 - The battery is never below its reserve, and storage is never overfull, at any second.
 - At the horizon, the battery holds at least the reserve plus the margin, whichever windows were dropped.
 - Every picture is on the ground by its due time, whichever contacts were removed or changed.
 - Every picture still to be taken is inside a window of its target, with time to turn from the one
-  before.
+  before. If that one has arrived and left the plan, remembering its roll is only tested.
 
-These are proved of each commit, against the plan before it (`State.commit` in src/state.stet):
+Of each commit (`State.commit` in src/state.stet):
 - All of the draft is saved, apart from windows that are over, or else nothing is.
-- What the draft didn't touch is kept exactly, including a picture's start and due time, and nothing
-  is added. All that time takes away is windows that are over and pictures that have arrived. If the
-  horizon hasn't passed, the bytes carry on from the model's, and so does the charge unless one is given.
-- A window, a picture or the figures are only replaced or removed if they're as the draft first found
-  them, or found them after an `UNDO`. A charge is only saved if nobody has committed one since it
-  was given.
-- It gives a charge that's at most a minute old, or else the earlier plan's horizon hasn't passed.
+- What the draft didn't touch is kept exactly, and nothing is added. Time takes away only windows that
+  are over and pictures that have arrived.
+- Until the horizon, the byte counts carry on from the earlier plan. So does the charge, unless the
+  draft gives one.
+- A window, a picture or the figures are only replaced or removed if they're still as the draft noted
+  them. That it notes them at its first edit, and afresh after an `UNDO`, is only tested.
+- A charge is only saved if it's at most a minute old, and nobody has committed one since it was given.
+  Once the horizon has passed, a commit has to give one.
 - The clock is at most a minute behind the plan, and the new plan is dated within a minute of it.
 - Another seller's picture is never removed before it has arrived, or altered except by a move that's
   in the draft.
 - No picture is added, moved or removed once the turn for it has begun. Only its due time can change.
 
-Most of those take it that the earlier plan was flyable, and had no two things of a kind under one
-name. That's proved of the first plan, and every change to the store is proved to keep it so. The
-store is trusted to give back what it saved.
-
-These are proved of what a seller is told:
-- The reply to `PICTURE` has the start of the picture that was ordered, and the very second at which
-  its last byte lands in the draft's plan with that picture added. That's after its start, and no
-  later than its due time. A later edit or commit may still move the arrival, but not past the due time
-  that the picture then has.
+Of what a seller is told:
+- `PICTURE` replies with the picture's start, and the very second at which it arrives in the draft's
+  plan. That's after its start, and no later than its due time. The arrival may move afterward, but no
+  commit puts it past the due time that the picture then has.
 - A cursor has an `arrival` for each picture, at that very second, and a `picture` row's `arrives` is
   the same. The levels worked out for a row are the model's, with bytes captured equal to bytes
   delivered plus bytes aboard.
-- A refused request leaves the draft as it was, and an edit brings nothing into it that it doesn't name.
+- A refused request leaves the draft as it was. Apart from `REFIT`, an edit brings nothing into the
+  draft that it doesn't name.
 - Only `COMMIT` writes to the store, and it gets `OK` only once the store has taken the change. The
   compiler checks that sessions share no other state, which is what keeps a draft private.
 
-These are proved of `REFIT`:
+Of `REFIT` and `DUE`:
 - A move changes only a picture's start and roll, and never starts it before its `not-before`. Its
   seller, target, length, bytes, due time and quote stay.
-- It drops no picture, and changes none but by its list of moves. No other edit puts a picture in a
-  draft, except that `PICTURE` adds the seller's own and `DUE` changes the due time of one. Printing
-  that list as the reply is only tested.
-- With no contact, it leaves a draft that passes `CHECK` as it is.
+- `REFIT` drops no picture, and changes none but by its list of moves. That it drops the contact that
+  it's given, and no other, is only tested.
+- With no contact, `REFIT` changes nothing in a draft that passes `CHECK`.
+- A `DUE` that gets `OK` gives the picture that due time, and changes nothing else about it or the
+  draft. It never alters another seller's picture.
+- No other request puts a picture in a draft, except that `PICTURE` adds the seller's own.
 
-Checked on every `REFIT`, after its search: that the draft passes `CHECK` against the plan and the clock
-as they are then. If it doesn't, the search starts again. It's proved that no `OK` skips that check.
+### Checked each time, and not proved
+- On every commit: that the byte counts at the start of the plan agree with its pictures, that neither
+  they nor the time go back, and that a turn that's under way keeps its start.
+- On every move: that it starts from the picture as the draft has it. The rule for a move, above,
+  relies on that.
+- After every `REFIT` search: that the draft passes `CHECK`. If it doesn't, the search starts again. It's
+  proved that no `OK` skips this check. That it uses the latest plan and time is only tested.
 
-It's proved that a `DUE` that gets `OK` gives the named picture that due time, and changes nothing else
-about it or the draft. It never alters another seller's picture. Only tested: which pictures it's refused
-for, that every arrival stays the same, and that the new time survives a restart.
+### Only tested
+Against a separate satellite that flies each second (src/model.tests):
+- A plan that can be flown is never refused, before or during its flight.
+- `margin` is named only when there's no other fault, and the next day loads after a night that the
+  margin covers.
+- `PICTURE` finds the earliest time, and the arrival stays as quoted through its commit.
+- `REFIT` keeps what it can, finds the nearest time, and calls a picture stuck only if there's none.
+- `DUE` leaves every arrival the same.
+- The rest of the plan's turns, levels and arrivals stay the same as time passes.
+- A charge that's committed after it was read is no more than the battery holds, if the committed plan
+  was right about the time between.
 
-Checked on every commit, and not proved: that the byte counts at the start of the plan agree with its
-pictures, that neither they nor the time go back, and that a turn that's under way keeps its start.
+Against a plain ledger of drafts (src/ledger.tests): each request makes the right edit, a draft without a
+conflict is accepted, and each seller sees the committed plan with their own draft.
 
-Only tested, against a separate satellite that flies each second (src/model.tests): that a flyable
-plan is never refused, before or during its flight, that `margin` is named only when there's no other
-fault, that the next day loads after a night that the margin covers, that placement finds the earliest
-time, that `REFIT` keeps what it can, finds the nearest time and calls a picture stuck only if there's
-none, that an arrival stays as quoted through its commit, that the rest of the plan's turns, levels
-and arrivals stay the same as time passes, and that a charge committed after it was read is no more
-than the battery holds, if the committed plan was right about the time between.
-
-Only tested, against a plain ledger of drafts (src/ledger.tests): that each request makes the right
-edit and notes what was committed then, that a draft without a conflict is accepted, and what each
-seller sees. Also only tested: that a margin that's left out is kept, that older data opens with a
-margin of 0, when a row has `quoted=`, that the quote and `not-before` survive a restart, that a
-month's 1,400 pictures refit in time, which requests get `ERR clock` and that they change nothing,
-parsing, the printing of times and levels, a cursor's order and pages, sign-in, that replies are the
-same with and without someone else's draft, commits that race, and that a commit survives crashes and
-power cuts.
+By other tests:
+- Commits that race, and that a commit survives crashes and power cuts.
+- A due time, quote and `not-before` survive a restart, and older data opens with a margin of 0.
+- Which pictures `DUE` is refused for, and when `DROP CONTACT` is refused at once.
+- Which requests get `ERR clock`, and that they change nothing.
+- A margin that's left out is kept.
+- A cursor's order and pages, and when a row has `quoted=`.
+- Replies are the same with and without someone else's draft.
+- A month's 1,400 pictures refit in time.
 
 ## The code
 | In src/ | |
