@@ -1135,6 +1135,74 @@ test "in older data, a new due time leaves the start as the not-before and the q
   })
 }
 
+// ## Dropping a contact too late
+
+// Waits until just after this second has begun.
+fn wait_until(time_of_day: Str) {
+  second = units.parse_time(at(time_of_day)) else panic("that's not a time")
+  wait(Moment.from_seconds(second) + 10ms - Clock.now())
+}
+
+fn now_row(connection: Str) -> Text {
+  expect ask(connection, "TIMELINE").starts_with("OK ")
+  ask(connection, "FETCH 1").cut_text(" / ").1 else panic("a timeline has a first row")
+}
+
+test "a contact can be dropped in its last second, and is missing once it's over" {
+  with_three_sold(() => {
+    restart_both_at("09:55:00")
+    tell("ann", ["BEGIN"])
+    for request in ["DROP CONTACT c1", "REFIT c1"] {
+      expect (request, ask("ann", request)) == (request, "ERR missing c1")
+    }
+
+    tell("ann", ["DROP TARGET x1"])
+    restart_both_at("09:54:59")
+    tell("ann", ["BEGIN", "DROP CONTACT c1", "COMMIT"])
+  })
+}
+
+// Nothing needs c1 any more, and the clock has run on to two seconds before it.
+fn with_spare_contact(scenario: fn()) {
+  with_three_sold(is_clock_stopped: false, () => {
+    tell("bob", ["DUE e 11:30:00", "COMMIT"])
+    wait_until("09:49:58")
+    scenario()
+  })
+}
+
+test "a drop is past once its contact has begun, and another then drops only the rest" {
+  drop = each("DROP CONTACT c1", "REFIT c1")
+  with_spare_contact(() => {
+    expect ask("ann", drop) == if drop == "REFIT c1" { "OK 0" } else { "OK" }
+    wait_until("09:50:00")
+    tell("ann", ["CHECK"])
+    wait_until("09:50:01")
+    order = "PICTURE f y 10 100 12:00:00"
+    for request in ["CHECK", "COMMIT", "TIMELINE", "SATELLITE", "REFIT", "REFIT c2", order] {
+      expect (request, ask("ann", request)) == (request, "ERR past c1")
+    }
+
+    wait_until("09:50:25")
+    tell("ann", ["UNDO CONTACT c1", "DROP CONTACT c1", "COMMIT"])
+    expect now_row("ann").ends_with(" delivered=250 aboard=50")
+  })
+}
+
+test "a drop of the rest of a contact is past once that's over, whoever has committed since" {
+  has_bob_committed = each(false, true)
+  with_spare_contact(() => {
+    wait_until("09:50:25")
+    tell("ann", ["DROP CONTACT c1"])
+    wait_until("09:54:59")
+    tell("ann", ["CHECK"])
+    wait_until("09:55:00")
+    if has_bob_committed { tell("bob", ["BEGIN", "COMMIT"]) }
+    expect ask("ann", "COMMIT") == "ERR past c1"
+    tell("ann", ["UNDO CONTACT c1", "COMMIT"])
+  })
+}
+
 // ## Many drafts at once
 
 const desks = [("east", "ann"), ("west", "bob"), ("home", "ann")]  // connections and sellers
