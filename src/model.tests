@@ -14,7 +14,7 @@ import ./samples { craft, empty_plan, span }
 import ./spans { Span }
 import ./state { State }
 import ./timeline { Cursor }
-import ./units { Joules, Name, Second, time_text }
+import ./units { ByteRate, Joules, Name, Second, time_text }
 
 data File { name: Name, unsent: Int, due: Int }
 
@@ -604,6 +604,68 @@ test "a picture lands when it was quoted, and the timeline says so all through t
   }
 
   expect sold > 200
+}
+
+// ## Losing a contact
+
+fn near_an_end(edit rng: random.Rng, contact: Span<ByteRate>) -> Int {
+  [contact.start, contact.end][rng.below(2)] + rng.below(9) - 5
+}
+
+// A contact that's dropped before it begins really is lost, so the satellite sends nothing on it.
+test "a drop is committed exactly when it's in time, and no byte of a lost contact is counted" {
+  set_time_limit(120s)
+  var outcomes = Map<Text, Int>()
+  for seed in 0..1_000 {
+    var rng = random.new(u64(seed)), flight = before_the_rush(), open = Draft.new("ann")
+    var state = commit_sky(random_sky(edit rng)) catch _ { continue }
+    sell_pictures(edit rng, edit state)
+    lost = state.plan.contacts[rng.below(state.plan.contacts.size)]
+    times = List.filled_by(2, _ => near_an_end(edit rng, lost))
+    (dropped_at, committed_at) = (min(times[0], times[1]), max(times[0], times[1]))
+    var real = copy state.plan
+    if dropped_at <= lost.start { real.contacts.retain(it => it != lost) }
+
+    // Bob's commits fold the contact away once it's over.
+    if rng.below(2) == 0 {
+      state.commit(Draft.new("bob"), dropped_at) catch _ {}
+    }
+
+    {
+      if rng.below(2) == 0 {
+        open.apply(state.plan, :drop(:contact, lost.name), dropped_at)
+      } else {
+        open = open.refitted(state.plan, lost.name, dropped_at).draft
+      }
+    } catch refusal {
+      expect (seed, "{refusal}" == "missing {lost.name}") == (seed, lost.end <= dropped_at)
+      outcomes.increment(if lost.end <= dropped_at { "missing" } else { "needed" })
+      continue
+    }
+
+    expect (seed, dropped_at < lost.end) == (seed, true)
+    if rng.below(3) == 0 {
+      open.apply(state.plan, :contact(span(lost.name, 900, 901, 1)), dropped_at)
+    }
+
+    if rng.below(2) == 0 {
+      state.commit(Draft.new("bob"), committed_at) catch _ {}
+    }
+
+    is_too_late = dropped_at <= lost.start < committed_at or lost.end <= committed_at
+    state.commit(open, committed_at) catch refusal {
+      expect (seed, "{refusal}" == "past {lost.name}") == (seed, is_too_late)
+      outcomes.increment(if is_too_late { "past" } else { "needed" })
+      continue
+    }
+
+    expect (seed, is_too_late) == (seed, false)
+    while flight.now < committed_at { flight.fly_one_second(real) }
+    expect (seed, state.plan.opening.delivered) == (seed, flight.delivered)
+    outcomes.increment(if dropped_at <= lost.start { "whole" } else { "rest" })
+  }
+
+  expect outcomes.size == 5 and outcomes.all((_, count) => count > 20)
 }
 
 // ## Changing a due time

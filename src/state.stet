@@ -1,12 +1,12 @@
 // The stored data, and the one way to change it.
 import server/saved_state
 import server/store
-import ./draft { Draft }
+import ./draft { Draft, Edit }
 import ./history
 import ./physics
 import ./plan { Plan, is_move }
 import ./projection
-import ./units { Joules, Second }
+import ./units { Joules, Name, Second }
 
 // Only this module can write the plan, and `commit` is its one way to do so.
 pub type State { pub readonly plan: Plan = Plan {} }
@@ -99,4 +99,31 @@ pub fn keeps_newer_charge(
   state.commit(quick, times[2]) catch _ { return true }
   state.commit(slow, times[3]) catch _ { return true }
   false
+}
+
+// Nothing calls this either. A draft drops a contact that's in the plan it has `seen`, and makes
+// any other edits. Whatever has been committed since, the drop is only committed before the
+// contact's end. If it was made before the contact began, not a second of that has passed (rule
+// 15).
+pub fn drops_contact_in_time(
+  edit state: State,
+  seen: Plan,
+  name: Name,
+  edits: [(Edit, Second)],
+  times: [Second; 2],
+) -> Bool fails nothing {
+  claim result
+
+  contact = seen.contacts.first_where(it => it.name == name) else return true
+  var open = Draft.new("anyone")
+  open.apply(seen, :drop(:contact, name), times[0]) catch _ { return true }
+  for (change, at) in edits {
+    if change != :undo(:contact, name) {
+      open.apply(state.plan, change, at) catch _ {}
+    }
+  }
+
+  state.commit(open, times[1]) catch _ { return true }
+  had_begun = contact.start < max(times[0], seen.opening.at)
+  state.plan.opening.at < contact.end and (had_begun or state.plan.opening.at <= contact.start)
 }
