@@ -25,6 +25,8 @@
 13. `DUE` changes nothing but that one due time. Every picture keeps its start, roll, `not-before`,
     quoted start and arrival.
 14. A committed due time survives a restart, and any later move.
+15. A committed contact that a draft dropped before it began never counts as having sent a byte once
+    that drop is committed.
 
 ## Other rules that a user would notice
 - Nobody can overrule. A plan that breaks a rule is never committed, even if its charge or lost contact
@@ -47,6 +49,11 @@
   contact, load the new one first. Other edits to windows are only checked by `CHECK` and `COMMIT`.
 - A draft with a fault can't place a picture or show a timeline until it's mended.
 - A window that's over is ignored, and one that has begun counts from now.
+- A contact is `missing` if it's over as the draft has it, even one that the draft added. `UNDO CONTACT`
+  still works on it.
+- Loading a new contact under a dropped one's name doesn't save the draft from `past`. Replacing one
+  with no `DROP` never gets `past`, and the old one counts until the commit.
+- A draft that has both a conflict and a drop that's `past` is told of the conflict first.
 - A picture leaves the plan once it has arrived, and its name is free again. Only its bytes stay in
   the totals, so the server is no record of past sales.
 - A draft notes a thing when it first edits it, and not when the seller looks at it. So an edit

@@ -114,6 +114,7 @@ each reply before you commit. After `ERR down` or no reply, the commit may or ma
 | `stuck n` | `REFIT` found no time for n pictures. A line follows for each: `name seller no-fit reason`. |
 | `conflict name` | Someone committed a change to the same thing. `UNDO` yours and look again. For a charge, send a new `CHARGE`. |
 | `past picture`, `not-yours picture` | It has begun, or someone else sold it. |
+| `past contact` | It began or ended after the draft dropped it. Send `UNDO CONTACT`. |
 | `clock time` | The clock is over a minute behind the last commit, which was at that time. Only `LOGIN` and `ROLLBACK` work. |
 | `timeout` | The search took 10 s. For a `PICTURE`, narrow it with `not-before` and `due`. |
 | `full` | A plan holds 10,000 pictures, and 10,000 windows of each kind. |
@@ -124,6 +125,12 @@ A timeline row is `time event name`, and then `key=value` fields that end with t
 time. The events are `now`, `sun`, `sun-end`, `contact`, `contact-end`, `target`, `turn`, `picture`,
 `picture-end`, `arrival` and `horizon`. A `picture` row says when it `arrives`. The horizon is the end
 of the last sunlight or contact window, and a row after it has no levels.
+
+### Dropping a contact
+Bytes that are counted as delivered can't be taken back, so commit a lost contact's drop before it
+begins. Dropping one that's under way drops only what's left at the commit, and one that's over gets
+`missing`. If the clock passes a committed contact's start, or reaches its end, after a draft has dropped
+it, the draft gets `past` wherever a conflict would show, until `UNDO CONTACT`. `REFIT contact` is the same.
 
 ### Moving pictures with `REFIT`
 Pictures whose turn has begun in the committed plan stay. If the draft has a conflict, or a fault with
@@ -203,6 +210,9 @@ Of each commit (`State.commit` in src/state.stet):
 - Another seller's picture is never removed before it has arrived, or altered except by a move that's
   in the draft.
 - No picture is added, moved or removed once the turn for it has begun. Only its due time can change.
+- A `DROP CONTACT` is never committed once that contact is over. If it was sent before the contact
+  began, it's never committed after a second of it has passed. That's proved for a drop that's the
+  draft's first edit, whatever edits but `PICTURE` and `REFIT` follow. Other drafts are only tested.
 
 Of what a seller is told:
 - `PICTURE` replies with the picture's start, and the very second at which it arrives in the draft's
@@ -242,6 +252,7 @@ Against a separate satellite that flies each second (src/model.tests):
 - `PICTURE` finds the earliest time, and the arrival stays as quoted through its commit.
 - `REFIT` keeps what it can, finds the nearest time, and calls a picture stuck only if there's none.
 - `DUE` leaves every arrival the same.
+- A contact's drop gets `missing` or `past` only when it's too late, and no byte of a lost one is counted.
 - The rest of the plan's turns, levels and arrivals stay the same as time passes.
 - A charge that's committed after it was read is no more than the battery holds, if the committed plan
   was right about the time between.

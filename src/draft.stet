@@ -56,6 +56,9 @@ pub type Draft {
   contacts: Changes<ByteRate> = Changes.new(),
   views: Changes<Aim> = Changes.new(),
   pictures: Changes<Picture> = Changes.new(),
+
+  // For each committed contact that it has dropped, the time from which that's too late to commit.
+  drop_deadlines: Map<Name, Int> = Map(),
 }
   // A draft only ever replaces or removes its own seller's pictures. It may move anyone's.
   claim every picture: Span<Picture> {
@@ -125,6 +128,15 @@ pub fn Draft.apply(edit self, committed: Plan, change: Edit, now: Second) {
     made.before == earlier.before
   }
 
+  // Only UNDO lets a draft off a drop's deadline.
+  claim every name: Name {
+    every time: Int {
+      if (old self).is_too_late(name, time) {
+        @is_too_late(name, time) or change == :undo(:contact, name)
+      }
+    }
+  }
+
   match change {
     :satellite(given) => {
       var after = given.satellite
@@ -149,7 +161,10 @@ pub fn Draft.apply(edit self, committed: Plan, change: Edit, now: Second) {
     :drop(:target, name) => @views.remove(committed.views, name)
     :drop(:picture, name) => @drop_picture(history.as_of(committed, now), name)
     :undo(:sun, name) => @sunlight.undo(name)
-    :undo(:contact, name) => @contacts.undo(name)
+    :undo(:contact, name) => {
+      @contacts.undo(name)
+      @drop_deadlines.swap_remove(name)
+    }
     :undo(:target, name) => @views.undo(name)
     :undo(:picture, name) => @pictures.undo(name)
     :undo_satellite => {
@@ -163,12 +178,44 @@ pub fn Draft.apply(edit self, committed: Plan, change: Edit, now: Second) {
 // be committed later, and then it's the commit that's refused.
 fn Draft.drop_contact(edit self, committed: Plan, name: Name, now: Second) {
   var without = self
-  without.contacts.remove(committed.contacts, name)
+  without.remove_contact(committed, name, now)
   if without.fault(committed, now) is some(fault) and fault is :late(_) | :storage(_) {
     if @fault(committed, now) != fault { fail fault }
   }
 
   self = without
+}
+
+// Bytes that count as delivered can't be taken back. So a drop has to be committed before the
+// contact begins, or before it ends if it was under way already (rule 15).
+fn Draft.remove_contact(edit self, committed: Plan, name: Name, now: Second) {
+  opens = max(now, committed.opening.at)
+  shown = @contacts.get(committed.contacts, name) else fail Refusal.missing(name)
+  if shown.end <= opens { fail Refusal.missing(name) }
+  @contacts.remove(committed.contacts, name)
+
+  // If the draft has only taken back a contact that it added, a colleague's of that name stays.
+  if @contacts.get(committed.contacts, name) is not none { return }
+  dropped = committed.contacts.first_where(it => it.name == name) else return
+  if dropped.end <= opens { return }
+
+  deadline = if opens <= dropped.start { dropped.start + 1 } else { dropped.end }
+  @drop_deadlines[name] = min(deadline, @drop_deadlines.get(name) else deadline)
+}
+
+// By this time, it's too late to commit the draft's drop of this contact.
+pub spec fn Draft.is_too_late(self, contact: Name, time: Int) -> Bool {
+  @drop_deadlines.get(contact) is some(deadline) and deadline <= time
+}
+
+fn Draft.check_drops_are_in_time(self, opens: Second) {
+  claim if succeeds {
+    every name: Name { not @is_too_late(name, opens) }
+  }
+
+  for name, deadline in @drop_deadlines {
+    if deadline <= opens { fail Refusal.past(name) }
+  }
 }
 
 // Returns none if there's no fault, or if a conflict leaves no plan to check.
@@ -254,6 +301,9 @@ pub fn Draft.proposal(self, committed: Plan, now: Second) -> Plan {
   claim if is_usual { @keeps_the_rest(committed, result) }
   claim if is_usual { @has_seen(committed, result.opening.at) }
   claim if is_usual { history.keeps_the_past(committed, result) }
+  claim if succeeds {
+    every name: Name { not @is_too_late(name, result.opening.at) }
+  }
 
   current = history.as_of(committed, now)
   proposal = @laid_over(current, committed.horizon())
@@ -274,7 +324,7 @@ fn Draft.laid_over(self, current: Plan, horizon: Second) -> Plan {
   opens = current.opening.at
   satellite = @figures?.after else current.satellite
   charge = @reading?.left_at(current.opening, horizon, satellite) else current.opening.charge
-  Plan {
+  proposal = Plan {
     ..current,
     satellite,
     opening: Level { ..current.opening, charge },
@@ -286,6 +336,10 @@ fn Draft.laid_over(self, current: Plan, horizon: Second) -> Plan {
     // A picture whose time has passed is refused later, and not quietly left out like a window.
     pictures: @pictures.laid_over(current.pictures),
   }
+
+  // A conflict comes first, since a contact that a colleague has moved may not have begun at all.
+  @check_drops_are_in_time(opens)
+  proposal
 }
 
 // ## Refitting
@@ -301,7 +355,12 @@ pub fn Draft.refitted(self, committed: Plan, contact: Name?, now: Second) -> Ref
 
   claim if succeeds { changes_only(@pictures, result.draft.pictures, result.moves) }
   claim if succeeds {
-    identical(self, Draft { ..result.draft, contacts: @contacts, pictures: @pictures })
+    identical(self, Draft {
+      ..result.draft,
+      contacts: @contacts,
+      drop_deadlines: @drop_deadlines,
+      pictures: @pictures,
+    })
   }
 
   // A plan that passes CHECK is left alone (rule 11).
@@ -310,7 +369,7 @@ pub fn Draft.refitted(self, committed: Plan, contact: Name?, now: Second) -> Ref
   }
 
   var edited = self
-  if contact is some(name) { edited.contacts.remove(committed.contacts, name) }
+  if contact is some(name) { edited.remove_contact(committed, name, now) }
 
   // Every picture would be kept, and this finds that out with one projection.
   if edited.passes_check(committed, now) { return Refitted { draft: edited, moves: [] } }

@@ -1203,6 +1203,38 @@ test "a drop of the rest of a contact is past once that's over, whoever has comm
   })
 }
 
+test "a new contact under a dropped one's name doesn't hide that the drop is past" {
+  is_dropped = each(false, true)
+  with_spare_contact(() => {
+    if is_dropped { tell("ann", ["DROP CONTACT c1"]) }
+    tell("ann", ["CONTACT c1 10:10:00 10:15:00 10"])
+    wait_until("09:50:01")
+    expect ask("ann", "CHECK") == if is_dropped { "ERR past c1" } else { "OK" }
+    tell("ann", ["DROP CONTACT c1"])
+    expect ask("ann", "COMMIT") == if is_dropped { "ERR past c1" } else { "OK" }
+  })
+}
+
+test "taking back a contact that the draft added is never past, even beside a namesake" {
+  with_spare_contact(() => {
+    new_contact = "CONTACT c3 09:56:00 09:57:00 10"
+    tell("ann", [new_contact])
+    tell("bob", ["BEGIN", new_contact, "COMMIT"])
+    tell("ann", ["DROP CONTACT c3"])
+    wait_until("09:56:01")
+    tell("ann", ["COMMIT"])
+  })
+}
+
+test "with the clock behind, a drop goes by the time that the plan has got to" {
+  with_three_sold(() => {
+    restart_both_at("09:50:30")
+    tell("bob", ["BEGIN", "COMMIT"])
+    restart_both_at("09:49:59")
+    tell("ann", ["BEGIN", "DROP CONTACT c1", "COMMIT"])
+  })
+}
+
 // ## Many drafts at once
 
 const desks = [("east", "ann"), ("west", "bob"), ("home", "ann")]  // connections and sellers

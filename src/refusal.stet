@@ -7,10 +7,10 @@ pub type Refusal =
   | no_draft         // The command needs a BEGIN first.
   | in_draft         // A draft is open already.
   | no_cursor        // FETCH needs a TIMELINE first.
-  | missing(Name)    // Nothing of that kind has this name.
+  | missing(Name)    // Nothing of that kind has this name, or the contact is over.
   | exists(Name)     // A picture already has this name.
   | not_yours(Name)  // Someone else sold this picture.
-  | past(Name)       // This picture, or the turn for it, would have to change after it has begun.
+  | past(Name)       // This picture, its turn or this contact would change after it has begun.
   | stale_charge     // The draft's CHARGE was given too long ago to commit.
   | timeout          // The search for a time to take a picture took too long.
   | conflict(Name)   // This has changed in the committed plan since the draft touched it.

@@ -74,6 +74,11 @@ pub fn State.commit(edit self, proposed: Draft, now: Second) {
   // No picture is added, moved or removed once the turn for it has begun. Its due time may change.
   claim if succeeds and is_sound(old @plan) { history.keeps_the_past(old @plan, @plan) }
 
+  // No contact's drop is committed once its deadline has come.
+  claim if succeeds {
+    every name: Name { not proposed.is_too_late(name, @plan.opening.at) }
+  }
+
   history.check_clock(@plan, now)
   proposed.check_reading_is_fresh(now)
   proposal = proposed.proposal(@plan, now)
@@ -117,13 +122,15 @@ pub fn drops_contact_in_time(
   contact = seen.contacts.first_where(it => it.name == name) else return true
   var open = Draft.new("anyone")
   open.apply(seen, :drop(:contact, name), times[0]) catch _ { return true }
+  had_begun = contact.start < max(times[0], seen.opening.at)
   for (change, at) in edits {
+    invariant open.is_too_late(name, if had_begun { contact.end } else { contact.start + 1 })
+
     if change != :undo(:contact, name) {
       open.apply(state.plan, change, at) catch _ {}
     }
   }
 
   state.commit(open, times[1]) catch _ { return true }
-  had_begun = contact.start < max(times[0], seen.opening.at)
   state.plan.opening.at < contact.end and (had_begun or state.plan.opening.at <= contact.start)
 }
