@@ -1137,11 +1137,13 @@ test "in older data, a new due time leaves the start as the not-before and the q
 
 // ## Dropping a contact too late
 
-// Waits until just after this second has begun.
-fn wait_until(time_of_day: Str) {
+// How long it is until just after this second has begun.
+fn time_until(time_of_day: Str) -> Duration {
   second = units.parse_time(at(time_of_day)) else panic("that's not a time")
-  wait(Moment.from_seconds(second) + 10ms - Clock.now())
+  Moment.from_seconds(second) + 10ms - Clock.now()
 }
+
+fn wait_until(time_of_day: Str) { wait(time_until(time_of_day)) }
 
 fn now_row(connection: Str) -> Text {
   expect ask(connection, "TIMELINE").starts_with("OK ")
@@ -1232,6 +1234,64 @@ test "with the clock behind, a drop goes by the time that the plan has got to" {
     tell("bob", ["BEGIN", "COMMIT"])
     restart_both_at("09:49:59")
     tell("ann", ["BEGIN", "DROP CONTACT c1", "COMMIT"])
+  })
+}
+
+// ## A charge in sunlight
+
+// Ann's picture has to wait for the battery, which gains 1 J a second. It's 09:00:02, and she has
+// given this charge in a new draft.
+fn with_charge_given(charge: Int, scenario: fn()) {
+  with_server(is_clock_stopped: true, () => {
+    for seller in ["ann", "bob"] { sign_in(seller, seller) }
+    tell("ann", [
+      "BEGIN",
+      "SATELLITE {lean_figures}",
+      "CHARGE 20300",
+      "SUN s 09:00:00 12:00:00 11",
+      "TARGET x1 09:30:00 09:40:00 x 0",
+      "CONTACT c1 09:50:00 09:55:00 10",
+    ])
+    expect ask("ann", "PICTURE a x 25 100 12:00:00") == "OK 09:36:15 09:50:10"
+    tell("ann", ["COMMIT"])
+
+    start(["--listen", "127.0.0.1:8090", "TOKENS=ann:{token("ann")}"])
+    close("ann")
+    sign_in("ann", "ann")
+    tell("ann", ["BEGIN"])
+    move_clock(time_until("09:00:02"))
+    tell("ann", ["CHARGE {charge}"])
+    scenario()
+  })
+}
+
+test "the charge that the timeline shows can be committed two seconds later" {
+  with_charge_given(20_302, () => {
+    wait_until("09:00:04")
+    tell("ann", ["COMMIT"])
+    expect now_row("ann").starts_with("09:00:04 now - charge=20304 ")
+  })
+}
+
+test "what a refit finds after a low charge in sunlight can be committed two seconds later" {
+  with_charge_given(20_202, () => {
+    wait_until("09:00:04")
+    expect ask("ann", "REFIT") == "OK 1 / a ann 09:36:15 09:37:55 09:50:10"
+    wait_until("09:00:06")
+    tell("ann", ["COMMIT"])
+  })
+}
+
+test "a charge gains no more than fills the battery, and one above that is still refused" {
+  with_charge_given(99_999, () => {
+    wait_until("09:00:06")
+    tell("ann", ["COMMIT"])
+    expect charge_shown("ann") == 100_000
+  })
+
+  with_charge_given(100_001, () => {
+    wait_until("09:00:06")
+    expect ask("ann", "COMMIT") == "ERR overcharged"
   })
 }
 
