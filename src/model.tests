@@ -22,6 +22,7 @@ data Flight {
   now: Int = 0,
   charge: Int,
   drained: Int = 0,
+  gained: Int = 0,
   roll: Int = 0,
   turned_for: Int = 0,  // seconds spent on the present turn
   files: List<File> = [],
@@ -67,7 +68,7 @@ fn Flight.fly_one_second(edit self, plan: Plan) {
   }
 
   @now += 1
-  if watts < 0 { @drained -= watts }
+  if watts < 0 { @drained -= watts } else { @gained += watts }
   @charge = min(@charge + watts, figures.battery)
   for _ in 0..link { @send_one_byte() }
 
@@ -132,6 +133,7 @@ fn harm_in(flight: Flight, plan: Plan) -> Harm? {
 // Everything happens in the 150 s after the notice that a new picture needs, with sunlight before.
 const busy_from = 600
 const busy_until = 750
+const dawn_watts = 5
 
 fn random_windows(edit rng: random.Rng, prefix: Str, max_gap: Int) -> List<Span<Int>> {
   var windows = List<Span<Int>>(), free_from = busy_from
@@ -162,7 +164,7 @@ fn random_sky(edit rng: random.Rng) -> Plan {
     plan.satellite.margin = rng.below(craft.battery - plan.satellite.reserve)
   }
 
-  plan.sunlight = [span("dawn", 0, busy_from, 5)]
+  plan.sunlight = [span("dawn", 0, busy_from, dawn_watts)]
   for it in random_windows(edit rng, "s", 20) {
     plan.sunlight.push(span(it.name, it.start, it.end, it.what))
   }
@@ -196,7 +198,9 @@ fn with_picture(take plan: Plan, order: Order, view: Span<Aim>, start: Second) -
 }
 
 // Nothing happens in the first 500 s but sunlight on a full battery.
-fn before_the_rush() -> Flight { Flight { now: 500, charge: craft.battery } }
+fn before_the_rush() -> Flight {
+  Flight { now: 500, charge: craft.battery, gained: 500 * (dawn_watts - craft.idle) }
+}
 
 // ## Tests
 
@@ -490,38 +494,64 @@ test "an edit in flight is accepted exactly when the rest of the plan can be flo
   expect accepted > 1_000 and refused > 100
 }
 
-// The battery really holds what was read, and goes on being used until the commit.
-test "if the plan is right, a charge that's committed late is no more than the battery holds" {
+// The battery really holds what was read, and goes on being used and filled until the commit.
+test "if the plan is right, a charge that's committed late is just what the battery holds" {
   set_time_limit(120s)
-  var committed = 0, had_fallen = 0
-  for seed in 0..300 {
+  var outcomes = Map<Text, Int>()
+  for seed in 0..1_000 {
     var rng = random.new(u64(seed)), flight = before_the_rush()
     var state = commit_sky(random_sky(edit rng)) catch _ { continue }
     sell_pictures(edit rng, edit state)
 
     read_at = busy_from + rng.below(90)
     while flight.now < read_at { flight.fly_one_second(state.plan) }
-    found = min(flight.charge + rng.below(200), craft.battery)
+    found = min(flight.charge + rng.below([20, 200][rng.below(2)]), craft.battery)
     flight.charge = found
-    drained_before = flight.drained
-    var open = Draft.new("ann")
+    (gained_before, drained_before) = (flight.gained, flight.drained)
+    var open = Draft.new("ann"), has_filled = false
     open.apply(state.plan, :charge(found), read_at)
 
     // Other commits fold those seconds away, so the plan no longer has all that happened in them.
-    for _ in 0..rng.below(61) {
+    // They also change the windows and figures for the seconds that are left.
+    for _ in 0..rng.below(90) {
+      if flight.now >= last_window_end(state.plan) { break }
       flight.fly_one_second(state.plan)
-      if rng.below(20) == 0 { state.commit(Draft.new("bob"), flight.now) }
+      if flight.charge == state.plan.satellite.battery { has_filled = true }
+      if rng.below(8) == 0 { commit_any_edit(edit rng, edit state, flight) }
+      expect (seed, open.proposal(state.plan, flight.now).opening.charge) == (seed, flight.charge)
     }
 
-    state.commit(open, flight.now) catch Fault.battery(_) | Fault.margin(_) { continue }
+    // A fuller battery does no harm, so only the charge's age can be a reason to refuse it.
+    if flight.now > read_at + 60 {
+      expect state.commit(open, flight.now) fails Refusal.stale_charge
+      outcomes.increment("stale")
+      continue
+    }
+
+    state.commit(open, flight.now)
     expect (seed, harm_in(flight, state.plan)) == (seed, none)
-    expect state.plan.opening.charge <= flight.charge
-    expect state.plan.opening.charge == found - (flight.drained - drained_before)
-    committed += 1
-    if flight.charge < found { had_fallen += 1 }
+    expect (seed, state.plan.opening.charge) == (seed, flight.charge)
+    if flight.drained == drained_before {
+      outcomes.increment(if has_filled { "filled" } else { "gained" })
+    } else if has_filled {
+      outcomes.increment("filled and drained")
+    } else if found + flight.gained - gained_before > craft.battery {
+      outcomes.increment("only had room because it drained")
+    } else {
+      outcomes.increment(if flight.charge < found { "fell" } else { "rose" })
+    }
   }
 
-  expect committed > 100 and had_fallen > 50
+  expect outcomes.size == 7 and outcomes.all((_, count) => count > 10)
+}
+
+// Bob doesn't know of the reading, but the battery that he commits is big enough for it.
+fn commit_any_edit(edit rng: random.Rng, edit state: State, flight: Flight) {
+  change = random_edit(edit rng)
+  if change is :satellite(given) and given.satellite.battery < flight.charge { return }
+  var open = Draft.new("bob")
+  open.apply(state.plan, change, flight.now) catch _ {}
+  state.commit(open, flight.now) catch _ {}
 }
 
 fn cut_off<T: Copy>(windows: [Span<T>], end: Second) -> List<Span<T>> {
@@ -551,12 +581,15 @@ test "wherever a correct plan ends, a new charge is no more than the battery hol
     while flight.now < read_at { flight.fly_one_second(sky) }
     found = flight.charge
     open = draft_sky(sky, found, state.plan, read_at)
-    waited = rng.below(61)
+    (waited, horizon) = (rng.below(61), last_window_end(state.plan))
     for _ in 0..waited { flight.fly_one_second(sky) }
 
     state.commit(open, flight.now) catch Fault.battery(_) | Fault.margin(_) { continue }
     charge = state.plan.opening.charge
     expect (seed, charge <= flight.charge) == (seed, true)
+
+    // It's only low if some of the wait was past the horizon.
+    if flight.now <= horizon { expect (seed, charge) == (seed, flight.charge) }
 
     // Nor is more taken off than a satellite without pictures can use.
     expect charge >= found - waited * (craft.idle + craft.radio)
