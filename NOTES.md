@@ -27,6 +27,9 @@
 14. A committed due time survives a restart, and any later move.
 15. A committed contact that a draft dropped before it began never counts as having sent a byte once
     that drop is committed.
+16. If the committed plan was right about the time between, a saved charge is never above the
+    battery's true level. It's exactly that, unless the battery both filled and drained, or the horizon
+    passed.
 
 ## Other rules that a user would notice
 - Nobody can overrule. A plan that breaks a rule is never committed, even if its charge or lost contact
@@ -34,8 +37,8 @@
 - Only its seller removes a picture or changes its due time. Everyone may change windows and the
   satellite, and `REFIT`.
 - The oldest picture is sent first. An urgent one doesn't jump the queue.
-- A `CHARGE` loses what the committed plan drained before its commit, and can be high if that plan was
-  wrong about that minute. README.md has the details.
+- If a draft gives another `battery`, its `CHARGE` gains up to the smaller of that and the committed one.
+  A charge that's more than the committed battery holds gains up to the draft's.
 - A new picture's turn begins at least ten minutes after it's placed, which leaves time to commit.
 - A draft holds no time for its seller. If someone else commits first and the two don't fit, the
   commit is refused. Only `REFIT` moves a picture, since its time may have been quoted.

@@ -91,7 +91,7 @@ These edit the open draft:
 | Request | What it does |
 |-|-|
 | `SATELLITE name=value …` | Sets the figures, as above. Only `margin` may be left out, and then stays as it is. `turn` is in degrees a minute. |
-| `CHARGE joules` | Says what the battery holds now. What the committed plan drains before the commit is taken off. |
+| `CHARGE joules` | Says what the battery holds now. Until the commit, it gains and loses as the committed plan would make it. |
 | `SUN name from to watts` | Adds a window, or replaces the one of that name. So do the next two. |
 | `CONTACT name from to bytes-per-second` | |
 | `TARGET name from to target roll` | `roll` is how far to lean, from -90 to 90. |
@@ -175,10 +175,11 @@ the error, and send `SATELLITE` and `TIMELINE`. Whatever was over by that time i
   each byte as it's sent, and pause while the camera runs.
 - A new picture gets the earliest second that breaks no rule, in the first window that has one. No
   other picture is moved.
-- A `CHARGE` loses what the committed plan drained between the reading and its commit, at most a minute
-  later by the server's clock. What the sun gave isn't added, and time past the horizon counts as dark
-  with the radio on. A draft's own windows and figures only count from its commit. So if the committed
-  plan was wrong about that minute, the saved charge can be high by the difference.
+- From its reading to its commit, at most a minute later by the server's clock, a `CHARGE` gains and
+  loses as the committed plan's sunlight and loads would make it, up to a full battery. Time past the
+  horizon counts as dark with the radio on. A draft's own windows and loads only count from its commit.
+  So if the committed plan was wrong about that minute, the saved charge can be high or low by the
+  difference.
 
 ## What's proved, and what isn't
 The proofs are about the model above, which src/physics.stet defines second by second. A picture is
@@ -206,6 +207,8 @@ Of each commit (`State.commit` in src/state.stet):
   them. That it notes them at its first edit, and afresh after an `UNDO`, is only tested.
 - A charge is only saved if it's at most a minute old, and nobody has committed one since it was given.
   Once the horizon has passed, a commit has to give one.
+- A charge loses all that the plan has counted as drained since the draft noted that count, and gains no
+  more than the plan has counted as gained. How much of that the battery has room for is only tested.
 - The clock is at most a minute behind the plan, and the new plan is dated within a minute of it.
 - Another seller's picture is never removed before it has arrived, or altered except by a move that's
   in the draft.
@@ -254,8 +257,8 @@ Against a separate satellite that flies each second (src/model.tests):
 - `DUE` leaves every arrival the same.
 - A contact's drop gets `missing` or `past` only when it's too late, and no byte of a lost one is counted.
 - The rest of the plan's turns, levels and arrivals stay the same as time passes.
-- A charge that's committed after it was read is no more than the battery holds, if the committed plan
-  was right about the time between.
+- A charge that's committed after it was read is just what the battery holds, if the committed plan was
+  right about the time between, whatever else was committed meanwhile. Past the horizon, it's no more.
 
 Against a plain ledger of drafts (src/ledger.tests): each request makes the right edit, a draft without a
 conflict is accepted, and each seller sees the committed plan with their own draft.
@@ -274,7 +277,7 @@ By other tests:
 | In src/ | |
 |-|-|
 | main, talk, protocol, session | The listener, one connection, its requests, and what each one does |
-| draft, changes, state | A draft, how it's laid over the committed plan, and the commit |
+| draft, changes, reading, state | A draft, how it and its charge are laid over the committed plan, and the commit |
 | plan, spans, satellite, units, fault, refusal, clock | The data |
 | layout, conditions, projection | The check of a plan |
 | placement, refit, timeline, history | Placing a picture, moving those that were sold, the cursor, and the passing of time |

@@ -8,6 +8,7 @@ import ./plan {
   Aim, Level, Picture, Plan, are_one_sale, is_move, is_same_but_for_due, moved, with_due,
 }
 import ./projection
+import ./reading { Reading }
 import ./refit { Move }
 import ./refusal { Refusal }
 import ./satellite { Satellite }
@@ -34,19 +35,6 @@ pub type Edit =
   | undo_satellite
 
 data NewFigures { before: Satellite, after: Satellite }
-
-// `readings` and `drained` are the committed plan's counts when this one was given.
-data Reading { charge: Joules, at: Second, readings: Int, drained: Int }
-
-// What's left by a later level, which can be too high if the committed plan was wrong about the
-// time between. What the sun has given meanwhile isn't added, since the battery may have been full.
-// Past the committed plan's horizon there are no pictures, but nothing else is known, so that time
-// counts as dark with the radio on.
-fn Reading.left_at(self, level: Level, horizon: Second, figures: Satellite) -> Joules {
-  planned = max(level.drained - @drained, 0)  // The clock may have been set back.
-  unplanned_seconds = max(level.at - max(@at, horizon), 0)
-  max(@charge - planned - unplanned_seconds * (figures.idle + figures.radio), 0)
-}
 
 pub type Draft {
   pub readonly seller: Name,
@@ -146,12 +134,7 @@ pub fn Draft.apply(edit self, committed: Plan, change: Edit, now: Second) {
 
       @figures = NewFigures { before: @figures?.before else committed.satellite, after }
     }
-    :charge(charge) => @reading = Reading {
-      charge,
-      at: now,
-      readings: committed.readings,
-      drained: history.as_of(committed, now).opening.drained,
-    }
+    :charge(charge) => @reading = Reading(charge, history.as_of(committed, now), now)
     :sun(window) => @sunlight.put(committed.sunlight, window)
     :contact(window) => @contacts.put(committed.contacts, window)
     :target(window) => @views.put(committed.views, window)
@@ -323,13 +306,14 @@ fn Draft.laid_over(self, current: Plan, horizon: Second) -> Plan {
 
   opens = current.opening.at
   satellite = @figures?.after else current.satellite
-  charge = @reading?.left_at(current.opening, horizon, satellite) else current.opening.charge
+  charge = @reading?.charge_in(current, horizon, satellite) else current.opening.charge
   proposal = Plan {
     ..current,
     satellite,
     opening: Level { ..current.opening, charge },
     is_charge_known: current.is_charge_known or @reading is not none,
     readings: current.readings + if @reading is none { 0 } else { 1 },
+    peaks: if @reading is none { current.peaks } else { [] },  // Any older reading now conflicts.
     sunlight: @sunlight.laid_over(current.sunlight, opens),
     contacts: @contacts.laid_over(current.contacts, opens),
     views: @views.laid_over(current.views, opens),
@@ -422,9 +406,8 @@ pub spec fn Draft.is_saved_in(self, before: Plan, after: Plan) -> Bool {
     and (@figures is none or @figures?.after == after.satellite)
     and match @reading {
       none => true
-      some(reading) => after.opening.charge
-          == max(reading.charge - reading.used_since(before, after), 0)
-        and after.readings == reading.readings + 1
+      some(reading) =>
+        has_charge_of(reading, before, after) and after.readings == reading.readings + 1
     }
 }
 
@@ -435,11 +418,15 @@ pub spec fn Draft.knows_the_charge(self, before: Plan, now: Int) -> Bool {
   }
 }
 
-// What the plan drained, and the most that any seconds past its horizon can have.
-spec fn Reading.used_since(self, before: Plan, after: Plan) -> Int {
-  seconds_past = min(after.opening.at - @at, after.opening.at - before.horizon())
+// The charge has lost what the plan drained, and the most that any seconds past its horizon can
+// have. It has gained no more than the sun gave, and no gain has overcharged it.
+spec fn has_charge_of(given: Reading, before: Plan, after: Plan) -> Bool {
+  level = after.opening
+  seconds_past = min(level.at - given.at, level.at - before.horizon())
   watts = after.satellite.idle + after.satellite.radio
-  max(after.opening.drained - @drained, 0) + max(seconds_past, 0) * watts
+  left = given.charge - max(level.drained - given.drained, 0) - max(seconds_past, 0) * watts
+  max(left, 0) <= level.charge <= max(left + max(level.gained - given.gained, 0), 0)
+    and level.charge <= max(left, after.satellite.battery)
 }
 
 // What the draft doesn't touch is as it was, apart from what time does to it.
@@ -463,6 +450,7 @@ spec fn Draft.keeps_levels(self, before: Plan, level: Level) -> Bool {
   level.captured == physics.captured_at(before, level.at)
     and level.delivered == physics.delivered_at(before, level.at)
     and level.drained == physics.drained_at(before, level.at)
+    and level.gained == physics.gained_at(before, level.at)
     and (@reading is not none or level.charge == physics.charge_at(before, level.at))
 }
 

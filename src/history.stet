@@ -3,6 +3,7 @@
 import ./physics { turn_begins }
 import ./plan { Level, Picture, Plan, are_one_sale, is_same_but_for_due, with_due }
 import ./projection
+import ./reading
 import ./refusal { Refusal }
 import ./spans { Span }
 import ./steady
@@ -77,7 +78,8 @@ pub fn as_of(plan: Plan, now: Second) -> Plan {
   claim if plan.has_own_names() { result.has_own_names() }
 
   if now <= plan.opening.at { return plan }
-  reached = projection.advance(plan, projection.opening_stop(plan), min(now, plan.horizon()))
+  stops = projection.stops_until(plan, projection.opening_stop(plan), min(now, plan.horizon()))
+  reached = stops[stops.size - 1]
   proof steady.delivered_never_falls(plan, reached.level.at, now)
 
   Plan {
@@ -91,6 +93,7 @@ pub fn as_of(plan: Plan, now: Second) -> Plan {
     pictures: plan.pictures[reached.arrived..],
     retired_bytes: reached.arrived_bytes,
     retired_roll: plan.roll_before(reached.arrived),
+    peaks: reading.peaks_after(plan, stops),
   }
 }
 

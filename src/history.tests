@@ -21,6 +21,12 @@ test "after the last window, the charge is unknown" {
   expect not as_of(two_days(), 601).is_charge_known
 }
 
+// The sun gives 1,000 on the first day. The night takes 400, which the next makes up by 540.
+test "a peak is forgotten once a later one is as high" {
+  peaks = [50, 100, 300, 539, 540].map(now => as_of(two_days(), now).peaks.map(it => it.gained))
+  expect peaks == [[500], [1_000], [1_000], [1_000, 1_390], [1_400]]
+}
+
 test "a picture is retired when it has arrived, and one that's half sent keeps its progress" {
   plan = Plan {
     ..sunny_plan(),
@@ -30,8 +36,16 @@ test "a picture is retired when it has arrived, and one that's half sent keeps i
 
   later = as_of(plan, 507)
   expect later.pictures.map(picture => picture.name) == ["b"]
-  expect later.opening
-    == Level { at: 507, charge: 1_000, captured: 20, delivered: 14, aboard: 6, drained: 0 }
+  expect later.opening == Level {
+    at: 507,
+    charge: 1_000,
+    captured: 20,
+    delivered: 14,
+    aboard: 6,
+    drained: 0,
+    gained: 14_362,
+  }
+
   expect later.retired_roll == 10
   expect projection.check(later).arrival(0) == 510
 }

@@ -189,6 +189,18 @@ fn charge_on_commit(connection: Str) -> Int? {
   charge_shown(connection)
 }
 
+// Sends a CHARGE, and returns the second in which it was given.
+fn give_charge(connection: Str, charge: Int) -> Int {
+  given_at = Clock.now().seconds()
+  send_all(connection, ["CHARGE {charge}"])
+  given_at
+}
+
+// What that charge is by now. The morning's sun gives 50 W more than the satellite uses.
+fn in_the_sun(charge: Int, given_at: Int) -> Int {
+  min(charge + 50 * (Clock.now().seconds() - given_at), 100_000)
+}
+
 // The battery has 100 s of darkness in it, and the sun is 110 s away.
 test "waiting to commit a first charge doesn't get a night past the reserve" {
   with_server(() => {
@@ -214,14 +226,15 @@ test "a charge doesn't replace one that someone else has committed since it was 
     set_up("ann")
     send_all("ann", ["BEGIN", "CHARGE 90000"])
     wait(pause)
-    send_all("bob", ["BEGIN", "CHARGE {newer}"])
-    expect charge_on_commit("bob") == newer
+    send_all("bob", ["BEGIN"])
+    newer_at = give_charge("bob", newer)
+    expect charge_on_commit("bob") == in_the_sun(newer, newer_at)
     expect send("ann", "CHECK") == "ERR conflict charge"
     expect send("ann", "COMMIT") == "ERR conflict charge"
-    expect charge_shown("bob") == newer
+    expect charge_shown("bob") == in_the_sun(newer, newer_at)
 
-    send_all("ann", ["CHARGE 40000"])
-    expect charge_on_commit("ann") == 40_000
+    newest_at = give_charge("ann", 40_000)
+    expect charge_on_commit("ann") == in_the_sun(40_000, newest_at)
   })
 }
 
@@ -231,11 +244,12 @@ test "a commit that gives no charge neither conflicts with one nor undoes it" {
     sellers = ["ann", "bob"]
     for seller in sellers { sign_in(seller, seller) }
     set_up("ann")
-    send_all("ann", ["BEGIN", "CHARGE 90000"])
+    send_all("ann", ["BEGIN"])
+    given_at = give_charge("ann", 90_000)
     send_all("bob", ["BEGIN", "SUN noon {between("11:00:00", "12:00:00")} 60"])
-    expect charge_on_commit(sellers[first]) == [90_000, 100_000][first]
+    expect charge_on_commit(sellers[first]) == in_the_sun([90_000, 100_000][first], given_at)
     send_all(sellers[1 - first], ["COMMIT"])
-    expect charge_shown("bob") == 90_000
+    expect charge_shown("bob") == in_the_sun(90_000, given_at)
   })
 }
 
@@ -345,12 +359,12 @@ test "slower turns are refused for pictures still to be taken, and not for those
 test "what a picture uses between a charge's reading and its commit is taken off it" {
   with_windows(() => {
     sell("ann", "a", "oslo", 100)
-    wait(29m + 30s)
+    wait_until("09:29:30")
     send_all("bob", ["BEGIN", "CHARGE 90000"])
-    wait(50s)
+    wait_until("09:30:19")
 
-    // For ten seconds it drew 110 W, and the sun gave 60.
-    expect charge_on_commit("bob") == 89_500
+    // The sun gave 60 W. It drew 10 for 25 s, 30 for a turn of 15, and 110 for a picture of 10.
+    expect charge_on_commit("bob") == 90_000 + 25 * 50 + 15 * 30 - 10 * 50
   })
 }
 
@@ -1279,6 +1293,22 @@ test "what a refit finds after a low charge in sunlight can be committed two sec
     expect ask("ann", "REFIT") == "OK 1 / a ann 09:36:15 09:37:55 09:50:10"
     wait_until("09:00:06")
     tell("ann", ["COMMIT"])
+  })
+}
+
+test "a charge in sunlight fits the draft's battery, and the committed one too if it did at first" {
+  (battery, given, saved) = each(
+    (50_000, 49_999, 50_000),
+    (200_000, 99_999, 100_000),
+    (200_000, 150_000, 150_004),
+    (200_000, 199_999, 200_000),
+  )
+
+  with_charge_given(given, () => {
+    tell("ann", ["SATELLITE {lean_figures.replace("battery=100000", "battery={battery}")}"])
+    wait_until("09:00:06")
+    tell("ann", ["COMMIT"])
+    expect charge_shown("ann") == saved
   })
 }
 

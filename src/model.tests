@@ -108,6 +108,7 @@ fn Flight.level(self) -> Level {
     delivered: @delivered,
     aboard,
     drained: @drained,
+    gained: @gained,
   }
 }
 

@@ -51,6 +51,11 @@ pub spec fn drained_at(plan: Plan, t: Int) -> Int {
   drained_at(plan, t - 1) + max(-net_watts(plan, t - 1), 0)
 }
 
+pub spec fn gained_at(plan: Plan, t: Int) -> Int {
+  if t <= plan.opening.at { return plan.opening.gained }
+  gained_at(plan, t - 1) + max(net_watts(plan, t - 1), 0)
+}
+
 pub spec fn captured_at(plan: Plan, t: Int) -> Int {
   plan.retired_bytes + plan.pictures.sum(it => if it.start < t { it.what.bytes } else { 0 })
 }
@@ -87,6 +92,7 @@ pub spec fn is_true_level(plan: Plan, level: Level) -> Bool {
   level.at >= plan.opening.at
     and level.charge == charge_at(plan, level.at)
     and level.drained == drained_at(plan, level.at)
+    and level.gained == gained_at(plan, level.at)
     and level.captured == captured_at(plan, level.at)
     and level.delivered == delivered_at(plan, level.at)
     and is_balanced(level)

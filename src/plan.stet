@@ -64,7 +64,12 @@ pub data Level {
   delivered: Int = 0,
   aboard: Int = 0,
   drained: Int = 0,  // all the joules that have left the battery, whatever was put back
+  gained: Int = 0,   // all that the sun has offered it beyond the loads, even while it was full
 }
+
+// A time when the battery had been gaining, and so may have been full. It has the level's counts
+// and the battery's size as they were then.
+pub data Peak { gained: Int, drained: Int, battery: Joules }
 
 // Each list is in order of time, and has its own names.
 pub data Plan {
@@ -83,6 +88,10 @@ pub data Plan {
   // How many commits have given the charge. The charge itself moves with time, so it can't show
   // whether someone has given it since a draft did.
   readings: Int = 0,
+
+  // The peaks since the last of those commits, oldest first. One is only kept while it's higher
+  // than every later one, so the first after any time is the highest since then.
+  peaks: List<Peak> = [],
 }
 
 pub spec fn Plan.has_own_names(self) -> Bool {

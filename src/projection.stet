@@ -161,12 +161,25 @@ pub fn advance(plan: Plan, from: Stop, to: Second) -> Stop {
   claim result.level.at == max(from.level.at, to)
   claim if is_reached_safely(plan, from) { is_reached_safely(plan, result) }
 
-  var stop = from
+  stops = stops_until(plan, from, to)
+  stops[stops.size - 1]
+}
+
+// The same, with every stop on the way, beginning with `from`.
+pub fn stops_until(plan: Plan, from: Stop, to: Second) -> List<Stop> {
+  claim result.last() is some(last)
+    and last.level.at == max(from.level.at, to)
+    and (not is_reached_safely(plan, from) or is_reached_safely(plan, last))
+
+  var stop = from, stops: List<Stop> = [from]
   while stop.level.at < to {
+    invariant stops.last() == stop
+
     stop = step(plan, stop, to) catch _ { panic("the plan has been checked") }
+    stops.push(stop)
   }
 
-  stop
+  stops
 }
 
 // Moves on by at least a second, and no further than `limit` or the next picture's arrival.
@@ -213,8 +226,9 @@ fn step(plan: Plan, from: Stop, limit: Second) -> Stop {
 
   prove if is_reached_safely(plan, from) {
     physics.drained_at(plan, at) == level.drained + max(-now.watts, 0) * seconds
+      and physics.gained_at(plan, at) == level.gained + max(now.watts, 0) * seconds
   } by {
-    steady.battery_drains_steadily(plan, level.at, at, now.watts)
+    steady.counts_rise_steadily(plan, level.at, at, now.watts)
   }
 
   charge = min(level.charge + now.watts * seconds, plan.satellite.battery)
@@ -235,6 +249,7 @@ fn step(plan: Plan, from: Stop, limit: Second) -> Stop {
       delivered: level.delivered + sent,
       aboard,
       drained: level.drained + max(-now.watts, 0) * seconds,
+      gained: level.gained + max(now.watts, 0) * seconds,
     },
   })
 }

@@ -1,5 +1,7 @@
 // Why the projection may take many seconds in one step, and what follows about arrivals.
-import ./physics { captured_at, charge_at, delivered_at, drained_at, link_speed, net_watts }
+import ./physics {
+  captured_at, charge_at, delivered_at, drained_at, gained_at, link_speed, net_watts,
+}
 import ./plan { Plan }
 
 // Under a steady load the charge moves in a line until the battery is full, so it's lowest at one
@@ -19,15 +21,16 @@ pub proof fn charge_moves_steadily(plan: Plan, from: Int, to: Int, watts: Int) {
   if from < to { charge_moves_steadily(plan, from, to - 1, watts) }
 }
 
-pub proof fn battery_drains_steadily(plan: Plan, from: Int, to: Int, watts: Int) {
+pub proof fn counts_rise_steadily(plan: Plan, from: Int, to: Int, watts: Int) {
   require plan.opening.at <= from <= to
   require every t in from..to { net_watts(plan, t) == watts }
 
   claim drained_at(plan, to) == drained_at(plan, from) + max(-watts, 0) * (to - from)
+  claim gained_at(plan, to) == gained_at(plan, from) + max(watts, 0) * (to - from)
 
   decreases to - from
 
-  if from < to { battery_drains_steadily(plan, from, to - 1, watts) }
+  if from < to { counts_rise_steadily(plan, from, to - 1, watts) }
 }
 
 // While nothing is captured, the link sends at its full speed until storage is empty.
