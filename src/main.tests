@@ -1325,6 +1325,41 @@ test "a charge gains no more than fills the battery, and one above that is still
   })
 }
 
+// ## Sold pictures come first in a refit
+
+test "of two sellers who order the same time, a refit moves the one who hasn't committed" {
+  with_three_sold(() => {
+    expect ask("ann", "PICTURE d y 50 100 12:00:00 10:00:00") == "OK 10:30:00 11:00:10"
+    expect ask("bob", "PICTURE f y 50 100 12:00:00 10:00:00") == "OK 10:30:00 11:00:10"
+    tell("bob", ["COMMIT"])
+    expect ask("ann", "COMMIT") == "ERR turn f d"
+    expect ask("ann", "REFIT") == "ERR stuck 1 / d ann no-fit turn"
+    tell("ann", ["TARGET y3 10:50:00 10:51:00 y 20"])
+    expect ask("ann", "REFIT") == "OK 1 / d ann 10:30:00 10:50:00 11:00:20"
+    tell("ann", ["COMMIT"])
+  })
+}
+
+test "a picture that's moved or given a due time is still sold, and one that's ordered again isn't" {
+  is_ordered_again = each(false, true)
+  with_two_sold(() => {
+    refit_three_seconds_later("ann")
+    tell("ann", ["DUE a 11:30:00"])
+    if is_ordered_again {
+      tell("ann", ["DROP PICTURE a", "UNDO PICTURE b", "UNDO TARGET x1"])
+      expect ask("ann", "PICTURE a x 10 100 12:00:00") == "OK 09:30:00 09:50:10"
+    }
+
+    tell("ann", ["DROP TARGET x1", "DROP TARGET y1", "DROP TARGET y2"])
+    (a, b) = ("a ann no-fit window", "b bob no-fit window")
+    expect ask("ann", "REFIT")
+      == if is_ordered_again { "ERR stuck 2 / {b} / {a}" } else { "ERR stuck 2 / {a} / {b}" }
+
+    tell("ann", ["UNDO PICTURE a"])
+    expect ask("ann", "REFIT") == "ERR stuck 2 / {a} / {b}"
+  })
+}
+
 // ## Many drafts at once
 
 const desks = [("east", "ann"), ("west", "bob"), ("home", "ann")]  // connections and sellers
