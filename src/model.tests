@@ -817,9 +817,11 @@ fn nearest_flyable(flight: Flight, plan: Plan, picture: Span<Picture>) -> Span<P
 data Refilled { plan: Plan, moved: List<Span<Picture>> = [], stuck: List<Text> = [] }
 
 // The reason that a picture is stuck is defined as PICTURE's, so this asks the planner for that.
+// The pictures that the draft ordered are those with names that begin with "new".
 fn refit_by_flying(flight: Flight, fixed: Plan, waiting: [Span<Picture>]) -> Refilled {
   var done = Refilled { plan: fixed }
-  for picture in waiting.sorted_by(it => it.name[..]).sorted_by(it => it.start) {
+  by_start = waiting.sorted_by(it => it.name[..]).sorted_by(it => it.start)
+  for picture in by_start.sorted_by(it => it.name.starts_with("new")) {
     if can_follow(flight, plus(done.plan, picture)) {
       done.plan = plus(done.plan, picture)
     } else if nearest_flyable(flight, done.plan, picture) is some(nearest) {
@@ -906,7 +908,7 @@ test "a refit in flight leaves what has begun, and commits a plan that can be fo
     var state = commit_sky(two_orbits(random_sky(edit rng))) catch _ { continue }
     var sales = Draft.new("ann")
     for i in 0..2 + rng.below(6) {
-      order = Order { ..random_order(edit rng, "p{i}"), due: 2_000 }
+      order = Order { ..random_order(edit rng, if i == 0 { "new" } else { "p{i}" }), due: 2_000 }
       edit seller = if i == 0 { open } else { sales }
       try_order(edit seller, state.plan, order, seller.seller) catch _ {}
     }
@@ -957,4 +959,65 @@ test "a refit in flight leaves what has begun, and commits a plan that can be fo
   }
 
   expect moved > 30 and untouched > 10 and stuck_count > 30
+}
+
+// Returns a line for each picture that a refit moves, or else for each one that's stuck.
+fn refit_lines(open: Draft, committed: Plan) -> List<Text> {
+  done = open.refitted(committed, none, 0) catch Stuck(stuck) {
+    return stuck.text().lines()[1..].map(line => "{line}")
+  }
+
+  done.moves.map(it => "{it.to}")
+}
+
+// Bob orders his pictures before Ann sells hers, so they often want the same time and storage.
+test "whatever a draft has ordered, a refit does the same to the pictures that are sold" {
+  set_time_limit(120s)
+  var sold_lines = 0, new_moved = 0, new_stuck = 0
+  for seed in 0..800 {
+    var rng = random.new(u64(seed)), with_orders = Draft.new("bob"), without = Draft.new("bob")
+    var state = commit_sky(random_sky(edit rng)) catch _ { continue }
+    for i in 0..3 {
+      try_order(edit with_orders, state.plan, random_order(edit rng, "new{i}"), "bob") catch _ {}
+    }
+
+    sell_pictures(edit rng, edit state)
+    for change in random_prediction(edit rng, state.plan) {
+      // Both drafts get the same edits, though a drop may be refused in only one.
+      var edited = copy with_orders
+      edited.apply(state.plan, change, 0) catch _ { continue }
+      without.apply(state.plan, change, 0) catch _ { continue }
+      with_orders = edited
+    }
+
+    proposal = with_orders.proposal(state.plan, 0)
+    fixed = Plan { ..proposal, pictures: [] }
+    _ = projection.check(fixed) catch _ { continue }
+    var flight = Flight { charge: craft.battery }
+    while flight.now < busy_from - 50 { flight.fly_one_second(fixed) }
+
+    // A refit with a stuck picture lists no moves.
+    expected = refit_by_flying(flight, fixed, proposal.pictures)
+    lines = refit_lines(with_orders, state.plan)
+    about_sold = lines.filter(line => not line.contains("new"))
+    has_only_new_stuck = about_sold.is_empty() and not expected.stuck.is_empty()
+    alone = refit_lines(without, state.plan)
+    if has_only_new_stuck {
+      expect (seed, alone.any(line => line.contains("no-fit"))) == (seed, false)
+    } else {
+      expect (seed, about_sold) == (seed, alone)
+    }
+
+    if expected.stuck.is_empty() {
+      expect (seed, lines) == (seed, expected.moved.map(it => "{it}"))
+      new_moved += lines.size - about_sold.size
+    } else {
+      expect (seed, lines) == (seed, expected.stuck)
+      new_stuck += lines.size - about_sold.size
+    }
+
+    sold_lines += about_sold.size
+  }
+
+  expect sold_lines > 100 and new_moved > 30 and new_stuck > 30
 }
