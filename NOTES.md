@@ -30,6 +30,7 @@
 16. If the committed plan was right about the time between, a saved charge is never above the
     battery's true level. It's exactly that, unless the battery both filled and drained, or the horizon
     passed.
+17. An uncommitted picture never makes `REFIT` move a committed one, or call it stuck.
 
 ## Other rules that a user would notice
 - Nobody can overrule. A plan that breaks a rule is never committed, even if its charge or lost contact
@@ -76,6 +77,7 @@
 - With the clock up to a minute behind, the plan waits at the time of its last commit, and a new
   commit is dated then too. So such commits can't walk the plan back.
 - `ERR clock` comes before any other refusal of a well-formed request, and leaves a cursor open.
+- A picture that a draft drops and then orders again is uncommitted, even if the order is the same.
 - `REFIT` measures "nearest" from the start that the draft has, and not from the quoted one.
 - `REFIT` gets `past` if the draft has dropped or moved a picture whose turn has since begun in the
   committed plan. `UNDO PICTURE` mends that. An uncommitted picture whose time has passed is moved.

@@ -134,8 +134,11 @@ it, the draft gets `past` wherever a conflict would show, until `UNDO CONTACT`. 
 
 ### Moving pictures with `REFIT`
 Pictures whose turn has begun in the committed plan stay. If the draft has a conflict, or a fault with
-only those, that's the reply. The rest, whoever sold them, are put back in order of start and then name,
-and each is judged only against those already back. A picture keeps its start and roll if it can.
+only those, that's the reply. The other committed pictures are put back first, whoever sold them, and even
+if the draft has moved them or given them a `DUE`. Those that the draft ordered come afterward. Each group
+goes by start and then name, and so do the reply's lines.
+
+Each picture is judged only against those already back, and keeps its start and roll if it can.
 Otherwise it gets the nearest start that `PICTURE` would allow its order, with ten minutes' notice and
 its `not-before`. It takes the earlier of two, and the roll of the first window that works then.
 
@@ -254,6 +257,7 @@ Against a separate satellite that flies each second (src/model.tests):
   margin covers.
 - `PICTURE` finds the earliest time, and the arrival stays as quoted through its commit.
 - `REFIT` keeps what it can, finds the nearest time, and calls a picture stuck only if there's none.
+- `REFIT` does the same to committed pictures whatever the draft has ordered.
 - `DUE` leaves every arrival the same.
 - A contact's drop gets `missing` or `past` only when it's too late, and no byte of a lost one is counted.
 - The rest of the plan's turns, levels and arrivals stay the same as time passes.

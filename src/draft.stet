@@ -45,6 +45,9 @@ pub type Draft {
   views: Changes<Aim> = Changes.new(),
   pictures: Changes<Picture> = Changes.new(),
 
+  // The names under which it has a picture of its own ordering, and not a committed one.
+  ordered: Set<Name> = Set(),
+
   // For each committed contact that it has dropped, the time from which that's too late to commit.
   drop_deadlines: Map<Name, Int> = Map(),
 }
@@ -149,7 +152,10 @@ pub fn Draft.apply(edit self, committed: Plan, change: Edit, now: Second) {
       @drop_deadlines.swap_remove(name)
     }
     :undo(:target, name) => @views.undo(name)
-    :undo(:picture, name) => @pictures.undo(name)
+    :undo(:picture, name) => {
+      @pictures.undo(name)
+      @ordered.swap_remove(name)
+    }
     :undo_satellite => {
       if @figures is none { fail Refusal.missing("satellite") }
       @figures = none
@@ -213,6 +219,7 @@ fn Draft.drop_picture(edit self, current: Plan, name: Name) {
   if picture.what.seller != @seller { fail Refusal.not_yours(name) }
   if history.has_begun(current, picture) { fail Refusal.past(name) }
   @pictures.remove(current.pictures, name)
+  @ordered.swap_remove(name)
 }
 
 // The plan isn't checked, since this may be the cure for its fault.
@@ -248,7 +255,7 @@ pub fn Draft.add_picture(edit self, proposal: Plan, picture: Span<Picture>) {
     if @has_picture(other) { other == picture or (old self).has_picture(other) }
   }
 
-  claim identical(self, Draft { ..old self, pictures: @pictures })
+  claim identical(self, Draft { ..old self, pictures: @pictures, ordered: @ordered })
   claim every name: Name {
     name == picture.name or @pictures.touches(name) == (old @pictures).touches(name)
   }
@@ -259,6 +266,7 @@ pub fn Draft.add_picture(edit self, proposal: Plan, picture: Span<Picture>) {
   }
 
   @pictures.put(proposal.pictures, picture)
+  @ordered.add(picture.name)
 }
 
 pub fn check_room_for(proposal: Plan, name: Name) {
@@ -364,7 +372,7 @@ pub fn Draft.refitted(self, committed: Plan, contact: Name?, now: Second) -> Ref
   fixed = Plan { ..proposal, pictures: proposal.pictures.filter(it => begun.has(it.name)) }
   history.check_same_past(current, fixed)
 
-  moves = refit.put_back(fixed, proposal.pictures.filter(it => not begun.has(it.name)))
+  moves = refit.put_back(fixed, proposal.pictures.filter(it => not begun.has(it.name)), @ordered)
   for move in moves {
     invariant changes_only(@pictures, edited.pictures, moves)
 

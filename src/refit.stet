@@ -27,15 +27,16 @@ pub Stuck is Shown {
 }
 
 // `fixed` has just the pictures that have begun, and this fails with its Fault if it has one.
-// Returns the moves in the order that they were made.
-pub fn put_back(fixed: Plan, waiting: [Span<Picture>]) -> List<Move> {
+// The pictures that the draft `ordered` go back last, so they can't displace one that's sold
+// (rule 17). Returns the moves in the order that they were made.
+pub fn put_back(fixed: Plan, waiting: [Span<Picture>], ordered: Set<Name> = Set()) -> List<Move> {
   claim if succeeds {
     every move in result { is_move(move.from, move.to) }
   }
 
   var so_far = Refill { plan: fixed, stops: projection.check(fixed).stops }
   var moves = List<Move>(), stuck = List<StuckPicture>()
-  for picture in waiting.sorted_by(it => (it.start, it.name[..])) {
+  for picture in waiting.sorted_by(it => (ordered.has(it.name), it.start, it.name[..])) {
     if so_far.keep(picture) { continue }
     to = so_far.add_nearest(picture) catch reason {
       stuck.push(StuckPicture { name: picture.name, seller: picture.what.seller, reason })
