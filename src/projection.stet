@@ -136,12 +136,15 @@ fn check_ending(plan: Plan, stop: Stop) {
   }
 }
 
-// Brings a flyable plan's stops up to date with a new picture, whose turn begins at `time`, or
-// fails with the fault that it causes. The stops may end early: once every picture has arrived and
-// the battery is full, the rest is as safe as it was.
-pub fn revise(edit stops: List<Stop>, plan: Plan, time: Int) {
+// Brings a flyable plan's stops up to date with a new picture at this position, or fails with the
+// fault that it causes. The picture changes the next one's turn too. The stops may end early: once
+// the battery has filled and storage has emptied after both, the rest is as safe as it was.
+pub fn revise(edit stops: List<Stop>, plan: Plan, index: Size) {
+  time = plan.turn_start(index)
+  differs_until = plan.pictures.get(index + 1)?.start else plan.pictures[index].end
   var stop = stops[stops.partition_point(it => it.level.at <= time) - 1], changed = List<Stop>()
-  while stop.arrived < plan.pictures.size or stop.level.charge < plan.satellite.battery {
+  var has_filled = false, has_emptied = false
+  while not (has_filled and has_emptied) {
     if stop.level.at == plan.horizon() {
       check_ending(plan, stop)
       break
@@ -150,6 +153,9 @@ pub fn revise(edit stops: List<Stop>, plan: Plan, time: Int) {
     // A stop before the turn is right with or without the picture, so it's kept for the next try.
     stop = step(plan, stop, plan.horizon())
     if stop.level.at < time { stops.push(stop) } else { changed.push(stop) }
+    if stop.level.at < differs_until { continue }
+    if stop.level.charge == plan.satellite.battery { has_filled = true }
+    if stop.level.aboard == 0 { has_emptied = true }
   }
 
   stops.truncate(stops.partition_point(it => it.level.at <= time))

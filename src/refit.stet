@@ -75,7 +75,7 @@ fn has_time_to_turn(plan: Plan, picture: Span<Picture>) -> Bool {
 fn Refill.add(edit self, take picture: Span<Picture>) -> Fault? {
   index = placement.position(@plan, picture.start)
   @plan.pictures.insert(index, picture)
-  projection.revise(edit @stops, @plan, @plan.turn_start(index)) catch fault {
+  projection.revise(edit @stops, @plan, index) catch fault {
     _ = @plan.pictures.remove(index)
     return fault
   }

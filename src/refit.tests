@@ -60,6 +60,22 @@ test "a picture that's stuck is skipped, and leaves its time to the rest" {
   }
 }
 
+// The battery fills and storage empties between the two, and then b has 20 degrees to turn at
+// night.
+test "an order that goes back before a sold picture has to pay for that one's longer turn" {
+  plan = Plan {
+    ..with_views([view(600, 700, roll: -20), view(1_700, 1_705)]),
+    sunlight: [span("day", 0, 1_100, 30), span("next", 1_750, 2_000, 30)],
+    contacts: [span("pass", 1_000, 1_010, 2), span("later", 1_900, 1_910, 2)],
+  }
+
+  var new = sold("new", 650)
+  new.what.aim.roll = -20
+  expect put_back(plan, [new, sold("b", 1_700)], Set.of([new.name])) fails Stuck {
+    pictures: [StuckPicture { name: "new", seller: "ann", reason: :fault(:battery(1_705)) }],
+  }
+}
+
 // The first picture is paid for by 703, and the night takes all that a full battery can spare.
 test "a night long after a picture's arrival counts, unless the battery has filled in between" {
   plan = Plan {

@@ -157,6 +157,15 @@ def refit_a_month():
     dues = [word for row in client.timeline() for word in row.split() if word.startswith("due=")]
     assert dues == [f"due={at(i + 1)}" for _, i, _ in month]
 
+    # Every tenth picture is ordered again, so those go back last, between the ones that are sold.
+    sold, ordered = [it for it in month if it[0] % 10 > 0], month[::10]
+    client.expect("BEGIN")
+    for n, i, start in ordered:
+        client.expect(f"DROP PICTURE p{n}")
+        client.expect(f"PICTURE p{n} t{n % 100} 20 1000000000 {at(i + 1)} {at(i)}", f"OK {at(i, start + 3)} {arrival(n)}")
+    load_targets(6)
+    assert client.refit() == [f"p{n} ann {at(i, start + 3)} {at(i, start + 6)} {arrival(n)}" for n, i, start in sold + ordered]
+
 
 def refit_slowly(pool):
     # Storage holds one picture, so without the first contact b is tried at each second until the next.
