@@ -1021,3 +1021,67 @@ test "whatever a draft has ordered, a refit does the same to the pictures that a
 
   expect sold_lines > 100 and new_moved > 30 and new_stuck > 30
 }
+
+// Sells pictures until few more fit, in a battery that fills now and then. Some are still unsold.
+fn sold_out_plan(edit rng: random.Rng) -> Plan {
+  var plan = random_sky(edit rng)
+  plan.satellite = Satellite { ..plan.satellite, reserve: 300, margin: 0, wheels: rng.below(12) }
+  plan.sunlight[0].what = craft.idle
+  plan.sunlight.push(span("last", 850, 850 + 1 + rng.below(30), rng.below(9)))
+  for edit window in plan.sunlight[1..] { window.what *= 1 + rng.below(4) }
+  for i in 0..10 {
+    name: Name = "{["p", "p", "new"][rng.below(3)]}{i}"
+    order = Order { ..random_order(edit rng, name), bytes: 1 + rng.below(30) }
+    placed = placement.place(plan, order, "ann") catch _ { continue }
+    plan = plus(plan, placed.picture)
+  }
+
+  plan
+}
+
+// A search skips the starts that a fault has ruled out, and here it meets many faults.
+test "when a sold-out plan runs short, every move and stuck picture is as if each start was flown" {
+  set_time_limit(120s)
+  var moved = 0, reasons = Map<Text, Int>()
+  for seed in 0..600 {
+    var rng = random.new(u64(seed))
+    sold = sold_out_plan(edit rng)
+    var fixed = Plan { ..sold, pictures: [] }
+    match rng.below(4) {
+      0 => fixed.opening.charge -= rng.below(600)
+      1 => fixed.satellite.reserve += rng.below(600)
+      2 => fixed.satellite.margin = rng.below(700)
+      else => {
+        fixed.satellite.storage = 20 + rng.below(60)
+        for edit contact in fixed.contacts { contact.what = 1 + rng.below(contact.what) }
+      }
+    }
+
+    // Some have to look for an earlier start.
+    for edit view in fixed.views {
+      if rng.below(3) == 0 { view.start -= rng.below(30) }
+    }
+
+    fixed.views.sort_by(view => view.start)
+    _ = projection.check(fixed) catch _ { continue }
+    flight = Flight { now: busy_from - 50, charge: fixed.opening.charge }
+    expected = refit_by_flying(flight, fixed, sold.pictures)
+    ordered = Set.of(sold.pictures.map(it => it.name).filter(name => name.starts_with("new")))
+
+    // Without the stuck pictures, the rest go back in the same way, and their moves are listed.
+    stuck_names = expected.stuck.map(line => "{line.cut(' ').0}")
+    rest = sold.pictures.filter(it => not stuck_names.has(it.name))
+    expect (seed, refit.put_back(fixed, rest, ordered).map(it => it.to)) == (seed, expected.moved)
+    moved += expected.moved.size
+    _ = refit.put_back(fixed, sold.pictures, ordered) catch Stuck(stuck) {
+      expect (seed, stuck.text().lines()[1..].join("/")) == (seed, expected.stuck.join("/"))
+      for line in expected.stuck { reasons.increment(line.words().list()[3]) }
+      continue
+    }
+
+    expect (seed, expected.stuck) == (seed, [])
+  }
+
+  expect moved > 150
+    and ["battery", "margin", "storage", "late"].all(it => (reasons.get(it) else 0) > 10)
+}

@@ -76,6 +76,18 @@ test "an order that goes back before a sold picture has to pay for that one's lo
   }
 }
 
+// The night leaves 150 to spare. A picture takes 110, or 210 with a turn of 20 degrees.
+test "a night that's too long for one window's turn doesn't rule out a shorter turn" {
+  var plan = Plan {
+    ..with_views([view(700, 705, roll: 20), view(800, 805)]),
+    sunlight: [span("day", 0, 1_000, 1), span("next", 1_650, 2_000, 30)],
+    contacts: [span("pass", 1_900, 1_910, 2)],
+  }
+
+  plan.satellite.margin = each(0, 700)
+  expect moves_in(plan, [sold("a", 690)]) == ["a 800 0"]
+}
+
 // The first picture is paid for by 703, and the night takes all that a full battery can spare.
 test "a night long after a picture's arrival counts, unless the battery has filled in between" {
   plan = Plan {

@@ -61,9 +61,9 @@ def new_server(folder):
         server.wait()
 
 
-def figures(margin, battery=4_000_000, wheels=0):
+def figures(margin, battery=4_000_000, wheels=0, storage=64_000_000_000):
     return (
-        f"SATELLITE battery={battery} reserve={RESERVE} storage=64000000000 idle=20 camera=150 "
+        f"SATELLITE battery={battery} reserve={RESERVE} storage={storage} idle=20 camera=150 "
         f"wheels={wheels} radio=0 turn=60 settle=10 margin={margin}"
     )
 
@@ -99,4 +99,41 @@ def list_what_must_go():
             assert client.stuck_pictures() == [f"p{n} ann no-fit margin 2027-03-31T01:09:40Z" for n in range(first, 630)]
 
 
+def charge_at_horizon(client):
+    client.ok(f"TIMELINE {at(ORBITS - 1, 4480)}")
+    last_row = client.lines(client.ok("FETCH 10").split()[1])[-1]
+    return int(last_row.split("charge=")[1].split()[0])
+
+
+def mend_a_month(name, stuck_count, charge=1_200_000, rate=40_000_000, has_margin=True, craft={}, **sky):
+    with new_server(name) as client:
+        for request in ["BEGIN", figures(0, **craft), "CHARGE 1500000"]:
+            client.ok(request)
+        sell_a_fortnight(client, **sky)
+        if has_margin:
+            client.ok(figures(charge_at_horizon(client) - RESERVE, **craft))
+        client.ok("COMMIT")
+
+        client.ok("BEGIN")
+        client.ok(f"CHARGE {charge}")
+        load_contacts(client, rate)
+        stuck = client.stuck_pictures()
+        assert len(stuck) == stuck_count, (name, len(stuck))
+
+        # Once those customers have been rung, the rest can be flown.
+        for line in stuck:
+            client.ok(f"DROP PICTURE {line.split()[0]}")
+        client.lines(client.ok("REFIT").split()[1])
+        client.ok("COMMIT")
+
+
 list_what_must_go()
+
+# Each count is what a search gives that projects every start, with no time limit.
+mend_a_month("any-start", 134, has_not_before=False)
+mend_a_month("one-target", 134, targets=1, window=200)
+mend_a_month("turns", 131, craft=dict(wheels=3), lean=20, targets=5, has_not_before=False)
+mend_a_month("full-battery", 340, craft=dict(battery=1_500_000), charge=700_000, targets=5)
+mend_a_month("reserve", 462, has_margin=False, charge=RESERVE, targets=1, window=200)
+mend_a_month("storage", 479, charge=1_500_000, rate=2_000_000, targets=5)
+mend_a_month("late", 252, charge=1_500_000, rate=5_000_000, targets=2, craft=dict(storage=10**13))
