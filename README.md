@@ -146,7 +146,8 @@ The reply is `OK n`, and a line for each picture whose start or roll changed:
 `name seller old-start new-start arrival`. Each move is an edit in your draft, which can conflict or be
 undone. If any picture is stuck, nothing changes and the contact stays. Only its seller can drop it,
 or give it a later `DUE`. `REFIT` makes one pass, so it can call a picture stuck that another
-arrangement would fit.
+arrangement would fit. It skips starts that are sure to have a fault, so a sold-out month gets its list in
+about a second or less. Starts during a contact are tried one by one, so weeks of those can time out.
 
 To see which customers to call, look for `quoted=` after `arrives` in a `picture` row. It's the start
 that `PICTURE` replied with, and is shown while the start differs. For a picture that was saved before
@@ -275,7 +276,7 @@ By other tests:
 - A margin that's left out is kept.
 - A cursor's order and pages, and when a row has `quoted=`.
 - Replies are the same with and without someone else's draft.
-- A month's 1,400 pictures refit in time.
+- A month's 1,400 pictures refit in time, and so do sold-out months that run short of charge or downlink.
 
 ## The code
 | In src/ | |
@@ -284,5 +285,6 @@ By other tests:
 | draft, changes, reading, state | A draft, how it and its charge are laid over the committed plan, and the commit |
 | plan, spans, satellite, units, fault, refusal, clock | The data |
 | layout, conditions, projection | The check of a plan |
-| placement, refit, timeline, history | Placing a picture, moving those that were sold, the cursor, and the passing of time |
+| placement, refit, hopeless | Placing a picture, moving those that were sold, and the starts that a move can skip |
+| timeline, history | The cursor, and the passing of time |
 | physics, steady | The definitions and lemmas that the proofs use |

@@ -62,7 +62,7 @@ pub NoFit is Shown {
 }
 
 // The times at which a picture could start, both included.
-data Starts { first: Int, last: Int }
+pub data Starts { first: Int, last: Int }
 
 // Uses the earliest second that works, in the first window of the target that has one. Fails with a
 // Fault if the plan has one already.

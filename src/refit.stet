@@ -1,10 +1,12 @@
 // Puts sold pictures back into a plan whose windows have changed, each as near as it can to where
 // it was. It makes one pass, and never moves a picture that's already back.
 import ./fault { Fault }
+import ./hopeless { Shortfall }
 import ./layout
-import ./placement { NoFit, Order }
+import ./placement { NoFit, Order, Starts }
 import ./plan { Picture, Plan, is_move, moved, sale_of }
 import ./projection { Stop }
+import ./satellite { Satellite }
 import ./spans { Span }
 import ./units { Name, Second }
 
@@ -110,23 +112,48 @@ fn Refill.add_nearest(edit self, picture: Span<Picture>) -> Span<Picture> {
     for start in [earlier, later] { offer(edit candidates, picture.start, start, index) }
   }
 
+  var shortfall: Shortfall? = none  // The latest one that a start has run into.
   while candidates.pop((a, b) => a < b) is some(Candidate { start, view: index, .. }) {
     invariant every it in candidates.items() { it.start >= order.not_before }
 
     trial = moved(picture, start, @plan.views[index].what.roll)
-    fault = @add(trial) else return trial
-    if first_free == (index, start) { obstacle = :fault(fault) }
-
+    failed = @add_or_rule_out(trial, edit shortfall) else return trial
     next = if start <= picture.start {
-      placement.free_start_by(@plan, order, @plan.views[index], start - 1)
+      placement.free_start_by(@plan, order, @plan.views[index], failed.first - 1)
     } else {
-      placement.free_start_from(@plan, order, @plan.views[index], start + 1)
+      placement.free_start_from(@plan, order, @plan.views[index], failed.last + 1)
     }
 
     offer(edit candidates, picture.start, next, index)
   }
 
-  fail obstacle
+  (index, start) = first_free else fail obstacle
+  fault = @add(moved(picture, start, @plan.views[index].what.roll))
+  fail NoFit.fault(fault else panic("every free start has been ruled out"))
+}
+
+// Adds a picture that's at a free start, or else returns starts around that one which are all sure
+// to have a fault. In a month that's sold out, one shortfall rules out most of them.
+fn Refill.add_or_rule_out(
+  edit self,
+  picture: Span<Picture>,
+  edit shortfall: Shortfall?,
+) -> Starts? {
+  if shortfall?.starts(@plan, @stops, picture) is some(starts) { return starts }
+
+  Satellite { reserve, margin, .. } = @plan.satellite
+  fault = try @add(picture)
+  others = match fault {
+    :late(_) | :storage(_) => hopeless.starts_between_contacts(@plan, picture)
+    :battery(at) | :margin(at) if at >= picture.end => {
+      shortfall =
+        Shortfall(@plan, edit @stops, at, reserve + if fault is :margin(_) { margin } else { 0 })
+      shortfall?.starts(@plan, @stops, picture)
+    }
+    else => none
+  }
+
+  others else Starts { first: picture.start, last: picture.start }
 }
 
 fn offer(edit candidates: Heap<Candidate>, old_start: Second, found: Second?, view: Size) {

@@ -169,6 +169,7 @@ def refit_a_month():
 
 def refit_slowly(pool):
     # Storage holds one picture, so without the first contact b is tried at each second until the next.
+    # None of those can be skipped, since a trickle is being sent.
     slow, other = Client(), Client()
     slow.expect("BEGIN")
     slow.expect(f"SATELLITE {FIGURES}")
@@ -176,6 +177,7 @@ def refit_slowly(pool):
     slow.expect(f"SUN always {at(0)} {at(100 * ORBITS)} 80")
     slow.expect(f"TARGET always {at(0)} {at(100 * ORBITS)} anywhere 0")
     slow.expect(f"CONTACT first {at(1)} {at(2)} 1000000000")
+    slow.expect(f"CONTACT trickle {at(2)} {at(99 * ORBITS)} 1")
     slow.expect(f"CONTACT next {at(99 * ORBITS)} {at(99 * ORBITS + 1)} 1000000000")
     for name in "ab":
         assert slow.ask(f"PICTURE {name} anywhere 20 64000000000 {at(100 * ORBITS)}").startswith("OK ")
@@ -186,6 +188,7 @@ def refit_slowly(pool):
     slow.expect("UNDO CONTACT first", "ERR missing first")
 
     # This search finds a time for b, which has been dropped by then.
+    slow.expect(f"CONTACT trickle {at(2)} {at(1_500)} 1")
     slow.expect(f"CONTACT next {at(1_500)} {at(1_501)} 1000000000")
     other.expect("BEGIN")
     other.expect("DROP PICTURE b")

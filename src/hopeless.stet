@@ -1,0 +1,72 @@
+// What a fault at one start says about a picture's other starts, so that a search needn't project
+// each of them. Every plan here can be flown, and doesn't have the picture. The picture is at a
+// start that leaves time to turn, and each answer covers that start and only others in the same
+// gap.
+import ./placement { Starts }
+import ./plan { Level, Picture, Plan }
+import ./projection { Stop }
+import ./spans { Span }
+import ./units { Second }
+
+// A time at which the battery had too little for a picture, and what it has to spare without one.
+pub type Shortfall { at: Second, spare: Int, spilled: Int }
+
+// `needed` is the least that the battery may hold at this time. The stops are extended to reach it.
+pub fn Shortfall.new(plan: Plan, edit stops: List<Stop>, at: Second, needed: Int) -> Shortfall {
+  stops.extend(projection.stops_until(plan, stops[stops.size - 1], at)[1..])
+  level = level_at(plan, stops, at)
+  Shortfall { at, spare: level.charge - needed, spilled: spilled_by(level) }
+}
+
+// A picture that ends by the shortfall can only be paid for from what's spare then, and from what a
+// full battery would have spilled since its turn. Returns the starts where that's too little.
+pub fn Shortfall.starts(self, plan: Plan, stops: [Stop], picture: Span<Picture>) -> Starts? {
+  if picture.end > @at { return none }
+  index = placement.position(plan, picture.start)
+  seconds = picture.end - picture.start
+  roll = picture.what.aim.roll
+  craft = plan.satellite
+  turn_in = craft.turn_seconds(plan.roll_before(index), roll)
+  var turning = turn_in
+
+  // The next picture's turn gets longer or shorter, which counts for as much as comes in time.
+  if plan.pictures.get(index) is some(next) {
+    turn_out = craft.turn_seconds(roll, next.what.aim.roll)
+    turning += min(max(@at, next.start - turn_out), next.start) - (next.start - turn_out)
+    turning -= min(max(@at, plan.turn_start(index)), next.start) - plan.turn_start(index)
+  }
+
+  missing = craft.camera * seconds + craft.wheels * turning - @spare
+  if @spilled_since(level_at(plan, stops, picture.start - turn_in)) >= missing { return none }
+  since = stops[stops.partition_point(stop => @spilled_since(stop.level) >= missing)].level.at
+  in_gap(plan, index, Starts { first: min(since + turn_in, picture.start), last: @at - seconds })
+}
+
+fn Shortfall.spilled_since(self, level: Level) -> Int { @spilled - spilled_by(level) }
+
+// This rises by whatever the sun offers that the battery has no room for.
+fn spilled_by(level: Level) -> Int { level.gained - level.drained - level.charge }
+
+fn level_at(plan: Plan, stops: [Stop], at: Second) -> Level {
+  projection.advance(plan, stops[stops.partition_point(stop => stop.level.at <= at) - 1], at).level
+}
+
+// Between two contacts nothing is sent, so every start there is as late and fills as much storage.
+// Returns those starts, unless the picture is during a contact.
+pub fn starts_between_contacts(plan: Plan, picture: Span<Picture>) -> Starts? {
+  over = plan.contacts.partition_point(contact => contact.end <= picture.start)
+  until = plan.contacts.get(over)?.start else Int.max_value()
+  if until < picture.end { return none }
+
+  first = plan.contacts.get(over - 1)?.end else 0
+  last = until - (picture.end - picture.start)
+  in_gap(plan, placement.position(plan, picture.start), Starts { first, last })
+}
+
+// Past another picture, the turns and the order of sending are different.
+fn in_gap(plan: Plan, index: Size, starts: Starts) -> Starts {
+  Starts {
+    first: max(starts.first, plan.pictures.get(index - 1)?.end else starts.first),
+    last: min(starts.last, plan.pictures.get(index)?.start else starts.last),
+  }
+}
