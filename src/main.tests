@@ -1360,6 +1360,25 @@ test "a picture that's moved or given a due time is still sold, and one that's o
   })
 }
 
+// ## A harmless drop
+
+test "a contact can be swapped while a picture that's due before it is late" {
+  dropped = each("c2", "c3")
+  with_three_sold(() => {
+    tell("ann", ["CONTACT c1 09:59:35 10:05:00 10", "CONTACT c3 11:00:03 11:05:03 10"])
+    tell("ann", ["DROP CONTACT {dropped}"])
+    expect ask("ann", "COMMIT") == "ERR late e"
+  })
+}
+
+test "a swap is still refused if the new contact is too short for a picture" {
+  with_three_sold(() => {
+    tell("ann", ["CONTACT c0 09:54:00 09:54:29 10"])
+    expect ask("ann", "DROP CONTACT c1") == "ERR late e"
+    tell("ann", ["CONTACT c0 09:54:00 09:54:30 10", "DROP CONTACT c1", "COMMIT"])
+  })
+}
+
 // ## Many drafts at once
 
 const desks = [("east", "ann"), ("west", "bob"), ("home", "ann")]  // connections and sellers
