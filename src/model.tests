@@ -702,6 +702,75 @@ test "a drop is committed exactly when it's in time, and no byte of a lost conta
   expect outcomes.size == 5 and outcomes.all((_, count) => count > 20)
 }
 
+fn fault_of(plan: Plan) -> Fault? {
+  _ = projection.check(plan) catch fault { return fault }
+  none
+}
+
+// The draft has cut some contacts short or lost storage, and may have loaded one's replacement.
+test "a drop is refused just for a new fault that comes after its contact starts" {
+  set_time_limit(120s)
+  var outcomes = Map<Text, Int>()
+  for seed in 0..1_000 {
+    var rng = random.new(u64(seed)), open = Draft.new("ann")
+    var state = commit_sky(random_sky(edit rng)) catch _ { continue }
+    sell_pictures(edit rng, edit state)
+    for contact in state.plan.contacts {
+      if rng.below(4) == 0 {
+        open.apply(state.plan, :contact(Span { ..contact, end: contact.start + 1 }), 0)
+      }
+    }
+
+    if rng.below(3) == 0 {
+      satellite = Satellite { ..state.plan.satellite, storage: rng.below(100) }
+      open.apply(state.plan, :satellite(Figures { satellite }), 0)
+    }
+
+    // The replacement and a due time may start on the very second of a fault, or next to it.
+    replaced = state.plan.contacts[rng.below(state.plan.contacts.size)]
+    var start = replaced.start
+    if rng.below(2) == 0 and fault_of(open.proposal(state.plan, 0)) is some(:storage(at)) {
+      start = at - rng.below(2)
+    }
+
+    if rng.below(4) > 0 {
+      open.apply(state.plan, :contact(span("swap", start, start + 20, 1)), 0)
+    }
+
+    if rng.below(3) == 0 and state.plan.pictures.first() is some(first) {
+      open.apply(state.plan, :due(first.name, start + rng.below(2)), 0)
+    }
+
+    before = open.proposal(state.plan, 0)
+    for contact in before.contacts {
+      after = Plan { ..before, contacts: before.contacts.filter(it => it != contact) }
+      fault = fault_of(after)
+      harm_at = match fault {
+        some(:late(name)) => after.pictures.first_where(it => it.name == name)?.what.due
+        some(:storage(at)) => some(at)
+        else => none
+      }
+
+      var dropping = copy open, refusal: Fault? = none
+      dropping.apply(state.plan, :drop(:contact, contact.name), 0) catch Fault(it) { refusal = it }
+      is_new = harm_at is not none and fault != fault_of(before)
+      is_refused = is_new and harm_at is some(at) and at > contact.start
+      expect (seed, refusal) == (seed, if is_refused { fault } else { none })
+
+      // No drop that's let through spoils a plan's promises.
+      if refusal is none and fault_of(before) is none {
+        expect harm_in(before_the_rush(), after) is not some(:late | :storage)
+      }
+
+      if is_new and harm_at is some(at) {
+        outcomes.increment("{fault is some(:late(_))} {(at - contact.start).clamp(-1, 2)}")
+      }
+    }
+  }
+
+  expect outcomes.size == 8 and outcomes.all((_, count) => count > 5)
+}
+
 // ## Changing a due time
 
 fn agree_to(edit flight: Flight, edit plan: Plan, name: Name, due: Second) {
