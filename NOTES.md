@@ -49,8 +49,9 @@
   fault `late`. Giving the same time again still counts as an edit, and can conflict.
 - If a picture arrives before its `DUE` is committed, the draft gets `conflict` until `UNDO PICTURE`.
   Another `DUE` for it gets `missing`, as it does once someone has committed its removal.
-- `DROP CONTACT` is refused at once if it makes a picture late or overfills storage. To swap a
-  contact, load the new one first. Other edits to windows are only checked by `CHECK` and `COMMIT`.
+- To swap a contact, load the new one first. `DROP CONTACT` goes by the first fault that's found, so
+  an earlier one can hide the harm that it does. That, and other edits to windows, are only checked by
+  `CHECK` and `COMMIT`.
 - A draft with a fault can't place a picture or show a timeline until it's mended.
 - A window that's over is ignored, and one that has begun counts from now.
 - A contact is `missing` if it's over as the draft has it, even one that the draft added. `UNDO CONTACT`

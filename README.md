@@ -132,6 +132,10 @@ begins. Dropping one that's under way drops only what's left at the commit, and 
 `missing`. If the clock passes a committed contact's start, or reaches its end, after a draft has dropped
 it, the draft gets `past` wherever a conflict would show, until `UNDO CONTACT`. `REFIT contact` is the same.
 
+`DROP CONTACT` is refused at once if it makes a picture late or overfills storage, but never for a picture
+that's due, or storage that overfills, by the time that contact starts. While contacts overlap, a drop can
+still be refused for a later fault that was there already. Mend that first, or use `UNDO CONTACT`.
+
 ### Moving pictures with `REFIT`
 Pictures whose turn has begun in the committed plan stay. If the draft has a conflict, or a fault with
 only those, that's the reply. The other committed pictures are put back first, whoever sold them, and even

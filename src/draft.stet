@@ -166,13 +166,26 @@ pub fn Draft.apply(edit self, committed: Plan, change: Edit, now: Second) {
 // Refuses at once if pictures depend on the contact. Another fault can hide that, or a picture can
 // be committed later, and then it's the commit that's refused.
 fn Draft.drop_contact(edit self, committed: Plan, name: Name, now: Second) {
+  contact = @contacts.get(committed.contacts, name) else fail Refusal.missing(name)
   var without = self
   without.remove_contact(committed, name, now)
-  if without.fault(committed, now) is some(fault) and fault is :late(_) | :storage(_) {
+  if without.fault(committed, now) is some(fault) and @could_mend(committed, fault, contact.start) {
     if @fault(committed, now) != fault { fail fault }
   }
 
   self = without
+}
+
+// A contact can only help a picture that's due, or storage that overfills, after it has started.
+fn Draft.could_mend(self, committed: Plan, fault: Fault, contact_start: Second) -> Bool {
+  match fault {
+    :late(name) => {
+      picture = @pictures.get(committed.pictures, name) else panic("the draft's plan has it")
+      picture.what.due > contact_start
+    }
+    :storage(at) => at > contact_start
+    else => false
+  }
 }
 
 // Bytes that count as delivered can't be taken back. So a drop has to be committed before the
