@@ -1,9 +1,5 @@
 # Notes
 
-## Open question
-- Should a seller be able to give `DUE` for a colleague's picture? Its ticket doesn't say whose pictures
-  it works on, and rule 12 forbids that. So it gets `not-yours`, and the picture's seller has to send it.
-
 ## Rules that must always hold
 1. The committed plan never drains the battery below its reserve, at any moment.
 2. The committed plan never overfills storage, at any moment.
