@@ -151,7 +151,8 @@ The reply is `OK n`, and a line for each picture whose start or roll changed:
 undone. If any picture is stuck, nothing changes and the contact stays. Only its seller can drop it,
 or give it a later `DUE`. `REFIT` makes one pass, so it can call a picture stuck that another
 arrangement would fit. It skips starts that are sure to have a fault, so a sold-out month gets its list in
-about a second or less. Starts during a contact are tried one by one, so weeks of those can time out.
+about a second or less. It still tries each second while a picture would be late or overfill storage during
+a contact, or would break the reserve before it ends. Weeks of such seconds can time out.
 
 To see which customers to call, look for `quoted=` after `arrives` in a `picture` row. It's the start
 that `PICTURE` replied with, and is shown while the start differs. For a picture that was saved before
@@ -215,8 +216,8 @@ Of each commit (`State.commit` in src/state.stet):
   them. That it notes them at its first edit, and afresh after an `UNDO`, is only tested.
 - A charge is only saved if it's at most a minute old, and nobody has committed one since it was given.
   Once the horizon has passed, a commit has to give one.
-- A charge loses all that the plan has counted as drained since the draft noted that count, and gains no
-  more than the plan has counted as gained. How much of that the battery has room for is only tested.
+- A charge loses all that the plan drained since the draft noted it, and gains no more than the sun gave.
+  That it's noted at its reading, and how much of the sun's gain it keeps, are only tested.
 - The clock is at most a minute behind the plan, and the new plan is dated within a minute of it.
 - Another seller's picture is never removed before it has arrived, or altered except by a move that's
   in the draft.
@@ -262,7 +263,7 @@ Against a separate satellite that flies each second (src/model.tests):
   margin covers.
 - `PICTURE` finds the earliest time, and the arrival stays as quoted through its commit.
 - `REFIT` keeps what it can, finds the nearest time, and calls a picture stuck only if there's none.
-- `REFIT` does the same to committed pictures whatever the draft has ordered.
+- A draft's own orders never make `REFIT` move a committed picture, or call it stuck.
 - `DUE` leaves every arrival the same.
 - A contact's drop gets `missing` or `past` only when it's too late, and no byte of a lost one is counted.
 - The rest of the plan's turns, levels and arrivals stay the same as time passes.

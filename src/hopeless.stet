@@ -1,7 +1,6 @@
 // What a fault at one start says about a picture's other starts, so that a search needn't project
-// each of them. Every plan here can be flown, and doesn't have the picture. The picture is at a
-// start that leaves time to turn, and each answer covers that start and only others in the same
-// gap.
+// each of them. Every plan here can be flown, and doesn't have the picture, whose start leaves time
+// to turn. Each answer has that start, and only others that are between the same two pictures.
 import ./placement { Starts }
 import ./plan { Level, Picture, Plan }
 import ./projection { Stop }
@@ -31,9 +30,9 @@ pub fn Shortfall.starts(self, plan: Plan, stops: [Stop], picture: Span<Picture>)
 
   // The next picture's turn gets longer or shorter, which counts for as much as comes in time.
   if plan.pictures.get(index) is some(next) {
-    turn_out = craft.turn_seconds(roll, next.what.aim.roll)
-    turning += min(max(@at, next.start - turn_out), next.start) - (next.start - turn_out)
-    turning -= min(max(@at, plan.turn_start(index)), next.start) - plan.turn_start(index)
+    turn_out_start = next.start - craft.turn_seconds(roll, next.what.aim.roll)
+    turning += @seconds_before(turn_out_start, next.start)
+    turning -= @seconds_before(plan.turn_start(index), next.start)
   }
 
   missing = craft.camera * seconds + craft.wheels * turning - @spare
@@ -41,6 +40,9 @@ pub fn Shortfall.starts(self, plan: Plan, stops: [Stop], picture: Span<Picture>)
   since = stops[stops.partition_point(stop => @spilled_since(stop.level) >= missing)].level.at
   in_gap(plan, index, Starts { first: min(since + turn_in, picture.start), last: @at - seconds })
 }
+
+// How many of the seconds from `start` to `end` come before the shortfall.
+fn Shortfall.seconds_before(self, start: Int, end: Int) -> Int { max(min(end, @at) - start, 0) }
 
 fn Shortfall.spilled_since(self, level: Level) -> Int { @spilled - spilled_by(level) }
 

@@ -34,7 +34,7 @@ pub fn Reading.new(charge: Joules, current: Plan, at: Second) -> Reading {
 pub fn Reading.charge_in(self, current: Plan, horizon: Second, figures: Satellite) -> Joules {
   level = current.opening
 
-  // Neither count is let go back, since the clock may have been set back.
+  // The clock may have been set back, and then the counts are lower than they were.
   left = @charge - max(level.drained - @drained, 0)
   gain = max(min(level.gained - @gained, @ceiling(current, figures) - left), 0)
   unplanned_seconds = max(level.at - max(@at, horizon), 0)

@@ -67,6 +67,8 @@ pub proof fn arrival_can_be_quoted(plan: Plan, i: Int, t: Int) {
 
   only_what_is_captured_is_delivered(plan, t)
   if t <= plan.pictures[i].start { is_not_captured_early(plan, i, t) }
+
+  // It's there by its due time and stays there, so the second before `t` is earlier than that.
   delivered_never_falls(plan, plan.pictures[i].what.due, t - 1)
   prove every time: Int { physics.has_arrived(plan, i, time) == (time >= t) } by {
     delivered_never_falls(plan, t, time)
