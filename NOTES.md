@@ -1,7 +1,8 @@
 # Notes
 
 ## Rules that must always hold
-1. The committed plan never drains the battery below its reserve, at any moment.
+1. The committed plan never drains the battery below its reserve, at any moment. It ends with at least
+   its reserve plus its margin, whichever windows were dropped.
 2. The committed plan never overfills storage, at any moment.
 3. A promised picture reaches the ground by its due time. No contact can be removed if that would
    make one late.
@@ -11,22 +12,19 @@
    what someone else has committed.
 7. A picture can't be added, moved or removed once the turn for it has begun.
 8. Nothing is saved while the clock is more than a minute behind the plan.
-9. Every committed plan ends with at least its reserve plus its margin in the battery, whichever
-   windows were dropped.
-10. A move changes only a picture's start and roll. It keeps its seller, target, length, bytes and due
-    time, is never lost, and never starts before its `not-before`.
-11. After `REFIT` gets `OK`, `CHECK` would at that moment. A bare `REFIT` moves nothing in a plan that
+9. Another seller's picture changes only by a move that a `REFIT` reply listed. A move changes only a
+   picture's start and roll. It keeps its seller, target, length, bytes and due time, is never lost, and
+   never starts before its `not-before`.
+10. After `REFIT` gets `OK`, `CHECK` would at that moment. A bare `REFIT` moves nothing in a plan that
     passes `CHECK`.
-12. Another seller's picture changes only by a move that a `REFIT` reply listed.
-13. `DUE` changes nothing but that one due time. Every picture keeps its start, roll, `not-before`,
-    quoted start and arrival.
-14. A committed due time survives a restart, and any later move.
-15. A committed contact that a draft dropped before it began never counts as having sent a byte once
+11. `DUE` changes nothing but that one due time, which survives a restart once it's committed. Every
+    picture keeps its start, roll, `not-before`, quoted start and arrival.
+12. A committed contact that a draft dropped before it began never counts as having sent a byte once
     that drop is committed.
-16. If the committed plan was right about the time between, a saved charge is never above the
+13. If the committed plan was right about the time between, a saved charge is never above the
     battery's true level. It's exactly that, unless the battery both filled and drained, or the horizon
     passed.
-17. An uncommitted picture never makes `REFIT` move a committed one, or call it stuck.
+14. An uncommitted picture never makes `REFIT` move a committed one, or call it stuck.
 
 ## Other rules that a user would notice
 - Nobody can overrule. A plan that breaks a rule is never committed, even if its charge or lost contact

@@ -95,7 +95,7 @@ pub fn Draft.apply(edit self, committed: Plan, change: Edit, now: Second) {
     }
   }
 
-  // No edit moves a picture (rule 12), and DUE changes just the due time of one (rule 13).
+  // No edit moves a picture (rule 9), and DUE changes just the due time of one (rule 11).
   claim every picture: Span<Picture> {
     if @has_picture(picture) and not (old self).has_picture(picture) {
       change == :due(picture.name, picture.what.due)
@@ -189,7 +189,7 @@ fn Draft.could_mend(self, committed: Plan, fault: Fault, contact_start: Second) 
 }
 
 // Bytes that count as delivered can't be taken back. So a drop has to be committed before the
-// contact begins, or before it ends if it was under way already (rule 15).
+// contact begins, or before it ends if it was under way already (rule 12).
 fn Draft.remove_contact(edit self, committed: Plan, name: Name, now: Second) {
   opens = max(now, committed.opening.at)
   shown = @contacts.get(committed.contacts, name) else fail Refusal.missing(name)
@@ -353,7 +353,7 @@ pub data Refitted { draft: Draft, moves: List<Move> }
 
 // Returns the draft without this contact, and with its pictures moved so that it can be flown.
 pub fn Draft.refitted(self, committed: Plan, contact: Name?, now: Second) -> Refitted {
-  // Only starts and rolls change, and only as the moves say (rules 10 and 12).
+  // Only starts and rolls change, and only as the moves say (rule 9).
   claim if succeeds {
     every move in result.moves { is_move(move.from, move.to) }
   }
@@ -368,7 +368,7 @@ pub fn Draft.refitted(self, committed: Plan, contact: Name?, now: Second) -> Ref
     })
   }
 
-  // A plan that passes CHECK is left alone (rule 11).
+  // A plan that passes CHECK is left alone (rule 10).
   claim if contact is none and @passes_check(committed, now) {
     succeeds and result.moves.is_empty() and identical(result.draft, self)
   }

@@ -23,7 +23,7 @@ pub fn sale_of(picture: Span<Picture>) -> Sale {
   picture.what.sale else Sale { not_before: picture.start, quoted: picture.start }
 }
 
-// Only the start and the roll differ, and the start is one that the order allowed (rule 10).
+// Only the start and the roll differ, and the start is one that the order allowed (rule 9).
 pub spec fn is_move(from: Span<Picture>, to: Span<Picture>) -> Bool {
   (to.name, to.what.seller, to.what.aim.target, to.what.bytes, to.what.due)
       == (from.name, from.what.seller, from.what.aim.target, from.what.bytes, from.what.due)
@@ -41,7 +41,7 @@ pub fn moved(picture: Span<Picture>, start: Second, roll: Roll) -> Span<Picture>
   Span { name: picture.name, start, end: start + (picture.end - picture.start), what }
 }
 
-// Everything is the same, except perhaps the due time (rule 13).
+// Everything is the same, except perhaps the due time (rule 11).
 pub spec fn is_same_but_for_due(a: Span<Picture>, b: Span<Picture>) -> Bool {
   (a.name, a.start, a.end) == (b.name, b.start, b.end)
     and a.what == Picture { ..b.what, due: a.what.due }

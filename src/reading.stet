@@ -29,7 +29,7 @@ pub fn Reading.new(charge: Joules, current: Plan, at: Second) -> Reading {
 }
 
 // What the battery holds at the opening of `current`, if the committed plan was right about the
-// time between (rule 16). Past its horizon there are no pictures, but nothing else is known, so
+// time between (rule 13). Past its horizon there are no pictures, but nothing else is known, so
 // that time counts as dark with the radio on. `figures` are the draft's.
 pub fn Reading.charge_in(self, current: Plan, horizon: Second, figures: Satellite) -> Joules {
   level = current.opening

@@ -30,7 +30,7 @@ pub Stuck is Shown {
 
 // `fixed` has just the pictures that have begun, and this fails with its Fault if it has one.
 // The pictures that the draft `ordered` go back last, so they can't displace one that's sold
-// (rule 17). Returns the moves in the order that they were made.
+// (rule 14). Returns the moves in the order that they were made.
 pub fn put_back(fixed: Plan, waiting: [Span<Picture>], ordered: Set<Name> = Set()) -> List<Move> {
   claim if succeeds {
     every move in result { is_move(move.from, move.to) }

@@ -91,7 +91,7 @@ fn Session.add_picture(edit self, committed: Plan, order: Order, now: Second) ->
 // Time passes and others commit during the search, so its answer is checked against the plan as it
 // is afterward. If that has spoiled it, the search starts again.
 fn Session.refit(edit self, contact: Name?) -> Text {
-  // The draft that's kept is the one that was checked for the reply, and so can be flown (rule 11).
+  // The draft that's kept is the one that was checked for the reply, and so can be flown (rule 10).
   claim if succeeds {
     @draft is some(kept) and any found: Refitted {
       identical(found.draft, kept) and last list_moves(found, _, _) returned result

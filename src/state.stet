@@ -108,7 +108,7 @@ pub fn keeps_newer_charge(
 
 // Nothing calls this either. A draft drops a contact that's in the plan it has `seen`, and makes
 // any other edits. Whatever has been committed since, the drop is committed before the contact's
-// end. If it was made before the contact began, not a second of that has passed (rule 15).
+// end. If it was made before the contact began, not a second of that has passed (rule 12).
 pub fn drops_contact_in_time(
   edit state: State,
   seen: Plan,
