@@ -39,7 +39,8 @@ pub fn random_action(edit rng: random.Rng, version: Version) -> Action {
 
 // ## What's sent and shown
 
-fn at(minute: Str, second: Int = 0) -> Text { "2027-03-01T{minute}:{second.zero_pad(2)}Z" }
+// Times are in the short form that client.tests takes and gives.
+fn at(minute: Str, second: Int = 0) -> Text { "{minute}:{second.zero_pad(2)}" }
 
 pub fn Action.request(self) -> Text {
   match self {

@@ -1,7 +1,12 @@
-// These tests run the real main on a simulated network, disk and clock.
+// These tests run the real main on a simulated network, disk and clock. client.tests has the
+// helpers that talk to it, and says how requests and replies are written here.
 import random
 import tasks
 import server/scenarios { close, move_clock, power_loss, start, wait, write_bytes }
+import ./client {
+  ask, at, charge_shown, fetch, now_row, open_timeline, picture_row, pictures_left, pictures_shown,
+  sell, short_time, sign_in, tell, time_until, token, wait_for_next_second, wait_until,
+}
 import ./ledger { Sheet, Thing, Things, Version }
 
 with scenarios
@@ -16,37 +21,13 @@ fn with_server(is_clock_stopped: Bool = false, scenario: fn()) {
   scenarios.run(main, settings: settings.map(it => it[..]), scenario)
 }
 
-fn token(seller: Str) -> Text { "{seller}-0123456789abcdef" }
-
-// Sends a request on the named connection, which stays open. Returns the reply, which is empty if
-// there wasn't one.
-fn send(connection: Str, request: Str) -> Text {
-  write_bytes(connection, "{request}\n", 10s).bytes().utf8_lossy().trim_end()
-}
-
-fn sign_in(connection: Str, seller: Str) {
-  expect send(connection, "LOGIN {token(seller)}") == "OK {seller}"
-}
-
-// Sends each request in turn, and expects a plain OK.
-fn send_all(connection: Str, requests: [Str]) {
-  for request in requests {
-    expect (request, send(connection, request)) == (request, "OK")
-  }
-}
-
-// A scene begins on this day, just after 09:00.
-fn at(time_of_day: Str) -> Text { "2027-03-01T{time_of_day}Z" }
-
-fn between(from: Str, to: Str) -> Text { "{at(from)} {at(to)}" }
-
 // Commits the satellite with a full battery, in sunlight until 10:00.
 fn set_up(connection: Str) {
-  send_all(connection, [
+  tell(connection, [
     "BEGIN",
     "SATELLITE {figures}",
     "CHARGE 100000",
-    "SUN morning {between("09:00:00", "10:00:00")} 60",
+    "SUN morning 09:00:00 10:00:00 60",
     "COMMIT",
   ])
 }
@@ -64,26 +45,26 @@ test "a client that doesn't sign in is cut off, and its later lines aren't run" 
 test "a typing mistake keeps the connection, and an endless line closes it" {
   with_server(() => {
     sign_in("ann", "ann")
-    expect send("ann", "SATELITE") == "ERR unknown"
-    expect send("ann", "x".repeat(2_000)) == "ERR too-long"
+    expect ask("ann", "SATELITE") == "ERR unknown"
+    expect ask("ann", "x".repeat(2_000)) == "ERR too-long"
   })
 }
 
 test "a draft is private until it's committed, and then survives a power failure" {
   with_server(() => {
     for seller in ["ann", "bob"] { sign_in(seller, seller) }
-    expect send("ann", "SATELLITE {figures}") == "ERR no-draft"
-    send_all("ann", ["BEGIN", "SATELLITE {figures}"])
-    expect send("ann", "BEGIN") == "ERR in-draft"
-    expect send("ann", "SATELLITE") == "OK {figures} margin=0"
-    expect send("bob", "SATELLITE").starts_with("OK battery=0 ")
+    expect ask("ann", "SATELLITE {figures}") == "ERR no-draft"
+    tell("ann", ["BEGIN", "SATELLITE {figures}"])
+    expect ask("ann", "BEGIN") == "ERR in-draft"
+    expect ask("ann", "SATELLITE") == "OK {figures} margin=0"
+    expect ask("bob", "SATELLITE").starts_with("OK battery=0 ")
 
-    expect send("ann", "COMMIT") == "ERR no-charge"
-    send_all("ann", ["CHARGE 100000", "COMMIT"])
+    expect ask("ann", "COMMIT") == "ERR no-charge"
+    tell("ann", ["CHARGE 100000", "COMMIT"])
     power_loss()
     start([])
     sign_in("later", "bob")
-    expect send("later", "SATELLITE") == "OK {figures} margin=0"
+    expect ask("later", "SATELLITE") == "OK {figures} margin=0"
   })
 }
 
@@ -91,18 +72,14 @@ test "a refused commit saves nothing, and its draft can be mended or given up" {
   with_server(() => {
     for seller in ["ann", "bob"] { sign_in(seller, seller) }
     set_up("ann")
-    send_all("ann", [
-      "BEGIN",
-      "CONTACT late {between("10:05:00", "10:15:00")} 1",
-      "CONTACT early {between("10:00:00", "10:05:01")} 1",
-    ])
-    expect send("ann", "CHECK") == "ERR overlap early late"
-    expect send("ann", "COMMIT") == "ERR overlap early late"
-    send_all("bob", ["BEGIN"])
-    expect send("bob", "DROP CONTACT late") == "ERR missing late"
+    tell("ann", ["BEGIN", "CONTACT late 10:05:00 10:15:00 1", "CONTACT early 10:00:00 10:05:01 1"])
+    expect ask("ann", "CHECK") == "ERR overlap early late"
+    expect ask("ann", "COMMIT") == "ERR overlap early late"
+    tell("bob", ["BEGIN"])
+    expect ask("bob", "DROP CONTACT late") == "ERR missing late"
 
-    send_all("ann", ["CONTACT early {between("10:00:00", "10:05:00")} 1", "COMMIT"])
-    send_all("bob", ["DROP CONTACT late", "ROLLBACK", "BEGIN", "DROP CONTACT late"])
+    tell("ann", ["CONTACT early 10:00:00 10:05:00 1", "COMMIT"])
+    tell("bob", ["DROP CONTACT late", "ROLLBACK", "BEGIN", "DROP CONTACT late"])
   })
 }
 
@@ -110,17 +87,17 @@ test "when two people change the same thing, the second has to look again" {
   with_server(() => {
     for i, seller in ["ann", "bob"] {
       sign_in(seller, seller)
-      send_all(seller, ["BEGIN", "SUN day {between("09:00:00", "12:00:00")} 5{i}"])
-      send_all(seller, ["SATELLITE {figures}", "CHARGE 100000"])
+      tell(seller, ["BEGIN", "SUN day 09:00:00 12:00:00 5{i}"])
+      tell(seller, ["SATELLITE {figures}", "CHARGE 100000"])
     }
 
-    send_all("ann", ["COMMIT"])
-    expect send("bob", "COMMIT") == "ERR conflict satellite"
-    send_all("bob", ["UNDO SATELLITE", "SATELLITE {figures}"])
-    expect send("bob", "COMMIT") == "ERR conflict charge"
-    send_all("bob", ["CHARGE 100000"])
-    expect send("bob", "COMMIT") == "ERR conflict day"
-    send_all("bob", ["UNDO SUN day", "COMMIT"])
+    tell("ann", ["COMMIT"])
+    expect ask("bob", "COMMIT") == "ERR conflict satellite"
+    tell("bob", ["UNDO SATELLITE", "SATELLITE {figures}"])
+    expect ask("bob", "COMMIT") == "ERR conflict charge"
+    tell("bob", ["CHARGE 100000"])
+    expect ask("bob", "COMMIT") == "ERR conflict day"
+    tell("bob", ["UNDO SUN day", "COMMIT"])
   })
 }
 
@@ -129,16 +106,16 @@ test "correcting a draft's figures doesn't undo a reserve that someone has raise
     for seller in ["ann", "bob"] { sign_in(seller, seller) }
     set_up("ann")
     raised = figures.replace("reserve=20000", "reserve=50000")
-    send_all("ann", ["BEGIN", "SATELLITE {figures.replace("idle=10", "idle=21")}"])
-    send_all("bob", ["BEGIN", "SATELLITE {raised}", "COMMIT"])
-    send_all("ann", ["SATELLITE {figures.replace("idle=10", "idle=12")}"])
-    expect send("ann", "COMMIT") == "ERR conflict satellite"
-    expect send("bob", "SATELLITE") == "OK {raised} margin=0"
+    tell("ann", ["BEGIN", "SATELLITE {figures.replace("idle=10", "idle=21")}"])
+    tell("bob", ["BEGIN", "SATELLITE {raised}", "COMMIT"])
+    tell("ann", ["SATELLITE {figures.replace("idle=10", "idle=12")}"])
+    expect ask("ann", "COMMIT") == "ERR conflict satellite"
+    expect ask("bob", "SATELLITE") == "OK {raised} margin=0"
 
-    send_all("ann", ["UNDO SATELLITE"])
-    expect send("ann", "UNDO SATELLITE") == "ERR missing satellite"
-    expect send("ann", "SATELLITE") == "OK {raised} margin=0"
-    send_all("ann", ["SATELLITE {raised.replace("idle=10", "idle=12")}", "COMMIT"])
+    tell("ann", ["UNDO SATELLITE"])
+    expect ask("ann", "UNDO SATELLITE") == "ERR missing satellite"
+    expect ask("ann", "SATELLITE") == "OK {raised} margin=0"
+    tell("ann", ["SATELLITE {raised.replace("idle=10", "idle=12")}", "COMMIT"])
   })
 }
 
@@ -146,9 +123,9 @@ test "a night that would drain the battery is refused" {
   with_server(() => {
     sign_in("ann", "ann")
     set_up("ann")
-    send_all("ann", ["BEGIN", "SUN noon {between("12:13:21", "13:00:00")} 60"])
-    expect send("ann", "COMMIT") == "ERR battery {at("12:13:21")}"
-    send_all("ann", ["SUN noon {between("12:13:20", "13:00:00")} 60", "COMMIT"])
+    tell("ann", ["BEGIN", "SUN noon 12:13:21 13:00:00 60"])
+    expect ask("ann", "COMMIT") == "ERR battery 12:13:21"
+    tell("ann", ["SUN noon 12:13:20 13:00:00 60", "COMMIT"])
   })
 }
 
@@ -158,9 +135,9 @@ test "once the windows have run out, the charge has to be given again" {
     set_up("before")
     wait(2h)
     sign_in("after", "ann")
-    send_all("after", ["BEGIN", "SUN noon {between("12:00:00", "13:00:00")} 60"])
-    expect send("after", "COMMIT") == "ERR no-charge"
-    send_all("after", ["CHARGE 60000", "COMMIT"])
+    tell("after", ["BEGIN", "SUN noon 12:00:00 13:00:00 60"])
+    expect ask("after", "COMMIT") == "ERR no-charge"
+    tell("after", ["CHARGE 60000", "COMMIT"])
   })
 }
 
@@ -168,31 +145,24 @@ test "a charge that was read a while ago can't be committed as the charge now" {
   with_server(() => {
     sign_in("ann", "ann")
     set_up("ann")
-    send_all("ann", ["BEGIN", "CHARGE 90000"])
+    tell("ann", ["BEGIN", "CHARGE 90000"])
     wait(62s)
-    expect send("ann", "COMMIT") == "ERR stale-charge"
-    send_all("ann", ["CHARGE 80000", "COMMIT"])
+    expect ask("ann", "COMMIT") == "ERR stale-charge"
+    tell("ann", ["CHARGE 80000", "COMMIT"])
   })
-}
-
-// Returns the charge in the first row of the timeline.
-fn charge_shown(connection: Str) -> Int? {
-  expect send(connection, "TIMELINE").starts_with("OK ")
-  reply = send(connection, "FETCH 1")
-  (try reply.words().first_where(it => it.starts_with("charge="))).trim_prefix("charge=").to_int()
 }
 
 // The charge moves each second, so this commits as one begins, and looks within it.
 fn charge_on_commit(connection: Str) -> Int? {
-  wait(Moment.from_seconds(Clock.now().seconds() + 1) - Clock.now())
-  send_all(connection, ["COMMIT"])
+  wait_for_next_second()
+  tell(connection, ["COMMIT"])
   charge_shown(connection)
 }
 
 // Sends a CHARGE, and returns the second in which it was given.
 fn give_charge(connection: Str, charge: Int) -> Int {
   given_at = Clock.now().seconds()
-  send_all(connection, ["CHARGE {charge}"])
+  tell(connection, ["CHARGE {charge}"])
   given_at
 }
 
@@ -205,16 +175,11 @@ fn in_the_sun(charge: Int, given_at: Int) -> Int {
 test "waiting to commit a first charge doesn't get a night past the reserve" {
   with_server(() => {
     sign_in("ann", "ann")
-    dawn = units.time_text(Clock.now().seconds() + 110)
-    send_all("ann", [
-      "BEGIN",
-      "SATELLITE {figures}",
-      "CHARGE 21000",
-      "SUN morning {dawn} {at("10:00:00")} 60",
-    ])
-    expect send("ann", "COMMIT").starts_with("ERR battery ")
+    dawn = short_time(Clock.now().seconds() + 110)
+    tell("ann", ["BEGIN", "SATELLITE {figures}", "CHARGE 21000", "SUN morning {dawn} 10:00:00 60"])
+    expect ask("ann", "COMMIT").starts_with("ERR battery ")
     wait(20s)
-    expect send("ann", "COMMIT").starts_with("ERR battery ")
+    expect ask("ann", "COMMIT").starts_with("ERR battery ")
   })
 }
 
@@ -224,13 +189,13 @@ test "a charge doesn't replace one that someone else has committed since it was 
   with_server(() => {
     for seller in ["ann", "bob"] { sign_in(seller, seller) }
     set_up("ann")
-    send_all("ann", ["BEGIN", "CHARGE 90000"])
+    tell("ann", ["BEGIN", "CHARGE 90000"])
     wait(pause)
-    send_all("bob", ["BEGIN"])
+    tell("bob", ["BEGIN"])
     newer_at = give_charge("bob", newer)
     expect charge_on_commit("bob") == in_the_sun(newer, newer_at)
-    expect send("ann", "CHECK") == "ERR conflict charge"
-    expect send("ann", "COMMIT") == "ERR conflict charge"
+    expect ask("ann", "CHECK") == "ERR conflict charge"
+    expect ask("ann", "COMMIT") == "ERR conflict charge"
     expect charge_shown("bob") == in_the_sun(newer, newer_at)
 
     newest_at = give_charge("ann", 40_000)
@@ -244,11 +209,11 @@ test "a commit that gives no charge neither conflicts with one nor undoes it" {
     sellers = ["ann", "bob"]
     for seller in sellers { sign_in(seller, seller) }
     set_up("ann")
-    send_all("ann", ["BEGIN"])
+    tell("ann", ["BEGIN"])
     given_at = give_charge("ann", 90_000)
-    send_all("bob", ["BEGIN", "SUN noon {between("11:00:00", "12:00:00")} 60"])
+    tell("bob", ["BEGIN", "SUN noon 11:00:00 12:00:00 60"])
     expect charge_on_commit(sellers[first]) == in_the_sun([90_000, 100_000][first], given_at)
-    send_all(sellers[1 - first], ["COMMIT"])
+    tell(sellers[1 - first], ["COMMIT"])
     expect charge_shown("bob") == in_the_sun(90_000, given_at)
   })
 }
@@ -260,107 +225,95 @@ fn with_windows(is_clock_stopped: Bool = false, scenario: fn()) {
   with_server(is_clock_stopped, () => {
     for seller in ["ann", "bob"] { sign_in(seller, seller) }
     set_up("ann")
-    send_all("ann", [
+    tell("ann", [
       "BEGIN",
-      "TARGET oslo-1 {between("09:30:00", "09:32:00")} oslo 10",
-      "TARGET lima-1 {between("09:40:00", "09:42:00")} lima -20",
-      "CONTACT first {between("09:50:00", "09:55:00")} 10",
-      "CONTACT second {between("10:50:00", "10:55:00")} 10",
+      "TARGET oslo-1 09:30:00 09:32:00 oslo 10",
+      "TARGET lima-1 09:40:00 09:42:00 lima -20",
+      "CONTACT first 09:50:00 09:55:00 10",
+      "CONTACT second 10:50:00 10:55:00 10",
       "COMMIT",
     ])
     scenario()
   })
 }
 
-// Asks for a picture of ten seconds.
-fn order(connection: Str, name: Str, target: Str, bytes: Int, due: Str = "11:00:00") -> Text {
-  send(connection, "PICTURE {name} {target} 10 {bytes} {at(due)}")
-}
-
-fn sell(connection: Str, name: Str, target: Str, bytes: Int, due: Str = "11:00:00") {
-  send_all(connection, ["BEGIN"])
-  expect order(connection, name, target, bytes, due).starts_with("OK ")
-  send_all(connection, ["COMMIT"])
-}
-
 test "a seller is told when each picture will be taken and when it will arrive" {
   with_windows(() => {
-    send_all("ann", ["BEGIN"])
-    expect order("ann", "a", "oslo", 600) == "OK {between("09:30:00", "09:51:00")}"
-    expect order("ann", "b", "oslo", 300) == "OK {between("09:30:15", "09:51:30")}"
-    expect order("ann", "b", "lima", 1) == "ERR exists b"
-    expect order("ann", "c", "lima", 101) == "ERR no-fit storage {at("09:40:01")}"
-    expect order("ann", "c", "lima", 100, due: "09:51:39") == "ERR no-fit late c"
-    expect order("ann", "c", "rome", 100) == "ERR no-fit window"
-    expect send("ann", "PICTURE c lima 10 100 {at("11:00:00")} {at("09:41:00")}")
-      == "OK {between("09:41:00", "09:51:40")}"
+    tell("ann", ["BEGIN"])
+    expect ask("ann", "PICTURE a oslo 10 600 11:00:00") == "OK 09:30:00 09:51:00"
+    expect ask("ann", "PICTURE b oslo 10 300 11:00:00") == "OK 09:30:15 09:51:30"
+    expect ask("ann", "PICTURE b lima 10 1 11:00:00") == "ERR exists b"
+    expect ask("ann", "PICTURE c lima 10 101 11:00:00") == "ERR no-fit storage 09:40:01"
+    expect ask("ann", "PICTURE c lima 10 100 09:51:39") == "ERR no-fit late c"
+    expect ask("ann", "PICTURE c rome 10 100 11:00:00") == "ERR no-fit window"
+    expect ask("ann", "PICTURE c lima 10 100 11:00:00 09:41:00") == "OK 09:41:00 09:51:40"
   })
 }
 
 test "a contact can be removed only if every promised picture still arrives in time" {
   with_windows(() => {
-    sell("ann", "a", "oslo", 600, due: "10:50:59")
-    send_all("bob", ["BEGIN"])
-    expect send("bob", "DROP CONTACT first") == "ERR late a"
-    send_all("bob", ["CHECK", "CONTACT second {between("10:50:00", "10:55:00")} 11"])
-    send_all("bob", ["DROP CONTACT first", "COMMIT", "BEGIN"])
-    expect send("bob", "DROP CONTACT second") == "ERR late a"
+    sell("ann", "PICTURE a oslo 10 600 10:50:59")
+    tell("bob", ["BEGIN"])
+    expect ask("bob", "DROP CONTACT first") == "ERR late a"
+    tell("bob", ["CHECK", "CONTACT second 10:50:00 10:55:00 11"])
+    tell("bob", ["DROP CONTACT first", "COMMIT", "BEGIN"])
+    expect ask("bob", "DROP CONTACT second") == "ERR late a"
 
     // Shortening it is no way around that.
-    send_all("bob", ["CONTACT second {between("10:50:00", "10:50:01")} 11"])
-    expect send("bob", "COMMIT") == "ERR late a"
+    tell("bob", ["CONTACT second 10:50:00 10:50:01 11"])
+    expect ask("bob", "COMMIT") == "ERR late a"
   })
 }
 
 test "only its seller can remove a picture, which frees its storage" {
   with_windows(() => {
-    sell("ann", "a", "oslo", 1_000)
-    send_all("bob", ["BEGIN"])
-    expect send("bob", "DROP PICTURE a") == "ERR not-yours a"
-    expect order("bob", "b", "lima", 1).starts_with("ERR no-fit storage")
-    send_all("ann", ["BEGIN", "DROP PICTURE a", "COMMIT"])
-    expect order("bob", "b", "lima", 1).starts_with("OK ")
+    sell("ann", "PICTURE a oslo 10 1000 11:00:00")
+    tell("bob", ["BEGIN"])
+    expect ask("bob", "DROP PICTURE a") == "ERR not-yours a"
+    expect ask("bob", "PICTURE b lima 10 1 11:00:00").starts_with("ERR no-fit storage")
+    tell("ann", ["BEGIN", "DROP PICTURE a", "COMMIT"])
+    expect ask("bob", "PICTURE b lima 10 1 11:00:00").starts_with("OK ")
   })
 }
 
 test "a picture whose turn has begun can be neither added nor removed" {
   with_windows(() => {
-    sell("ann", "a", "oslo", 100)
-    send_all("ann", ["BEGIN", "DROP PICTURE a"])
-    send_all("bob", ["BEGIN"])
-    expect order("bob", "b", "lima", 100).starts_with("OK ")
+    sell("ann", "PICTURE a oslo 10 100 11:00:00")
+    tell("ann", ["BEGIN", "DROP PICTURE a"])
+    tell("bob", ["BEGIN"])
+    expect ask("bob", "PICTURE b lima 10 100 11:00:00").starts_with("OK ")
 
     wait(45m)
-    expect send("ann", "COMMIT") == "ERR past a"
-    expect send("bob", "COMMIT") == "ERR past b"
-    send_all("ann", ["UNDO PICTURE a"])
-    expect send("ann", "DROP PICTURE a") == "ERR past a"
+    expect ask("ann", "COMMIT") == "ERR past a"
+    expect ask("bob", "COMMIT") == "ERR past b"
+    tell("ann", ["UNDO PICTURE a"])
+    expect ask("ann", "DROP PICTURE a") == "ERR past a"
 
     wait(10m)
-    expect send("bob", "COMMIT") == "ERR past b"
-    send_all("bob", ["DROP PICTURE b", "COMMIT"])
+    expect ask("bob", "COMMIT") == "ERR past b"
+    tell("bob", ["DROP PICTURE b", "COMMIT"])
   })
 }
 
 test "slower turns are refused for pictures still to be taken, and not for those already aboard" {
   slower = each(figures.replace("settle=5", "settle=6"), figures.replace("turn=60", "turn=30"))
   with_windows(() => {
-    send_all("ann", ["BEGIN", "TARGET bern-1 {between("09:30:00", "09:32:00")} bern 20", "COMMIT"])
-    sell("ann", "a", "oslo", 100)
-    sell("ann", "b", "bern", 100)
-    send_all("bob", ["BEGIN", "SATELLITE {slower}"])
-    expect send("bob", "COMMIT") == "ERR turn a b"
+    tell("ann", ["BEGIN", "TARGET bern-1 09:30:00 09:32:00 bern 20", "COMMIT"])
+    sell("ann", "PICTURE a oslo 10 100 11:00:00")
+    sell("ann", "PICTURE b bern 10 100 11:00:00")
+    tell("bob", ["BEGIN", "SATELLITE {slower}"])
+    expect ask("bob", "COMMIT") == "ERR turn a b"
     wait(35m)
-    send_all("bob", ["COMMIT"])
+    tell("bob", ["COMMIT"])
     expect pictures_shown("bob") == ["a", "b"]
   })
 }
 
 test "what a picture uses between a charge's reading and its commit is taken off it" {
   with_windows(() => {
-    sell("ann", "a", "oslo", 100)
+    sell("ann", "PICTURE a oslo 10 100 11:00:00")
     wait_until("09:29:30")
-    send_all("bob", ["BEGIN", "CHARGE 90000"])
+    tell("bob", ["BEGIN", "CHARGE 90000"])
     wait_until("09:30:19")
 
     // The sun gave 60 W. It drew 10 for 25 s, 30 for a turn of 15, and 110 for a picture of 10.
@@ -370,23 +323,23 @@ test "what a picture uses between a charge's reading and its commit is taken off
 
 // Commits both sellers' drafts at the same time, and returns the replies in sorted order.
 fn commit_together() -> List<Text> {
-  simulate(only: [], () => tasks.map(["ann", "bob"], seller => send(seller, "COMMIT"))).sorted()
+  simulate(only: [], () => tasks.map(["ann", "bob"], seller => ask(seller, "COMMIT"))).sorted()
 }
 
 test "of two drafts that each fit alone, only one is committed if together they don't" {
   with_windows(() => {
-    for seller in ["ann", "bob"] { send_all(seller, ["BEGIN"]) }
-    expect order("ann", "a", "oslo", 600).starts_with("OK ")
-    expect order("bob", "b", "lima", 600).starts_with("OK ")
-    expect commit_together() == ["ERR storage {at("09:40:01")}", "OK"]
+    for seller in ["ann", "bob"] { tell(seller, ["BEGIN"]) }
+    expect ask("ann", "PICTURE a oslo 10 600 11:00:00").starts_with("OK ")
+    expect ask("bob", "PICTURE b lima 10 600 11:00:00").starts_with("OK ")
+    expect commit_together() == ["ERR storage 09:40:01", "OK"]
   })
 }
 
 test "of two charges committed together, the plan has the one that was accepted" {
   with_windows(is_clock_stopped: true, () => {
     (sellers, charges) = (["ann", "bob"], [90_000, 30_000])
-    for i, seller in sellers { send_all(seller, ["BEGIN", "CHARGE {charges[i]}"]) }
-    replies = simulate(only: [], () => tasks.map(sellers, seller => send(seller, "COMMIT")))
+    for i, seller in sellers { tell(seller, ["BEGIN", "CHARGE {charges[i]}"]) }
+    replies = simulate(only: [], () => tasks.map(sellers, seller => ask(seller, "COMMIT")))
     expect replies.sorted() == ["ERR conflict charge", "OK"]
     winner = if replies[0] == "OK" { 0 } else { 1 }
     expect charge_shown(sellers[winner]) == charges[winner]
@@ -395,78 +348,66 @@ test "of two charges committed together, the plan has the one that was accepted"
 
 test "two drafts that fit together are both committed" {
   with_windows(() => {
-    for seller in ["ann", "bob"] { send_all(seller, ["BEGIN"]) }
-    expect order("ann", "a", "oslo", 500).starts_with("OK ")
-    expect order("bob", "b", "lima", 500).starts_with("OK ")
+    for seller in ["ann", "bob"] { tell(seller, ["BEGIN"]) }
+    expect ask("ann", "PICTURE a oslo 10 500 11:00:00").starts_with("OK ")
+    expect ask("bob", "PICTURE b lima 10 500 11:00:00").starts_with("OK ")
     expect commit_together() == ["OK", "OK"]
-    send_all("ann", ["BEGIN"])
-    expect order("ann", "c", "lima", 1).starts_with("ERR no-fit storage")
+    tell("ann", ["BEGIN"])
+    expect ask("ann", "PICTURE c lima 10 1 11:00:00").starts_with("ERR no-fit storage")
   })
 }
 
 test "a contact isn't removed while someone else commits a picture that needs it" {
   with_windows(() => {
-    send_all("bob", ["BEGIN", "DROP CONTACT first"])
-    send_all("ann", ["BEGIN"])
-    expect order("ann", "a", "oslo", 600, due: "10:00:00").starts_with("OK ")
+    tell("bob", ["BEGIN", "DROP CONTACT first"])
+    tell("ann", ["BEGIN"])
+    expect ask("ann", "PICTURE a oslo 10 600 10:00:00").starts_with("OK ")
     expect commit_together() == ["ERR late a", "OK"]
   })
 }
 
 // ## The timeline
 
-// Returns the names of the pictures that the cursor has still to show.
-fn pictures_left(connection: Str) -> List<Text> {
-  reply = send(connection, "FETCH 1000")
-  expect reply.starts_with("OK ")
-  reply.lines().filter_map(row => match row.words().list() {
-    [_, "picture", name, ..] => some("{name}")
-    else => none
-  })
-}
-
-fn pictures_shown(connection: Str) -> List<Text> {
-  expect send(connection, "TIMELINE").starts_with("OK ")
-  pictures_left(connection)
-}
-
 test "a cursor shows the seller's own draft, and nobody else's" {
   with_windows(() => {
-    expect send("ann", "FETCH 1") == "ERR no-cursor"
-    sell("ann", "a", "oslo", 100)
-    send_all("ann", ["BEGIN"])
-    expect order("ann", "b", "lima", 100).starts_with("OK ")
+    expect ask("ann", "FETCH 1") == "ERR no-cursor"
+    sell("ann", "PICTURE a oslo 10 100 11:00:00")
+    tell("ann", ["BEGIN"])
+    expect ask("ann", "PICTURE b lima 10 100 11:00:00").starts_with("OK ")
     sign_in("ann again", "ann")
     expect pictures_shown("ann") == ["a", "b"]
     expect pictures_shown("bob") == ["a"]
     expect pictures_shown("ann again") == ["a"]
 
-    expect send("ann", "TIMELINE {at("09:50:11")}") == "OK 6"
-    expect send("ann", "FETCH 1")
-      == "OK 1 5\n{at("09:50:20")} arrival b charge=100000 captured=200 delivered=200 aboard=0"
+    expect ask("ann", "TIMELINE 09:50:11") == "OK 6"
+    expect ask("ann", "FETCH 1")
+      == "OK 1 5 / 09:50:20 arrival b charge=100000 captured=200 delivered=200 aboard=0"
   })
 }
 
 test "an open cursor isn't changed by a commit, and a refused one shows nothing" {
   with_windows(() => {
-    sell("ann", "a", "oslo", 100)
-    expect send("bob", "TIMELINE").starts_with("OK ")
-    sell("ann", "b", "lima", 100)
+    sell("ann", "PICTURE a oslo 10 100 11:00:00")
+    open_timeline("bob")
+    sell("ann", "PICTURE b lima 10 100 11:00:00")
     expect pictures_left("bob") == ["a"]
 
-    send_all("bob", ["BEGIN", "DROP TARGET lima-1"])
-    expect send("bob", "TIMELINE") == "ERR unseen b"
-    expect send("bob", "FETCH 1") == "ERR no-cursor"
+    tell("bob", ["BEGIN", "DROP TARGET lima-1"])
+    expect ask("bob", "TIMELINE") == "ERR unseen b"
+    expect ask("bob", "FETCH 1") == "ERR no-cursor"
   })
 }
 
 // This runs many times, each with a crash, a power loss or a disk fault at a different step.
 test "whatever fails, a draft is saved whole or not at all, and a confirmed one is kept" {
   with_windows(() => {
-    sell("ann", "old", "oslo", 100)
-    send_all("ann", ["BEGIN", "DROP PICTURE old"])
-    for name in ["a", "b"] { expect order("ann", name, "lima", 100).starts_with("OK ") }
-    reply = simulate(() => send("ann", "COMMIT"))
+    sell("ann", "PICTURE old oslo 10 100 11:00:00")
+    tell("ann", ["BEGIN", "DROP PICTURE old"])
+    for name in ["a", "b"] {
+      expect ask("ann", "PICTURE {name} lima 10 100 11:00:00").starts_with("OK ")
+    }
+
+    reply = simulate(() => ask("ann", "COMMIT"))
 
     sign_in("reader", "bob")
     shown = pictures_shown("reader")
@@ -479,17 +420,18 @@ test "whatever fails, a draft is saved whole or not at all, and a confirmed one 
 const lean_figures = "battery=100000 reserve=20000 storage=1000 idle=10 camera=100 wheels=0 "
   + "radio=0 turn=60 settle=0"
 
-// Commits a plan that ends at 10:00:00 with 43,600 J, and needs 41,000.
+// Commits a plan that ends at 10:00:00 with 43,600 J, and needs 41,000. A picture uses 100 J for
+// each of its seconds.
 fn with_lean_day(scenario: fn()) {
   with_server(is_clock_stopped: true, () => {
     for seller in ["ann", "bob"] { sign_in(seller, seller) }
-    send_all("ann", [
+    tell("ann", [
       "BEGIN",
       "SATELLITE {lean_figures} margin=21000",
       "CHARGE 40000",
-      "SUN s1 {between("09:00:00", "10:00:00")} 11",
-      "TARGET v {between("09:30:00", "09:32:00")} x 0",
-      "CONTACT c {between("09:50:00", "09:55:00")} 10",
+      "SUN s1 09:00:00 10:00:00 11",
+      "TARGET v 09:30:00 09:32:00 x 0",
+      "CONTACT c 09:50:00 09:55:00 10",
       "COMMIT",
     ])
     scenario()
@@ -498,93 +440,87 @@ fn with_lean_day(scenario: fn()) {
 
 test "a margin that's left out stays as the draft has it, or else as committed" {
   with_lean_day(() => {
-    send_all("ann", ["BEGIN"])
-    expect send("ann", "SATELLITE {lean_figures} margin=-1") == "ERR bad margin"
-    send_all("ann", ["SATELLITE {lean_figures} margin=23600", "SATELLITE {lean_figures}", "COMMIT"])
+    tell("ann", ["BEGIN"])
+    expect ask("ann", "SATELLITE {lean_figures} margin=-1") == "ERR bad margin"
+    tell("ann", ["SATELLITE {lean_figures} margin=23600", "SATELLITE {lean_figures}", "COMMIT"])
 
     roomier = lean_figures.replace("storage=1000", "storage=2000")
-    send_all("bob", ["BEGIN", "SATELLITE {roomier}", "COMMIT"])
-    expect send("ann", "SATELLITE") == "OK {roomier} margin=23600"
+    tell("bob", ["BEGIN", "SATELLITE {roomier}", "COMMIT"])
+    expect ask("ann", "SATELLITE") == "OK {roomier} margin=23600"
 
-    send_all("bob", ["BEGIN", "SATELLITE {roomier} margin=0", "SATELLITE {roomier}"])
-    expect send("bob", "SATELLITE") == "OK {roomier} margin=0"
+    tell("bob", ["BEGIN", "SATELLITE {roomier} margin=0", "SATELLITE {roomier}"])
+    expect ask("bob", "SATELLITE") == "OK {roomier} margin=0"
   })
 }
 
 test "the margin conflicts and is undone along with the other figures" {
   with_lean_day(() => {
-    send_all("ann", ["BEGIN", "SATELLITE {lean_figures} margin=5"])
-    send_all("bob", ["BEGIN", "SATELLITE {lean_figures} margin=22000", "COMMIT"])
-    send_all("ann", ["SATELLITE {lean_figures}"])
-    expect send("ann", "COMMIT") == "ERR conflict satellite"
-    send_all("ann", ["UNDO SATELLITE", "SATELLITE {lean_figures}", "COMMIT"])
-    expect send("bob", "SATELLITE") == "OK {lean_figures} margin=22000"
+    tell("ann", ["BEGIN", "SATELLITE {lean_figures} margin=5"])
+    tell("bob", ["BEGIN", "SATELLITE {lean_figures} margin=22000", "COMMIT"])
+    tell("ann", ["SATELLITE {lean_figures}"])
+    expect ask("ann", "COMMIT") == "ERR conflict satellite"
+    tell("ann", ["UNDO SATELLITE", "SATELLITE {lean_figures}", "COMMIT"])
+    expect ask("bob", "SATELLITE") == "OK {lean_figures} margin=22000"
   })
 }
 
-// Asks for a picture in the lean day, which uses 100 J for each of its seconds.
-fn order_lean(connection: Str, name: Str, seconds: Int) -> Text {
-  send(connection, "PICTURE {name} x {seconds} 100 {at("10:00:00")}")
-}
-
-fn next_day() -> Text { "SUN s2 {between("10:35:00", "11:35:00")} 60" }
+const next_day = "SUN s2 10:35:00 11:35:00 60"
 
 test "a day can be sold down to its margin and no further, and the next day then loads" {
   with_lean_day(() => {
-    send_all("ann", ["BEGIN"])
-    expect order_lean("ann", "p", 27) == "ERR no-fit margin {at("10:00:00")}"
-    expect order_lean("ann", "p", 26) == "OK {between("09:30:00", "09:50:10")}"
-    send_all("ann", ["COMMIT"])
-    expect send("ann", "TIMELINE\nFETCH 1000").contains(" horizon - charge=41000 ")
+    tell("ann", ["BEGIN"])
+    expect ask("ann", "PICTURE p x 27 100 10:00:00") == "ERR no-fit margin 10:00:00"
+    expect ask("ann", "PICTURE p x 26 100 10:00:00") == "OK 09:30:00 09:50:10"
+    tell("ann", ["COMMIT"])
+    expect ask("ann", "TIMELINE / FETCH 1000").contains(" horizon - charge=41000 ")
 
-    send_all("ann", ["BEGIN", next_day(), "COMMIT"])
-    rows = send("ann", "TIMELINE\nFETCH 1000")
-    expect rows.lines().any(row => row.contains(" sun s2 ") and row.contains(" charge=20000 "))
+    tell("ann", ["BEGIN", next_day, "COMMIT"])
+    open_timeline("ann")
+    expect fetch("ann").any(row => row.contains(" sun s2 ") and row.contains(" charge=20000 "))
   })
 }
 
 test "dropping the later sunlight doesn't let in a picture that the night can't spare" {
   with_lean_day(() => {
-    send_all("ann", ["BEGIN", next_day(), "COMMIT", "BEGIN"])
-    expect order_lean("ann", "p", 27) == "ERR no-fit battery {at("10:34:51")}"
-    send_all("ann", ["DROP SUN s2"])
-    expect order_lean("ann", "p", 27) == "ERR no-fit margin {at("10:00:00")}"
+    tell("ann", ["BEGIN", next_day, "COMMIT", "BEGIN"])
+    expect ask("ann", "PICTURE p x 27 100 10:00:00") == "ERR no-fit battery 10:34:51"
+    tell("ann", ["DROP SUN s2"])
+    expect ask("ann", "PICTURE p x 27 100 10:00:00") == "ERR no-fit margin 10:00:00"
   })
 }
 
 test "two drafts that each leave the margin can't use it up together" {
   are_together = each(false, true)
   with_lean_day(() => {
-    for seller in ["ann", "bob"] { send_all(seller, ["BEGIN"]) }
-    expect order_lean("ann", "a", 14) == "OK {between("09:30:00", "09:50:10")}"
-    expect send("bob", "PICTURE b x 14 100 {at("10:00:00")} {at("09:31:00")}")
-      == "OK {between("09:31:00", "09:50:10")}"
+    for seller in ["ann", "bob"] { tell(seller, ["BEGIN"]) }
+    expect ask("ann", "PICTURE a x 14 100 10:00:00") == "OK 09:30:00 09:50:10"
+    expect ask("bob", "PICTURE b x 14 100 10:00:00 09:31:00") == "OK 09:31:00 09:50:10"
 
-    short = "ERR margin {at("10:00:00")}"
+    short = "ERR margin 10:00:00"
     if are_together {
       expect commit_together() == [short, "OK"]
     } else {
-      send_all("ann", ["COMMIT"])
-      for request in ["CHECK", "COMMIT", "TIMELINE"] { expect send("bob", request) == short }
+      tell("ann", ["COMMIT"])
+      for request in ["CHECK", "COMMIT", "TIMELINE"] { expect ask("bob", request) == short }
     }
   })
 }
 
 test "a margin can't be raised above what the plan ends with" {
   with_lean_day(() => {
-    send_all("ann", ["BEGIN", "SATELLITE {lean_figures} margin=23601"])
-    expect send("ann", "COMMIT") == "ERR margin {at("10:00:00")}"
-    send_all("ann", ["SATELLITE {lean_figures} margin=23600", "SATELLITE {lean_figures}", "COMMIT"])
+    tell("ann", ["BEGIN", "SATELLITE {lean_figures} margin=23601"])
+    expect ask("ann", "COMMIT") == "ERR margin 10:00:00"
+    tell("ann", ["SATELLITE {lean_figures} margin=23600", "SATELLITE {lean_figures}", "COMMIT"])
   })
 }
 
 test "before the horizon only the reserve applies, and its fault comes first" {
   with_lean_day(() => {
-    send_all("ann", ["BEGIN", "CHARGE 19999"])
-    expect send("ann", "CHECK") == "ERR battery {at("09:00:00")}"
-    send_all("ann", ["CHARGE 37399"])
-    expect send("ann", "CHECK") == "ERR margin {at("10:00:00")}"
-    send_all("ann", ["CHARGE 37400", "CHECK"])
+    tell("ann", ["BEGIN", "CHARGE 19999"])
+    expect ask("ann", "CHECK") == "ERR battery 09:00:00"
+    tell("ann", ["CHARGE 37399"])
+    expect ask("ann", "CHECK") == "ERR margin 10:00:00"
+    tell("ann", ["CHARGE 37400", "CHECK"])
   })
 }
 
@@ -603,26 +539,26 @@ fn with_old_folder(scenario: fn()) {
 
 test "a folder that was saved without a margin opens with the same timeline, and a margin of 0" {
   with_old_folder(() => {
-    expect send("ann", "SATELLITE") == "OK {lean_figures} margin=0"
-    expect send("ann", "TIMELINE") == "OK 10"
-    expect send("ann", "FETCH 10").replace("2027-03-01T", "") == """
+    expect ask("ann", "SATELLITE") == "OK {lean_figures} margin=0"
+    expect ask("ann", "TIMELINE") == "OK 10"
+    expect ask("ann", "FETCH 10").replace(" / ", "\n") == """
       OK 10 0
-      09:00:00Z now - charge=40000 captured=0 delivered=0 aboard=0
-      09:00:00Z sun s1 from=09:00:00Z to=10:00:00Z watts=11 charge=40000 captured=0 delivered=0 aboard=0
-      09:30:00Z target v from=09:30:00Z to=09:32:00Z target=x roll=0 charge=41800 captured=0 delivered=0 aboard=0
-      09:30:00Z picture p from=09:30:00Z to=09:30:27Z target=x seller=ann bytes=100 due=10:00:00Z arrives=09:50:10Z charge=41800 captured=0 delivered=0 aboard=0
-      09:30:27Z picture-end p charge=39127 captured=100 delivered=0 aboard=100
-      09:50:00Z contact c from=09:50:00Z to=09:55:00Z rate=10 charge=40300 captured=100 delivered=0 aboard=100
-      09:50:10Z arrival p charge=40310 captured=100 delivered=100 aboard=0
-      09:55:00Z contact-end c charge=40600 captured=100 delivered=100 aboard=0
-      10:00:00Z sun-end s1 charge=40900 captured=100 delivered=100 aboard=0
-      10:00:00Z horizon - charge=40900 captured=100 delivered=100 aboard=0
+      09:00:00 now - charge=40000 captured=0 delivered=0 aboard=0
+      09:00:00 sun s1 from=09:00:00 to=10:00:00 watts=11 charge=40000 captured=0 delivered=0 aboard=0
+      09:30:00 target v from=09:30:00 to=09:32:00 target=x roll=0 charge=41800 captured=0 delivered=0 aboard=0
+      09:30:00 picture p from=09:30:00 to=09:30:27 target=x seller=ann bytes=100 due=10:00:00 arrives=09:50:10 charge=41800 captured=0 delivered=0 aboard=0
+      09:30:27 picture-end p charge=39127 captured=100 delivered=0 aboard=100
+      09:50:00 contact c from=09:50:00 to=09:55:00 rate=10 charge=40300 captured=100 delivered=0 aboard=100
+      09:50:10 arrival p charge=40310 captured=100 delivered=100 aboard=0
+      09:55:00 contact-end c charge=40600 captured=100 delivered=100 aboard=0
+      10:00:00 sun-end s1 charge=40900 captured=100 delivered=100 aboard=0
+      10:00:00 horizon - charge=40900 captured=100 delivered=100 aboard=0
       """
 
-    send_all("ann", ["BEGIN", "SATELLITE {lean_figures} margin=20900", "COMMIT"])
+    tell("ann", ["BEGIN", "SATELLITE {lean_figures} margin=20900", "COMMIT"])
     start([])
     sign_in("later", "ann")
-    expect send("later", "SATELLITE") == "OK {lean_figures} margin=20900"
+    expect ask("later", "SATELLITE") == "OK {lean_figures} margin=20900"
   })
 }
 
@@ -636,13 +572,13 @@ test "after a commit dated tomorrow, today's work is refused, and not thrown awa
     tomorrow = "2027-03-02T09:00:00Z"
     restart_at(tomorrow)
     sign_in("ahead", "ann")
-    send_all("ahead", ["BEGIN", "SATELLITE {figures}", "CHARGE 100000", "COMMIT"])
+    tell("ahead", ["BEGIN", "SATELLITE {figures}", "CHARGE 100000", "COMMIT"])
 
     restart_at(at("09:00:00"))
     sign_in("ann", "ann")
-    sun = "SUN morning {between("09:00:00", "10:00:00")} 60"
+    sun = "SUN morning 09:00:00 10:00:00 60"
     for request in ["BEGIN", sun, "CHARGE 50000", "COMMIT"] {
-      expect send("ann", request) == "ERR clock {tomorrow}"
+      expect ask("ann", request) == "ERR clock {tomorrow}"
     }
 
     restart_at(tomorrow)
@@ -654,22 +590,22 @@ test "after a commit dated tomorrow, today's work is refused, and not thrown awa
 test "the clock may be a minute behind the last commit, and no more" {
   with_server(is_clock_stopped: true, () => {
     sign_in("first", "ann")
-    send_all("first", ["BEGIN", "SATELLITE {figures}", "CHARGE 40000"])
-    send_all("first", ["SUN s1 {between("09:00:00", "10:00:00")} 11", "COMMIT"])
+    tell("first", ["BEGIN", "SATELLITE {figures}", "CHARGE 40000"])
+    tell("first", ["SUN s1 09:00:00 10:00:00 11", "COMMIT"])
 
     // The second round shows that a commit at 08:59:00 doesn't let the clock go further back.
     for round in 0..2 {
       restart_at(at("08:58:59"))
       sign_in("early {round}", "ann")
       for request in ["BEGIN", "CHECK", "SATELLITE", "TIMELINE"] {
-        expect send("early {round}", request) == "ERR clock {at("09:00:00")}"
+        expect ask("early {round}", request) == "ERR clock 09:00:00"
       }
 
       restart_at(at("08:59:00"))
       sign_in("close {round}", "ann")
-      send_all("close {round}", ["BEGIN", "COMMIT"])
-      expect send("close {round}", "TIMELINE\nFETCH 1")
-        == "OK 4\nOK 1 3\n{at("09:00:00")} now - charge=40000 captured=0 delivered=0 aboard=0"
+      tell("close {round}", ["BEGIN", "COMMIT"])
+      expect ask("close {round}", "TIMELINE / FETCH 1")
+        == "OK 4 / OK 1 3 / 09:00:00 now - charge=40000 captured=0 delivered=0 aboard=0"
     }
   })
 }
@@ -678,72 +614,49 @@ test "while the clock is behind, no request changes anything, and work goes on o
   lag = each(2m, 1h, 24h * 400)
   with_windows(() => {
     // The plan is dated by this commit, which is made early in its second.
-    send_all("ann", ["BEGIN"])
-    wait(Moment.from_seconds(Clock.now().seconds() + 1) - Clock.now() + 100ms)
-    refusal = "ERR clock {units.time_text(Clock.now().seconds())}"
-    send_all("ann", ["COMMIT", "BEGIN"])
-    expect order("ann", "a", "oslo", 100).starts_with("OK ")
-    expect send("ann", "TIMELINE").starts_with("OK ")
-    send_all("bob", ["BEGIN", "DROP CONTACT first"])
+    tell("ann", ["BEGIN"])
+    wait_for_next_second()
+    wait(100ms)
+    refusal = "ERR clock {short_time(Clock.now().seconds())}"
+    tell("ann", ["COMMIT", "BEGIN"])
+    expect ask("ann", "PICTURE a oslo 10 100 11:00:00").starts_with("OK ")
+    open_timeline("ann")
+    tell("bob", ["BEGIN", "DROP CONTACT first"])
 
     move_clock(-lag)
     sign_in("new", "bob")
     var requests: List<Text> = ["BEGIN", "CHECK", "COMMIT", "SATELLITE", "TIMELINE", "FETCH 1000"]
     requests.append(["DROP PICTURE a", "UNDO PICTURE a", "UNDO SATELLITE", "REFIT", "REFIT first"])
-    requests.push("DUE a {at("11:30:00")}")
+    requests.push("DUE a 11:30:00")
     for thing in Thing.all {
       requests.push(ledger.Action.put(thing, Version { seller: "ann", number: 1 }).request())
     }
 
     for request in requests {
       for connection in ["ann", "new"] {
-        expect (request, send(connection, request)) == (request, refusal)
+        expect (request, ask(connection, request)) == (request, refusal)
       }
     }
 
-    expect send("ann", "CHARGE -1") == "ERR bad joules"
-    expect send("ann", "SATELITE") == "ERR unknown"
-    expect send("bob", "ROLLBACK") == "OK"
-    expect send("bob", "ROLLBACK") == "ERR no-draft"
+    expect ask("ann", "CHARGE -1") == "ERR bad joules"
+    expect ask("ann", "SATELITE") == "ERR unknown"
+    expect ask("bob", "ROLLBACK") == "OK"
+    expect ask("bob", "ROLLBACK") == "ERR no-draft"
 
     move_clock(lag)
-    expect send("new", "COMMIT") == "ERR no-draft"
+    expect ask("new", "COMMIT") == "ERR no-draft"
     expect pictures_left("ann") == ["a"]
     expect pictures_shown("bob") == []
-    send_all("ann", ["COMMIT"])
+    tell("ann", ["COMMIT"])
     expect pictures_shown("bob") == ["a"]
-    shown = send("bob", "SATELLITE\nTIMELINE\nFETCH 1000")
+    shown = ask("bob", "SATELLITE / TIMELINE / FETCH 1000")
     first = ledger.first_things()
-    expect Thing.all.filter(it => not ledger.shows(shown.lines(), it, first.get(it))) == []
+    lines = shown.split_text(" / ").list()
+    expect Thing.all.filter(it => not ledger.shows(lines, it, first.get(it))) == []
   })
 }
 
 // ## Refitting
-
-// Like `send`, but with times of day in place of full times, and " / " between a reply's lines.
-fn ask(connection: Str, request: Str) -> Text {
-  words = request.words().map(word => if word.has(':') { at(word) } else { "{word}" })
-  send(connection, words.join(" ")).replace("2027-03-01T", "").replace("Z", "").replace("\n", " / ")
-}
-
-fn tell(connection: Str, requests: [Str]) {
-  for request in requests {
-    expect (request, ask(connection, request)) == (request, "OK")
-  }
-}
-
-fn commit_order(connection: Str, request: Str) {
-  tell(connection, ["BEGIN"])
-  expect ask(connection, request).starts_with("OK ")
-  tell(connection, ["COMMIT"])
-}
-
-fn picture_row(connection: Str, name: Str) -> Text {
-  expect ask(connection, "TIMELINE").starts_with("OK ")
-  rows = ask(connection, "FETCH 1000")
-  rows.split_text(" / ").first_where(row => row.contains(" picture {name} "))
-    else panic("no {name}")
-}
 
 fn restart_both_at(time_of_day: Str) {
   restart_at(at(time_of_day))
@@ -769,8 +682,8 @@ fn with_two_sold(is_clock_stopped: Bool = true, scenario: fn()) {
       "CONTACT c2 11:00:00 11:05:00 10",
       "COMMIT",
     ])
-    commit_order("ann", "PICTURE a x 10 100 12:00:00")
-    commit_order("bob", "PICTURE b y 10 100 12:00:00 09:30:15")
+    sell("ann", "PICTURE a x 10 100 12:00:00")
+    sell("bob", "PICTURE b y 10 100 12:00:00 09:30:15")
     tell("ann", ["BEGIN"])
     scenario()
   })
@@ -833,7 +746,7 @@ test "a refit waits for the battery, but can't mend a fault that no picture caus
 
 test "a refit drops a contact only if no picture is stuck" {
   with_two_sold(() => {
-    commit_order("bob", "PICTURE d y 10 900 12:00:00 10:00:00")
+    sell("bob", "PICTURE d y 10 900 12:00:00 10:00:00")
     expect ask("ann", "DROP CONTACT c1") == "ERR storage 10:30:01"
     expect ask("ann", "REFIT c1") == "ERR stuck 1 / d bob no-fit storage 10:30:01"
     tell("ann", ["CHECK", "TARGET y3 11:02:00 11:03:00 y 0"])
@@ -845,7 +758,7 @@ test "a refit drops a contact only if no picture is stuck" {
 
 test "every stuck picture is listed, and the refit works once their seller has dropped them" {
   with_two_sold(() => {
-    for name in ["e", "d"] { commit_order("bob", "PICTURE {name} y 10 100 10:00:00") }
+    for name in ["e", "d"] { sell("bob", "PICTURE {name} y 10 100 10:00:00") }
     expect ask("ann", "REFIT c1") == "ERR stuck 2 / e bob no-fit late e / d bob no-fit late d"
     tell("bob", ["BEGIN", "DROP PICTURE e", "DROP PICTURE d", "COMMIT"])
     expect ask("ann", "REFIT c1") == "OK 0"
@@ -943,7 +856,7 @@ test "in older data, a picture's start is both its not-before and its quote" {
 // Bob's e starts at 09:30:30, arrives at 09:50:30 and is due at 10:00:00. Both have a new draft.
 fn with_three_sold(is_clock_stopped: Bool = true, scenario: fn()) {
   with_two_sold(is_clock_stopped, () => {
-    commit_order("bob", "PICTURE e y 10 100 10:00:00")
+    sell("bob", "PICTURE e y 10 100 10:00:00")
     tell("bob", ["BEGIN"])
     scenario()
   })
@@ -1150,19 +1063,6 @@ test "in older data, a new due time leaves the start as the not-before and the q
 }
 
 // ## Dropping a contact too late
-
-// How long it is until just after this second has begun.
-fn time_until(time_of_day: Str) -> Duration {
-  second = units.parse_time(at(time_of_day)) else panic("that's not a time")
-  Moment.from_seconds(second) + 10ms - Clock.now()
-}
-
-fn wait_until(time_of_day: Str) { wait(time_until(time_of_day)) }
-
-fn now_row(connection: Str) -> Text {
-  expect ask(connection, "TIMELINE").starts_with("OK ")
-  ask(connection, "FETCH 1").cut_text(" / ").1 else panic("a timeline has a first row")
-}
 
 test "a contact can be dropped in its last second, and is missing once it's over" {
   with_three_sold(() => {
@@ -1386,7 +1286,7 @@ const desks = [("east", "ann"), ("west", "bob"), ("home", "ann")]  // connection
 fn open_desks() -> List<Sheet> {
   desks.map(((connection, seller)) => {
     sign_in(connection, seller)
-    send_all(connection, ["BEGIN"])
+    tell(connection, ["BEGIN"])
     Sheet.new(seller)
   })
 }
@@ -1394,12 +1294,12 @@ fn open_desks() -> List<Sheet> {
 fn expect_to_see(connection: Str, sheet: Sheet, committed: Things) {
   conflicts = sheet.conflicts(committed)
   if not conflicts.is_empty() {
-    expect conflicts.has(send(connection, "TIMELINE"))
+    expect conflicts.has(ask(connection, "TIMELINE"))
     return
   }
 
-  shown = send(connection, "SATELLITE\nTIMELINE\nFETCH 1000")
-  lines = shown.lines()
+  shown = ask(connection, "SATELLITE / TIMELINE / FETCH 1000")
+  lines = shown.split_text(" / ").list()
   expect Thing.all.filter(it => not ledger.shows(lines, it, sheet.get(committed, it))) == []
 }
 
@@ -1413,10 +1313,10 @@ test "each seller sees what's committed and their own draft, and no commit undoe
       (connection, seller) = desks[desk]
       action = ledger.random_action(edit rng, Version { seller, number })
       refusals = sheets[desk].act(edit committed, action)
-      reply = send(connection, action.request())
+      reply = ask(connection, action.request())
       if refusals.is_empty() {
         expect reply.starts_with("OK")
-        if action is :commit | :rollback { send_all(connection, ["BEGIN"]) }
+        if action is :commit | :rollback { tell(connection, ["BEGIN"]) }
       } else {
         expect refusals.has(reply)
       }
@@ -1442,13 +1342,13 @@ fn replies_beside(seed: u64, has_secret: Bool) -> List<Text> {
     for number in 1..30 {
       secret = ledger.random_action(edit rng, Version { seller: "ann", number: 30 + number })
       if has_secret and secret is not :commit {
-        _ = send(desks[0].0, "{secret.request()}\nBEGIN\nCHECK\nTIMELINE")
+        _ = ask(desks[0].0, "{secret.request()} / BEGIN / CHECK / TIMELINE")
       }
 
       (connection, seller) = desks[1 + rng.below(2)]
       request = ledger.random_action(edit rng, Version { seller, number }).request()
-      looks = "FETCH 1\nCHECK\nSATELLITE\nTIMELINE\nFETCH 1000"
-      replies.push(send(connection, "{request}\n{looks}\nBEGIN"))
+      looks = "FETCH 1 / CHECK / SATELLITE / TIMELINE / FETCH 1000"
+      replies.push(ask(connection, "{request} / {looks} / BEGIN"))
     }
   })
 
