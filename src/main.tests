@@ -294,6 +294,40 @@ test "slower turns are refused for pictures still to be taken, and not for those
   })
 }
 
+test "new turning figures are past while a turn is under way, and accepted once it's over" {
+  faster = "SATELLITE {lean_figures.replace("turn=60", "turn=120")}"
+  with_two_sold(() => {
+    restart_both_at("09:30:15")
+    tell("ann", ["BEGIN", faster])
+    for request in ["CHECK", "REFIT", "COMMIT"] {
+      expect (request, ask("ann", request)) == (request, "ERR past b")
+    }
+
+    restart_both_at("09:30:21")
+    tell("ann", ["BEGIN", faster, "COMMIT"])
+  })
+}
+
+test "a prediction that's loaded under a new name leaves the old target window in force" {
+  with_two_sold(() => {
+    tell("ann", ["TARGET x9 09:30:03 09:31:03 x 5", "CHECK"])
+    expect ask("ann", "REFIT") == "OK 0"
+    tell("ann", ["DROP TARGET x1"])
+    expect ask("ann", "CHECK") == "ERR unseen a"
+    expect ask("ann", "REFIT") == "OK 1 / a ann 09:30:00 09:30:03 09:50:10"
+  })
+}
+
+test "a name that's used twice in one load keeps only the second window" {
+  with_two_sold(() => {
+    tell("ann", ["CONTACT sv 11:20:00 11:25:00 10", "CONTACT sv 11:40:00 11:45:00 10", "COMMIT"])
+    expect ask("ann", "TIMELINE 11:10:00") == "OK 4"
+    expect fetch("ann")[0]
+      == "11:40:00 contact sv from=11:40:00 to=11:45:00 rate=10 "
+        + "charge=47600 captured=200 delivered=200 aboard=0"
+  })
+}
+
 // ## CHARGE
 
 // The charge moves each second, so this commits as one begins, and looks within it.
@@ -477,6 +511,18 @@ test "of two charges committed together, the plan has the one that was accepted"
     expect replies.sorted() == ["ERR conflict charge", "OK"]
     winner = if replies[0] == "OK" { 0 } else { 1 }
     expect charge_shown(sellers[winner]) == charges[winner]
+  })
+}
+
+test "a charge has no UNDO, and only COMMIT minds how old it is" {
+  with_two_sold(is_clock_stopped: false, () => {
+    move_clock(time_until("09:00:00"))
+    tell("ann", ["CHARGE 30000"])
+    expect ask("ann", "UNDO CHARGE") == "ERR unknown"
+    wait_until("09:01:01")
+    tell("ann", ["CHECK"])
+    expect ask("ann", "REFIT") == "OK 0"
+    expect ask("ann", "COMMIT") == "ERR stale-charge"
   })
 }
 
@@ -675,6 +721,30 @@ test "with the clock behind, a drop goes by the time that the plan has got to" {
     tell("bob", ["BEGIN", "COMMIT"])
     restart_both_at("09:49:59")
     tell("ann", ["BEGIN", "DROP CONTACT c1", "COMMIT"])
+  })
+}
+
+test "a contact that the draft added and that's over is missing, but can be undone" {
+  with_two_sold(() => {
+    tell("ann", ["CONTACT old 08:00:00 08:05:00 10"])
+    for request in ["DROP CONTACT old", "REFIT old"] {
+      expect (request, ask("ann", request)) == (request, "ERR missing old")
+    }
+
+    tell("ann", ["UNDO CONTACT old"])
+    expect ask("ann", "UNDO CONTACT old") == "ERR missing old"
+  })
+}
+
+test "a draft with both a conflict and a drop that's past is told of the conflict first" {
+  with_two_sold(is_clock_stopped: false, () => {
+    wait_until("09:49:58")
+    tell("ann", ["DROP CONTACT c1", "SUN s 09:00:00 12:00:00 12"])
+    tell("bob", ["BEGIN", "SUN s 09:00:00 12:00:00 13", "COMMIT"])
+    wait_until("09:50:01")
+    expect ask("ann", "CHECK") == "ERR conflict s"
+    tell("ann", ["UNDO SUN s"])
+    expect ask("ann", "CHECK") == "ERR past c1"
   })
 }
 
@@ -1049,6 +1119,15 @@ test "an open cursor isn't changed by a commit, and a refused one shows nothing"
     tell("bob", ["BEGIN", "DROP TARGET lima-1"])
     expect ask("bob", "TIMELINE") == "ERR unseen b"
     expect ask("bob", "FETCH 1") == "ERR no-cursor"
+  })
+}
+
+test "a malformed TIMELINE leaves the cursor open" {
+  with_two_sold(() => {
+    expect ask("ann", "TIMELINE 11:05:00") == "OK 3"
+    expect ask("ann", "TIMELINE soon") == "ERR bad from"
+    expect ask("ann", "FETCH 1")
+      == "OK 1 2 / 11:05:00 contact-end c2 charge=45500 captured=200 delivered=200 aboard=0"
   })
 }
 
