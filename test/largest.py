@@ -1,57 +1,12 @@
 #!/usr/bin/env python3
 # Runs the built server with as many windows as a plan may hold, which is nearly two years of orbits.
-import os
-import socket
-import subprocess
 import time
 from concurrent.futures import ThreadPoolExecutor
 
+from harness import Client, at, running_server, stop_cleanly
+
 ORBITS = 10_000
-ORBIT_SECONDS = 5_700
-TOKEN = "0123456789abcdef"
 FIGURES = "battery=400000 reserve=100000 storage=64000000000 idle=20 camera=150 wheels=30 radio=40 turn=60 settle=10"
-PORT = int(os.environ["PORT"])
-
-
-def at(orbit, seconds=0):
-    return time.strftime("%Y-%m-%dT%H:%M:%SZ", time.gmtime(1_803_891_600 + orbit * ORBIT_SECONDS + seconds))
-
-
-def start(folder="data"):
-    server = subprocess.Popen(
-        [os.environ["PROGRAM"], "--listen", f"127.0.0.1:{PORT}", "--data", folder, "--now", at(0)],
-        env={**os.environ, "TOKENS": f"ann:{TOKEN}"},
-        stdout=subprocess.PIPE,
-    )
-    assert server.stdout.readline().startswith(b"listening")
-    return server
-
-
-class Client:
-    def __init__(self):
-        self.file = socket.create_connection(("127.0.0.1", PORT), timeout=60).makefile("rw")
-        self.expect(f"LOGIN {TOKEN}", "OK ann")
-
-    def ask(self, request):
-        self.file.write(request + "\n")
-        self.file.flush()
-        return self.file.readline().rstrip("\n")
-
-    def expect(self, request, expected="OK"):
-        reply = self.ask(request)
-        assert reply == expected, (request, reply)
-
-    def refit(self):
-        status, count = self.ask("REFIT").split(maxsplit=1)
-        assert status == "OK", count
-        return [self.file.readline().rstrip("\n") for _ in range(int(count))]
-
-    def timeline(self):
-        left, rows = int(self.ask("TIMELINE").split()[1]), []
-        while left > 0:
-            count, left = map(int, self.ask("FETCH 1000").split()[1:])
-            rows += [self.file.readline() for _ in range(count)]
-        return rows
 
 
 def load_windows():
@@ -199,8 +154,7 @@ def refit_slowly(pool):
     slow.expect("CHECK")
 
 
-server = start()
-try:
+with running_server("data"):
     load_windows()
     with ThreadPoolExecutor(10) as pool:
         list(pool.map(sell, range(10)))
@@ -210,22 +164,15 @@ try:
     lose_a_contact()
     rows = Client().timeline()
     assert len(rows) == 2 + 5 * ORBITS + 4 * 200
-    assert rows[-1].endswith("captured=400000000000 delivered=400000000000 aboard=0\n")
+    assert rows[-1].endswith("captured=400000000000 delivered=400000000000 aboard=0")
 
-    server.kill()
-    server.wait()
-    server = start()
+# That server was killed, so this one has to recover the plan.
+with running_server("data") as server:
     assert Client().timeline() == rows
-    server.terminate()
-    assert server.wait(20) == 0
+    stop_cleanly(server)
 
-    server = start("month")
+with running_server("month"):
     refit_a_month()
-    server.kill()
-    server.wait()
 
-    server = start("slow")
-    with ThreadPoolExecutor(1) as pool:
-        refit_slowly(pool)
-finally:
-    server.kill()
+with running_server("slow"), ThreadPoolExecutor(1) as pool:
+    refit_slowly(pool)

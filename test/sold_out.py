@@ -1,64 +1,22 @@
 #!/usr/bin/env python3
 # Refits months that are sold out, on the built server. Many pictures are stuck, and each of those
 # has thousands of starts to rule out.
-import os
-import socket
-import subprocess
 import time
-from contextlib import contextmanager
+
+from harness import Client, at, running_server
 
 ORBITS = 450
-ORBIT_SECONDS = 5_700
 WEEK = 604_800
 RESERVE = 100_000
-TOKEN = "0123456789abcdef"
-PORT = int(os.environ["PORT"])
 SECONDS_ALLOWED = 4  # The server gives up at 10.
 
 
-def at(orbit, seconds=0):
-    return time.strftime("%Y-%m-%dT%H:%M:%SZ", time.gmtime(1_803_891_600 + orbit * ORBIT_SECONDS + seconds))
-
-
-class Client:
-    def __init__(self):
-        self.file = socket.create_connection(("127.0.0.1", PORT), timeout=60).makefile("rw")
-        self.ok(f"LOGIN {TOKEN}")
-
-    def ask(self, request):
-        self.file.write(request + "\n")
-        self.file.flush()
-        return self.file.readline().rstrip("\n")
-
-    def ok(self, request):
-        reply = self.ask(request)
-        assert reply.startswith("OK"), (request, reply)
-        return reply
-
-    def lines(self, count):
-        return [self.file.readline().rstrip("\n") for _ in range(int(count))]
-
-    def stuck_pictures(self):
-        began = time.monotonic()
-        reply = self.ask("REFIT")
-        took = time.monotonic() - began
-        assert reply.startswith("ERR stuck ") and took < SECONDS_ALLOWED, f"{reply} after {took:.1f} s"
-        return self.lines(reply.split()[2])
-
-
-@contextmanager
-def new_server(folder):
-    server = subprocess.Popen(
-        [os.environ["PROGRAM"], "--listen", f"127.0.0.1:{PORT}", "--data", folder, "--now", at(0)],
-        env={**os.environ, "TOKENS": f"ann:{TOKEN}"},
-        stdout=subprocess.PIPE,
-    )
-    try:
-        assert server.stdout.readline().startswith(b"listening")
-        yield Client()
-    finally:
-        server.kill()
-        server.wait()
+def stuck_pictures(client):
+    began = time.monotonic()
+    reply = client.ask("REFIT")
+    took = time.monotonic() - began
+    assert reply.startswith("ERR stuck ") and took < SECONDS_ALLOWED, f"{reply} after {took:.1f} s"
+    return client.lines(reply.split()[2])
 
 
 def figures(margin, battery=4_000_000, wheels=0, storage=64_000_000_000):
@@ -87,7 +45,8 @@ def sell_a_fortnight(client, targets=20, window=90, lean=0, due_after=WEEK, has_
 
 
 def list_what_must_go():
-    with new_server("low") as client:
+    with running_server("low"):
+        client = Client()
         for request in ["BEGIN", figures(546_900), "CHARGE 1500000"]:
             client.ok(request)
         sell_a_fortnight(client)
@@ -96,17 +55,17 @@ def list_what_must_go():
         client.ok("BEGIN")
         for charge, first in [(1_350_000, 563), (1_200_000, 496), (750_000, 296)]:
             client.ok(f"CHARGE {charge}")
-            assert client.stuck_pictures() == [f"p{n} ann no-fit margin 2027-03-31T01:09:40Z" for n in range(first, 630)]
+            assert stuck_pictures(client) == [f"p{n} ann no-fit margin 2027-03-31T01:09:40Z" for n in range(first, 630)]
 
 
 def charge_at_horizon(client):
-    client.ok(f"TIMELINE {at(ORBITS - 1, 4480)}")
-    last_row = client.lines(client.ok("FETCH 10").split()[1])[-1]
+    last_row = client.timeline(at(ORBITS - 1, 4480))[-1]
     return int(last_row.split("charge=")[1].split()[0])
 
 
 def mend_a_month(name, stuck_count, charge=1_200_000, rate=40_000_000, has_margin=True, craft={}, **sky):
-    with new_server(name) as client:
+    with running_server(name):
+        client = Client()
         for request in ["BEGIN", figures(0, **craft), "CHARGE 1500000"]:
             client.ok(request)
         sell_a_fortnight(client, **sky)
@@ -117,13 +76,13 @@ def mend_a_month(name, stuck_count, charge=1_200_000, rate=40_000_000, has_margi
         client.ok("BEGIN")
         client.ok(f"CHARGE {charge}")
         load_contacts(client, rate)
-        stuck = client.stuck_pictures()
+        stuck = stuck_pictures(client)
         assert len(stuck) == stuck_count, (name, len(stuck))
 
         # Once those customers have been rung, the rest can be flown.
         for line in stuck:
             client.ok(f"DROP PICTURE {line.split()[0]}")
-        client.lines(client.ok("REFIT").split()[1])
+        client.refit()
         client.ok("COMMIT")
 
 
