@@ -1,6 +1,5 @@
 import random
-import ./fault { Fault }
-import ./samples { aim, empty_plan, picture, span }
+import ./samples { aim, empty_plan, fault_in, picture, span, with_picture }
 import ./units { Roll }
 
 // Has short days, which fill the battery now and then, and a few pictures. Every target is in view.
@@ -28,16 +27,6 @@ fn random_plan(edit rng: random.Rng) -> Plan {
 fn random_picture(edit rng: random.Rng, name: Str) -> Span<Picture> {
   (start, roll) = (30 + rng.below(250), [Roll(0), 10, -10][rng.below(3)])
   picture(name, start, bytes: 1 + rng.below(25), due: start + rng.below(200), roll: roll)
-}
-
-fn with_picture(take plan: Plan, new: Span<Picture>) -> Plan {
-  plan.pictures.insert(placement.position(plan, new.start), new)
-  plan
-}
-
-fn fault_in(plan: Plan) -> Fault? {
-  _ = projection.check(plan) catch fault { return fault }
-  none
 }
 
 // Returns how many starts there are, apart from those whose turn may have to begin in the past.

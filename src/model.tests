@@ -10,7 +10,7 @@ import ./projection
 import ./refit { Stuck }
 import ./refusal { Refusal }
 import ./satellite { Satellite }
-import ./samples { craft, empty_plan, span }
+import ./samples { craft, empty_plan, fault_in, span, with_picture }
 import ./spans { Span }
 import ./state { State }
 import ./timeline { Cursor }
@@ -190,12 +190,11 @@ fn random_order(edit rng: random.Rng, name: Name) -> Order {
   }
 }
 
-fn with_picture(take plan: Plan, order: Order, view: Span<Aim>, start: Second) -> Plan {
+// The picture that fills Ann's order at this start.
+fn picture_for(order: Order, view: Span<Aim>, start: Second) -> Span<Picture> {
   sale = Sale { not_before: order.not_before, quoted: start }
   what = Picture { seller: "ann", aim: view.what, bytes: order.bytes, due: order.due, sale }
-  plan.pictures.push(span(order.name, start, start + order.seconds, what))
-  plan.pictures.sort_by(picture => picture.start)
-  plan
+  span(order.name, start, start + order.seconds, what)
 }
 
 // Nothing happens in the first 500 s but sunlight on a full battery.
@@ -212,7 +211,7 @@ test "a plan is accepted exactly when it can be flown, and projected as it's flo
     for i in 0..rng.below(5) {
       view = plan.views[rng.below(6)]
       start = view.start + rng.below(view.end - view.start)
-      plan = with_picture(plan, random_order(edit rng, "p{i}"), view, start)
+      plan = with_picture(plan, picture_for(random_order(edit rng, "p{i}"), view, start))
     }
 
     harm = harm_in(before_the_rush(), plan)
@@ -242,7 +241,7 @@ test "a plan is accepted exactly when it can be flown, and projected as it's flo
 fn earliest_flyable(plan: Plan, order: Order) -> Plan? {
   for view in plan.views.filter(view => view.what.target == order.target) {
     for start in max(view.start, order.not_before)..view.end {
-      tried = with_picture(plan, order, view, start)
+      tried = with_picture(plan, picture_for(order, view, start))
       var flight = before_the_rush()
       while flight.now < busy_from {
         flight.fly_one_second(tried) catch _ { break }
@@ -702,11 +701,6 @@ test "a drop is committed exactly when it's in time, and no byte of a lost conta
   expect outcomes.size == 5 and outcomes.all((_, count) => count > 20)
 }
 
-fn fault_of(plan: Plan) -> Fault? {
-  _ = projection.check(plan) catch fault { return fault }
-  none
-}
-
 // The draft has cut some contacts short or lost storage, and may have loaded one's replacement.
 test "a drop is refused just for a new fault that comes after its contact starts" {
   set_time_limit(120s)
@@ -729,7 +723,7 @@ test "a drop is refused just for a new fault that comes after its contact starts
     // The replacement and a due time may start on the very second of a fault, or next to it.
     replaced = state.plan.contacts[rng.below(state.plan.contacts.size)]
     var start = replaced.start
-    if rng.below(2) == 0 and fault_of(open.proposal(state.plan, 0)) is some(:storage(at)) {
+    if rng.below(2) == 0 and fault_in(open.proposal(state.plan, 0)) is some(:storage(at)) {
       start = at - rng.below(2)
     }
 
@@ -744,7 +738,7 @@ test "a drop is refused just for a new fault that comes after its contact starts
     before = open.proposal(state.plan, 0)
     for contact in before.contacts {
       after = Plan { ..before, contacts: before.contacts.filter(it => it != contact) }
-      fault = fault_of(after)
+      fault = fault_in(after)
       harm_at = match fault {
         some(:late(name)) => after.pictures.first_where(it => it.name == name)?.what.due
         some(:storage(at)) => some(at)
@@ -753,12 +747,12 @@ test "a drop is refused just for a new fault that comes after its contact starts
 
       var dropping = copy open, refusal: Fault? = none
       dropping.apply(state.plan, :drop(:contact, contact.name), 0) catch Fault(it) { refusal = it }
-      is_new = harm_at is not none and fault != fault_of(before)
+      is_new = harm_at is not none and fault != fault_in(before)
       is_refused = is_new and harm_at is some(at) and at > contact.start
       expect (seed, refusal) == (seed, if is_refused { fault } else { none })
 
       // No drop that's let through spoils a plan's promises.
-      if refusal is none and fault_of(before) is none {
+      if refusal is none and fault_in(before) is none {
         expect harm_in(before_the_rush(), after) is not some(:late | :storage)
       }
 
@@ -855,12 +849,6 @@ fn random_prediction(edit rng: random.Rng, plan: Plan) -> List<Edit> {
   edits
 }
 
-fn plus(take plan: Plan, picture: Span<Picture>) -> Plan {
-  plan.pictures.push(picture)
-  plan.pictures.sort_by(it => it.start)
-  plan
-}
-
 fn has_notice(flight: Flight, plan: Plan, picture: Span<Picture>) -> Bool {
   roll = plan.pictures.last_where(it => it.start < picture.start)?.what.aim.roll else flight.roll
   turn = Flight { ..flight, roll }.turn_needed(plan, picture.what.aim.roll)
@@ -880,7 +868,9 @@ fn nearest_flyable(flight: Flight, plan: Plan, picture: Span<Picture>) -> Span<P
   }
 
   choices.sort_by(it => ((it.start - picture.start).abs(), it.start))
-  try choices.first_where(it => has_notice(flight, plan, it) and can_follow(flight, plus(plan, it)))
+  try choices.first_where(
+    it => has_notice(flight, plan, it) and can_follow(flight, with_picture(plan, it))
+  )
 }
 
 data Refilled { plan: Plan, moved: List<Span<Picture>> = [], stuck: List<Text> = [] }
@@ -891,10 +881,10 @@ fn refit_by_flying(flight: Flight, fixed: Plan, waiting: [Span<Picture>]) -> Ref
   var done = Refilled { plan: fixed }
   by_start = waiting.sorted_by(it => it.name[..]).sorted_by(it => it.start)
   for picture in by_start.sorted_by(it => it.name.starts_with("new")) {
-    if can_follow(flight, plus(done.plan, picture)) {
-      done.plan = plus(done.plan, picture)
+    if can_follow(flight, with_picture(done.plan, picture)) {
+      done.plan = with_picture(done.plan, picture)
     } else if nearest_flyable(flight, done.plan, picture) is some(nearest) {
-      done.plan = plus(done.plan, nearest)
+      done.plan = with_picture(done.plan, nearest)
       done.moved.push(nearest)
     } else {
       Picture { seller, aim, bytes, due, sale } = picture.what
@@ -1102,7 +1092,7 @@ fn sold_out_plan(edit rng: random.Rng) -> Plan {
     name: Name = "{["p", "p", "new"][rng.below(3)]}{i}"
     order = Order { ..random_order(edit rng, name), bytes: 1 + rng.below(30) }
     placed = placement.place(plan, order, "ann") catch _ { continue }
-    plan = plus(plan, placed.picture)
+    plan = with_picture(plan, placed.picture)
   }
 
   plan

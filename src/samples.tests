@@ -1,5 +1,7 @@
-// Small plans for tests, with figures that are easy to work out by hand.
+// Small plans for tests, with figures that are easy to work out by hand, and helpers for any plan.
+import ./fault { Fault }
 import ./plan { Aim, Level, Picture, Plan }
+import ./projection
 import ./satellite { Satellite }
 import ./spans { Span }
 import ./units { Name, PictureSize, Roll, Second }
@@ -46,4 +48,16 @@ pub fn picture(
   roll: Roll = 0,
 ) -> Span<Picture> {
   span(name, start, start + 5, Picture { seller: "ann", aim: aim(roll), bytes, due })
+}
+
+pub fn with_picture(take plan: Plan, new: Span<Picture>) -> Plan {
+  plan.pictures.push(new)
+  plan.pictures.sort_by(it => it.start)
+  plan
+}
+
+// The fault that the planner finds, if there is one.
+pub fn fault_in(plan: Plan) -> Fault? {
+  _ = projection.check(plan) catch fault { return fault }
+  none
 }
