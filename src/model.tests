@@ -873,76 +873,122 @@ fn nearest_flyable(flight: Flight, plan: Plan, picture: Span<Picture>) -> Span<P
   )
 }
 
-data Refilled { plan: Plan, moved: List<Span<Picture>> = [], stuck: List<Text> = [] }
+// `beside` is the plan with the pictures that were back before it.
+data Unplaced { picture: Span<Picture>, beside: Plan }
 
-// The reason that a picture is stuck is defined as PICTURE's, so this asks the planner for that.
-// The pictures that the draft ordered are those with names that begin with "new".
-fn refit_by_flying(flight: Flight, fixed: Plan, waiting: [Span<Picture>]) -> Refilled {
+data Refilled { plan: Plan, moved: List<Span<Picture>> = [], unplaced: List<Unplaced> = [] }
+
+// `ordered` names the pictures that the draft ordered, and the rest are committed.
+fn refit_by_flying(
+  flight: Flight,
+  fixed: Plan,
+  waiting: [Span<Picture>],
+  ordered: Set<Name>,
+) -> Refilled {
   var done = Refilled { plan: fixed }
   by_start = waiting.sorted_by(it => it.name[..]).sorted_by(it => it.start)
-  for picture in by_start.sorted_by(it => it.name.starts_with("new")) {
+  for picture in by_start.sorted_by(it => ordered.has(it.name)) {
     if can_follow(flight, with_picture(done.plan, picture)) {
       done.plan = with_picture(done.plan, picture)
     } else if nearest_flyable(flight, done.plan, picture) is some(nearest) {
       done.plan = with_picture(done.plan, nearest)
       done.moved.push(nearest)
     } else {
-      Picture { seller, aim, bytes, due, sale } = picture.what
-      (name, seconds) = (picture.name, picture.end - picture.start)
-      not_before = sale?.not_before else panic("this build sold it")
-      order = Order { name, target: aim.target, seconds, bytes, due, not_before }
-      _ = placement.place(done.plan, order, seller) catch reason {
-        done.stuck.push("{name} {seller} {reason}")
-        continue
-      }
-
-      panic("{name} was placed where it can't be flown")
+      done.unplaced.push(Unplaced { picture, beside: done.plan })
     }
   }
 
   done
 }
 
+data Expected { plan: Plan, moved: List<Span<Picture>>, stuck: List<Text> }
+
+// What the model does, with a line of REFIT's reply for each picture that it can't place.
+fn expected_refit(
+  flight: Flight,
+  fixed: Plan,
+  waiting: [Span<Picture>],
+  ordered: Set<Name> = Set(),
+) -> Expected {
+  Refilled { plan, moved, unplaced } = refit_by_flying(flight, fixed, waiting, ordered)
+  Expected { plan, moved, stuck: unplaced.map(it => stuck_line(it.beside, it.picture)) }
+}
+
+// The reason that a picture is stuck is defined as PICTURE's, so this asks the planner for that.
+fn stuck_line(plan: Plan, picture: Span<Picture>) -> Text {
+  Picture { seller, aim, bytes, due, sale } = picture.what
+  (name, seconds) = (picture.name, picture.end - picture.start)
+  not_before = sale?.not_before else panic("this build sold it")
+  order = Order { name, target: aim.target, seconds, bytes, due, not_before }
+  _ = placement.place(plan, order, seller) catch reason { return "{name} {seller} {reason}" }
+  panic("{name} was placed where it can't be flown")
+}
+
+// How many pictures moved each way, and the reasons that others were stuck.
+data Tally { earlier: Int = 0, later: Int = 0, reasons: Set<Text> = Set() }
+
+// Puts a proposal's pictures back before any has begun, and expects what the model does.
+fn compare_refits(seed: Int, proposal: Plan, edit tally: Tally) {
+  fixed = Plan { ..proposal, pictures: [] }
+  if fault_in(fixed) is not none { return }
+  expected = expected_refit(flown_until(busy_from - 50, fixed), fixed, proposal.pictures)
+  moves = refit.put_back(fixed, proposal.pictures) catch Stuck(stuck) {
+    expect (seed, stuck.text())
+      == (seed, "stuck {expected.stuck.size}\n{expected.stuck.join("\n")}")
+    for line in expected.stuck { tally.reasons.add(line.words().list()[3]) }
+    return
+  }
+
+  expect (seed, moves.map(it => it.to), expected.stuck) == (seed, expected.moved, [])
+  tally.earlier += moves.count(it => it.to.start < it.from.start)
+  tally.later += moves.count(it => it.to.start > it.from.start)
+}
+
+fn flown_until(time: Int, plan: Plan) -> Flight {
+  var flight = Flight { charge: craft.battery }
+  while flight.now < time { flight.fly_one_second(plan) }
+  flight
+}
+
+fn load_prediction(edit rng: random.Rng, edit open: Draft, committed: Plan, now: Second) {
+  for change in random_prediction(edit rng, committed) {
+    open.apply(committed, change, now) catch _ {}
+  }
+}
+
 test "pictures are put back at the nearest times that can be flown, and stuck only if there's none" {
   set_time_limit(120s)
-  var earlier = 0, later = 0, reasons = Set<Text>()
-  for seed in 0..1_000 {
-    // In the last rounds it's the pictures' own seller, who has changed some due times too.
-    has_new_dues = seed >= 800
-    var rng = random.new(u64(seed)), open = Draft.new(if has_new_dues { "ann" } else { "bob" })
+  var tally = Tally {}
+  for seed in 0..800 {
+    var rng = random.new(u64(seed)), open = Draft.new("bob")
     var state = commit_sky(random_sky(edit rng)) catch _ { continue }
     sell_pictures(edit rng, edit state)
-    for change in random_prediction(edit rng, state.plan) {
-      open.apply(state.plan, change, 0) catch _ {}
-    }
+    load_prediction(edit rng, edit open, state.plan, 0)
+    compare_refits(seed, open.proposal(state.plan, 0), edit tally)
+  }
 
+  expect tally.earlier > 10 and tally.later > 100
+  expect tally.reasons.keys().sorted() == ["battery", "late", "margin", "storage", "turn", "window"]
+}
+
+test "pictures are put back by the due times that their seller has just given them" {
+  set_time_limit(120s)
+  var tally = Tally {}
+  for seed in 800..1_000 {
+    var rng = random.new(u64(seed)), open = Draft.new("ann")
+    var state = commit_sky(random_sky(edit rng)) catch _ { continue }
+    sell_pictures(edit rng, edit state)
+    load_prediction(edit rng, edit open, state.plan, 0)
     for picture in open.proposal(state.plan, 0).pictures {
-      if has_new_dues and rng.below(2) == 0 {
+      if rng.below(2) == 0 {
         open.apply(state.plan, :due(picture.name, busy_from + rng.below(200)), 0)
       }
     }
 
-    proposal = open.proposal(state.plan, 0)
-    fixed = Plan { ..proposal, pictures: [] }
-    _ = projection.check(fixed) catch _ { continue }
-    var flight = Flight { charge: craft.battery }
-    while flight.now < busy_from - 50 { flight.fly_one_second(fixed) }
-
-    expected = refit_by_flying(flight, fixed, proposal.pictures)
-    moves = refit.put_back(fixed, proposal.pictures) catch Stuck(stuck) {
-      expect (seed, stuck.text())
-        == (seed, "stuck {expected.stuck.size}\n{expected.stuck.join("\n")}")
-      for line in expected.stuck { reasons.add(line.words().list()[3]) }
-      continue
-    }
-
-    expect (seed, moves.map(it => it.to), expected.stuck) == (seed, expected.moved, [])
-    earlier += moves.count(it => it.to.start < it.from.start)
-    later += moves.count(it => it.to.start > it.from.start)
+    compare_refits(seed, open.proposal(state.plan, 0), edit tally)
   }
 
-  expect earlier > 10 and later > 100
-  expect reasons.keys().sorted() == ["battery", "late", "margin", "storage", "turn", "window"]
+  expect tally.later > 10 and tally.reasons.has("late")
 }
 
 fn repeated<T: Copy>(windows: [Span<T>], after: Int) -> List<Span<T>> {
@@ -961,13 +1007,14 @@ fn two_orbits(take sky: Plan) -> Plan {
 // Bob's own picture was placed before Ann sold hers, so it may clash with them, or be in the past.
 test "a refit in flight leaves what has begun, and commits a plan that can be followed" {
   set_time_limit(120s)
+  bobs: Name = "bobs"
   var moved = 0, untouched = 0, stuck_count = 0
   for seed in 0..250 {
     var rng = random.new(u64(seed)), open = Draft.new("bob"), flight = before_the_rush()
     var state = commit_sky(two_orbits(random_sky(edit rng))) catch _ { continue }
     var sales = Draft.new("ann")
     for i in 0..2 + rng.below(6) {
-      order = Order { ..random_order(edit rng, if i == 0 { "new" } else { "p{i}" }), due: 2_000 }
+      order = Order { ..random_order(edit rng, if i == 0 { bobs } else { "p{i}" }), due: 2_000 }
       edit seller = if i == 0 { open } else { sales }
       try_order(edit seller, state.plan, order, seller.seller) catch _ {}
     }
@@ -975,9 +1022,7 @@ test "a refit in flight leaves what has begun, and commits a plan that can be fo
     state.commit(sales, 0)
     now = busy_from + rng.below(50)
     while flight.now < now { flight.fly_one_second(state.plan) }
-    for change in random_prediction(edit rng, state.plan) {
-      open.apply(state.plan, change, now) catch _ {}
-    }
+    load_prediction(edit rng, edit open, state.plan, now)
 
     has_begun = state.plan.pictures.count(it => it.start < now) + min(flight.turned_for, 1)
     begun = state.plan.pictures[..has_begun]
@@ -998,7 +1043,7 @@ test "a refit in flight leaves what has begun, and commits a plan that can be fo
       match e {
         Stuck(stuck) => {
           expect stuck.text().lines()[1..].join("/")
-            == refit_by_flying(flight, fixed, waiting).stuck.join("/")
+            == expected_refit(flight, fixed, waiting, Set.of([bobs])).stuck.join("/")
           stuck_count += 1
         }
         Fault(fault) => expect fault is :overlap(_, _) or not can_follow(flight, fixed)
@@ -1009,7 +1054,7 @@ test "a refit in flight leaves what has begun, and commits a plan that can be fo
       continue
     }
 
-    expected = refit_by_flying(flight, fixed, waiting)
+    expected = expected_refit(flight, fixed, waiting, Set.of([bobs]))
     expect (seed, done.moves.map(it => it.to), expected.stuck) == (seed, expected.moved, [])
     expect done.draft.refitted(state.plan, none, now).moves == []
     state.commit(done.draft, now)
@@ -1020,24 +1065,31 @@ test "a refit in flight leaves what has begun, and commits a plan that can be fo
   expect moved > 30 and untouched > 10 and stuck_count > 30
 }
 
+fn move_line(to: Span<Picture>) -> Text { "{to.name} {to}" }
+
+fn name_in(line: Str) -> Name {
+  Name.of(line.cut(' ').0) else panic("a line begins with a name")
+}
+
 // Returns a line for each picture that a refit moves, or else for each one that's stuck.
 fn refit_lines(open: Draft, committed: Plan) -> List<Text> {
   done = open.refitted(committed, none, 0) catch Stuck(stuck) {
     return stuck.text().lines()[1..].map(line => "{line}")
   }
 
-  done.moves.map(it => "{it.to}")
+  done.moves.map(it => move_line(it.to))
 }
 
 // Bob orders his pictures before Ann sells hers, so they often want the same time and storage.
 test "whatever a draft has ordered, a refit does the same to the pictures that are sold" {
   set_time_limit(120s)
+  ordered = Set<Name>.of(["b0", "b1", "b2"])
   var sold_lines = 0, new_moved = 0, new_stuck = 0
   for seed in 0..800 {
     var rng = random.new(u64(seed)), with_orders = Draft.new("bob"), without = Draft.new("bob")
     var state = commit_sky(random_sky(edit rng)) catch _ { continue }
-    for i in 0..3 {
-      try_order(edit with_orders, state.plan, random_order(edit rng, "new{i}"), "bob") catch _ {}
+    for name in ordered {
+      try_order(edit with_orders, state.plan, random_order(edit rng, name), "bob") catch _ {}
     }
 
     sell_pictures(edit rng, edit state)
@@ -1051,14 +1103,12 @@ test "whatever a draft has ordered, a refit does the same to the pictures that a
 
     proposal = with_orders.proposal(state.plan, 0)
     fixed = Plan { ..proposal, pictures: [] }
-    _ = projection.check(fixed) catch _ { continue }
-    var flight = Flight { charge: craft.battery }
-    while flight.now < busy_from - 50 { flight.fly_one_second(fixed) }
+    if fault_in(fixed) is not none { continue }
 
     // A refit with a stuck picture lists no moves.
-    expected = refit_by_flying(flight, fixed, proposal.pictures)
+    expected = expected_refit(flown_until(busy_from - 50, fixed), fixed, proposal.pictures, ordered)
     lines = refit_lines(with_orders, state.plan)
-    about_sold = lines.filter(line => not line.contains("new"))
+    about_sold = lines.filter(line => not ordered.has(name_in(line)))
     has_only_new_stuck = about_sold.is_empty() and not expected.stuck.is_empty()
     alone = refit_lines(without, state.plan)
     if has_only_new_stuck {
@@ -1068,7 +1118,7 @@ test "whatever a draft has ordered, a refit does the same to the pictures that a
     }
 
     if expected.stuck.is_empty() {
-      expect (seed, lines) == (seed, expected.moved.map(it => "{it}"))
+      expect (seed, lines) == (seed, expected.moved.map(move_line))
       new_moved += lines.size - about_sold.size
     } else {
       expect (seed, lines) == (seed, expected.stuck)
@@ -1081,21 +1131,23 @@ test "whatever a draft has ordered, a refit does the same to the pictures that a
   expect sold_lines > 100 and new_moved > 30 and new_stuck > 30
 }
 
-// Sells pictures until few more fit, in a battery that fills now and then. Some are still unsold.
-fn sold_out_plan(edit rng: random.Rng) -> Plan {
-  var plan = random_sky(edit rng)
+// Places pictures until few more fit, in a battery that fills now and then. Also returns the names
+// of some that count as a draft's orders.
+fn sold_out_plan(edit rng: random.Rng) -> (Plan, Set<Name>) {
+  var plan = random_sky(edit rng), ordered = Set<Name>()
   plan.satellite = Satellite { ..plan.satellite, reserve: 300, margin: 0, wheels: rng.below(12) }
   plan.sunlight[0].what = craft.idle
   plan.sunlight.push(span("last", 850, 850 + 1 + rng.below(30), rng.below(9)))
   for edit window in plan.sunlight[1..] { window.what *= 1 + rng.below(4) }
   for i in 0..10 {
-    name: Name = "{["p", "p", "new"][rng.below(3)]}{i}"
+    name: Name = "p{i}"
+    if rng.below(3) == 2 { ordered.add(name) }
     order = Order { ..random_order(edit rng, name), bytes: 1 + rng.below(30) }
     placed = placement.place(plan, order, "ann") catch _ { continue }
     plan = with_picture(plan, placed.picture)
   }
 
-  plan
+  (plan, ordered)
 }
 
 // A search skips the starts that a fault has ruled out, and here it meets many faults.
@@ -1104,7 +1156,7 @@ test "when a sold-out plan runs short, every move and stuck picture is as if eac
   var moved = 0, reasons = Map<Text, Int>()
   for seed in 0..600 {
     var rng = random.new(u64(seed))
-    sold = sold_out_plan(edit rng)
+    (sold, ordered) = sold_out_plan(edit rng)
     var fixed = Plan { ..sold, pictures: [] }
     match rng.below(4) {
       0 => fixed.opening.charge -= rng.below(600)
@@ -1122,13 +1174,12 @@ test "when a sold-out plan runs short, every move and stuck picture is as if eac
     }
 
     fixed.views.sort_by(view => view.start)
-    _ = projection.check(fixed) catch _ { continue }
+    if fault_in(fixed) is not none { continue }
     flight = Flight { now: busy_from - 50, charge: fixed.opening.charge }
-    expected = refit_by_flying(flight, fixed, sold.pictures)
-    ordered = Set.of(sold.pictures.map(it => it.name).filter(name => name.starts_with("new")))
+    expected = expected_refit(flight, fixed, sold.pictures, ordered)
 
     // Without the stuck pictures, the rest go back in the same way, and their moves are listed.
-    stuck_names = expected.stuck.map(line => "{line.cut(' ').0}")
+    stuck_names = expected.stuck.map(line => name_in(line))
     rest = sold.pictures.filter(it => not stuck_names.has(it.name))
     expect (seed, refit.put_back(fixed, rest, ordered).map(it => it.to)) == (seed, expected.moved)
     moved += expected.moved.size
