@@ -328,7 +328,7 @@ Of `REFIT` and `DUE`:
   proved that no `OK` skips this check. That it uses the latest plan and time is only tested.
 
 ### Only tested
-Against a separate satellite that flies each second (src/model.tests):
+Against a separate satellite that flies each second (src/drawn/model.tests):
 - A plan that can be flown is never refused, before or during its flight.
 - `margin` is named only when there's no other fault, and the next day loads after a night that the
   margin covers.
