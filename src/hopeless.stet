@@ -1,44 +1,49 @@
 // What a fault at one start says about a picture's other starts, so that a search needn't project
 // each of them. Every plan here can be flown, and doesn't have the picture, whose start leaves time
 // to turn. Each answer has that start, and only others that are between the same two pictures.
+import ./growing_plan { GrowingPlan }
 import ./placement { Starts }
 import ./plan { Level, Picture, Plan }
-import ./projection { Stop }
 import ./spans { Span }
 import ./units { Second }
 
 // A time at which the battery had too little for a picture, and what it has to spare without one.
 pub type Shortfall { at: Second, spare: Int, spilled: Int }
 
-// `needed` is the least that the battery may hold at this time. The stops are extended to reach it.
-pub fn Shortfall.new(plan: Plan, edit stops: List<Stop>, at: Second, needed: Int) -> Shortfall {
-  stops.extend(projection.stops_until(plan, stops[stops.size - 1], at)[1..])
-  level = level_at(plan, stops, at)
+// `needed` is the least that the battery may hold at this time.
+pub fn Shortfall.new(edit so_far: GrowingPlan, at: Second, needed: Int) -> Shortfall {
+  level = so_far.level_at(at)
   Shortfall { at, spare: level.charge - needed, spilled: spilled_by(level) }
 }
 
 // A picture that ends by the shortfall can only be paid for from what's spare then, and from what a
 // full battery would have spilled since its turn. Returns the starts where that's too little.
-pub fn Shortfall.starts(self, plan: Plan, stops: [Stop], picture: Span<Picture>) -> Starts? {
+pub fn Shortfall.starts(self, edit so_far: GrowingPlan, picture: Span<Picture>) -> Starts? {
   if picture.end > @at { return none }
-  index = placement.position(plan, picture.start)
-  seconds = picture.end - picture.start
-  roll = picture.what.aim.roll
+  index = placement.position(so_far.plan, picture.start)
+  turn_in =
+    so_far.plan.satellite.turn_seconds(so_far.plan.roll_before(index), picture.what.aim.roll)
+  missing = @cost_of(so_far.plan, picture, index, turn_in) - @spare
+  if @spilled_since(so_far.level_at(picture.start - turn_in)) >= missing { return none }
+
+  since = so_far.first_stop_when(@at, level => @spilled_since(level) < missing)
+  first = min(since + turn_in, picture.start)
+  in_gap(so_far.plan, index, Starts { first, last: @at - (picture.end - picture.start) })
+}
+
+// The joules that a picture at this position takes by the time of the shortfall.
+fn Shortfall.cost_of(self, plan: Plan, picture: Span<Picture>, index: Size, turn_in: Int) -> Int {
   craft = plan.satellite
-  turn_in = craft.turn_seconds(plan.roll_before(index), roll)
   var turning = turn_in
 
   // The next picture's turn gets longer or shorter, which counts for as much as comes in time.
   if plan.pictures.get(index) is some(next) {
-    turn_out_start = next.start - craft.turn_seconds(roll, next.what.aim.roll)
+    turn_out_start = next.start - craft.turn_seconds(picture.what.aim.roll, next.what.aim.roll)
     turning += @seconds_before(turn_out_start, next.start)
     turning -= @seconds_before(plan.turn_start(index), next.start)
   }
 
-  missing = craft.camera * seconds + craft.wheels * turning - @spare
-  if @spilled_since(level_at(plan, stops, picture.start - turn_in)) >= missing { return none }
-  since = stops[stops.partition_point(stop => @spilled_since(stop.level) >= missing)].level.at
-  in_gap(plan, index, Starts { first: min(since + turn_in, picture.start), last: @at - seconds })
+  craft.camera * (picture.end - picture.start) + craft.wheels * turning
 }
 
 // How many of the seconds from `start` to `end` come before the shortfall.
@@ -48,10 +53,6 @@ fn Shortfall.spilled_since(self, level: Level) -> Int { @spilled - spilled_by(le
 
 // This rises by whatever the sun offers that the battery has no room for.
 fn spilled_by(level: Level) -> Int { level.gained - level.drained - level.charge }
-
-fn level_at(plan: Plan, stops: [Stop], at: Second) -> Level {
-  projection.advance(plan, stops[stops.partition_point(stop => stop.level.at <= at) - 1], at).level
-}
 
 // Between two contacts nothing is sent, so every start there is as late and fills as much storage.
 // Returns those starts, unless the picture is during a contact.

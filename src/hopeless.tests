@@ -1,4 +1,5 @@
 import random
+import ./projection
 import ./samples { aim, empty_plan, fault_in, picture, span, with_picture }
 import ./units { Roll }
 
@@ -51,18 +52,18 @@ test "no start that can be flown is ruled out" {
     if fault_in(plan) is not none { continue }
 
     // A shortfall that was found for one picture is used on others, as it is at other rolls.
-    var stops: List<Stop> = [projection.opening_stop(plan)], shortfall: Shortfall? = none
+    var so_far = GrowingPlan(plan, [projection.opening_stop(plan)]), shortfall: Shortfall? = none
     for _ in 0..10 {
       new = random_picture(edit rng, "new")
       match fault_in(with_picture(plan, new)) {
         some(:turn(_, _)) => continue
-        some(:battery(at)) => shortfall = Shortfall(plan, edit stops, at, plan.satellite.reserve)
+        some(:battery(at)) => shortfall = Shortfall(edit so_far, at, plan.satellite.reserve)
         some(:late(_) | :storage(_)) =>
           by_downlink += expect_faults(plan, new, starts_between_contacts(plan, new))
         else => {}
       }
 
-      by_battery += expect_faults(plan, new, shortfall?.starts(plan, stops, new))
+      by_battery += expect_faults(plan, new, shortfall?.starts(edit so_far, new))
     }
   }
 

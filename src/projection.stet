@@ -41,7 +41,8 @@ spec fn stops_at_arrivals(plan: Plan, stops: [Stop]) -> Bool {
   }
 }
 
-// The stops from the opening of a plan to its horizon.
+// All the stops from the opening of a plan to its horizon. For a plan that changes, see
+// GrowingPlan.
 pub type Forecast { pub readonly stops: List<Stop> }
 
 pub spec fn Forecast.is_of(self, plan: Plan) -> Bool {
@@ -59,9 +60,13 @@ pub fn Forecast.arrival(self, index: Size) -> Second {
   @stops[@stops.partition_point(stop => stop.arrived <= index)].level.at
 }
 
-// Returns the last stop that's no later than this time, which can't be before the opening.
-pub fn Forecast.stop_by(self, time: Int) -> Stop {
-  @stops[@stops.partition_point(stop => stop.level.at <= time) - 1]
+pub fn Forecast.stop_by(self, time: Int) -> Stop { last_stop_by(@stops, time) }
+
+// Returns the last stop that's no later than this time, which can't be before the first.
+pub fn last_stop_by(stops: [Stop], time: Int) -> Stop { stops[count_stops_by(stops, time) - 1] }
+
+pub fn count_stops_by(stops: [Stop], time: Int) -> Size {
+  stops.partition_point(stop => stop.level.at <= time)
 }
 
 pub fn opening_stop(plan: Plan) -> Stop {
@@ -127,39 +132,14 @@ pub fn run(plan: Plan, from: Stop) -> List<Stop> {
   stops
 }
 
-fn check_ending(plan: Plan, stop: Stop) {
+// Fails with the fault of a plan that has come to this stop at its horizon, if it has one.
+pub fn check_ending(plan: Plan, stop: Stop) {
   if plan.pictures.get(stop.arrived) is some(stranded) { fail Fault.late(stranded.name) }
 
   // This comes last, since it's only named if there's no other fault.
   if stop.level.charge < plan.satellite.reserve + plan.satellite.margin {
     fail Fault.margin(plan.horizon())
   }
-}
-
-// Brings a flyable plan's stops up to date with a new picture at this position, or fails with the
-// fault that it causes. The picture changes the next one's turn too. The stops may end early: once
-// the battery has filled and storage has emptied after both, the rest is as safe as it was.
-pub fn revise(edit stops: List<Stop>, plan: Plan, index: Size) {
-  time = plan.turn_start(index)
-  differs_until = plan.pictures.get(index + 1)?.start else plan.pictures[index].end
-  var stop = stops[stops.partition_point(it => it.level.at <= time) - 1], changed = List<Stop>()
-  var has_filled = false, has_emptied = false
-  while not (has_filled and has_emptied) {
-    if stop.level.at == plan.horizon() {
-      check_ending(plan, stop)
-      break
-    }
-
-    // A stop before the turn is right with or without the picture, so it's kept for the next try.
-    stop = step(plan, stop, plan.horizon())
-    if stop.level.at < time { stops.push(stop) } else { changed.push(stop) }
-    if stop.level.at < differs_until { continue }
-    if stop.level.charge == plan.satellite.battery { has_filled = true }
-    if stop.level.aboard == 0 { has_emptied = true }
-  }
-
-  stops.truncate(stops.partition_point(it => it.level.at <= time))
-  stops.append(changed)
 }
 
 // Moves on to a later time, in a plan that has passed `check`.
@@ -189,7 +169,7 @@ pub fn stops_until(plan: Plan, from: Stop, to: Second) -> List<Stop> {
 }
 
 // Moves on by at least a second, and no further than `limit` or the next picture's arrival.
-fn step(plan: Plan, from: Stop, limit: Second) -> Stop {
+pub fn step(plan: Plan, from: Stop, limit: Second) -> Stop {
   require from.level.at < limit
 
   claim if succeeds { from.level.at < result.level.at <= limit }

@@ -1,11 +1,11 @@
 // Puts sold pictures back into a plan whose windows have changed, each as near as it can to where
 // it was. It makes one pass, and never moves a picture that's already back.
-import ./fault { Fault }
+import ./growing_plan { GrowingPlan }
 import ./hopeless { Shortfall }
 import ./layout
 import ./placement { NoFit, Order, Starts }
 import ./plan { Picture, Plan, is_move, moved, sale_of }
-import ./projection { Stop }
+import ./projection
 import ./satellite { Satellite }
 import ./spans { Span }
 import ./units { Name, Second }
@@ -36,11 +36,11 @@ pub fn put_back(fixed: Plan, waiting: [Span<Picture>], ordered: Set<Name> = Set(
     every move in result { is_move(move.from, move.to) }
   }
 
-  var so_far = Refill { plan: fixed, stops: projection.check(fixed).stops }
+  var so_far = GrowingPlan(fixed, projection.check(fixed).stops)
   var moves = List<Move>(), stuck = List<StuckPicture>()
   for picture in waiting.sorted_by(it => (ordered.has(it.name), it.start, it.name[..])) {
-    if so_far.keep(picture) { continue }
-    to = so_far.add_nearest(picture) catch reason {
+    if keep(edit so_far, picture) { continue }
+    to = add_nearest(edit so_far, picture) catch reason {
       stuck.push(StuckPicture { name: picture.name, seller: picture.what.seller, reason })
       continue
     }
@@ -52,13 +52,12 @@ pub fn put_back(fixed: Plan, waiting: [Span<Picture>], ordered: Set<Name> = Set(
   moves
 }
 
-// The plan so far, which can be flown. Its stops are kept up to date, so that a picture only has
-// to be checked against its neighbors, and projected from its own turn.
-type Refill { plan: Plan, stops: List<Stop> }
-
-// Puts a picture back just as it was, if CHECK would accept that.
-fn Refill.keep(edit self, picture: Span<Picture>) -> Bool {
-  layout.is_in_view(@plan, picture) and has_time_to_turn(@plan, picture) and @add(picture) is none
+// Puts a picture back just as it was, if CHECK would accept that. Returns whether it did.
+fn keep(edit so_far: GrowingPlan, picture: Span<Picture>) -> Bool {
+  if not layout.is_in_view(so_far.plan, picture) { return false }
+  if not has_time_to_turn(so_far.plan, picture) { return false }
+  so_far.add(picture) catch _ { return false }
+  true
 }
 
 // A picture that keeps its start needs no notice, but its turn can't begin in the past.
@@ -73,18 +72,6 @@ fn has_time_to_turn(plan: Plan, picture: Span<Picture>) -> Bool {
   picture.end + plan.satellite.turn_seconds(roll, next.what.aim.roll) <= next.start
 }
 
-// Adds a picture that's in view and has time to turn, or else returns the fault that it causes.
-fn Refill.add(edit self, take picture: Span<Picture>) -> Fault? {
-  index = placement.position(@plan, picture.start)
-  @plan.pictures.insert(index, picture)
-  projection.revise(edit @stops, @plan, index) catch fault {
-    _ = @plan.pictures.remove(index)
-    return fault
-  }
-
-  none
-}
-
 // ## The nearest start
 
 // The next free start to try in one window, on one side of the picture's old start. The nearest
@@ -95,20 +82,20 @@ Candidate is Ordered
 
 // Adds a picture at the nearest start that PICTURE would allow, and returns it as it is there.
 // Fails as PICTURE would.
-fn Refill.add_nearest(edit self, picture: Span<Picture>) -> Span<Picture> {
+fn add_nearest(edit so_far: GrowingPlan, picture: Span<Picture>) -> Span<Picture> {
   claim if succeeds { is_move(picture, result) }
 
   order = order_for(picture)
   var candidates = Heap<Candidate>(), obstacle = NoFit.window
   var first_free: (Size, Second)? = none  // PICTURE gives the fault at this window and start.
-  for index, view in @plan.views {
-    if not placement.has_time_in(@plan, order, view) { continue }
+  for index, view in so_far.plan.views {
+    if not placement.has_time_in(so_far.plan, order, view) { continue }
     obstacle = :turn
-    first = placement.free_start_from(@plan, order, view, view.start) else continue
+    first = placement.free_start_from(so_far.plan, order, view, view.start) else continue
     if first_free is none { first_free = (index, first) }
 
-    earlier = placement.free_start_by(@plan, order, view, picture.start)
-    later = placement.free_start_from(@plan, order, view, picture.start + 1)
+    earlier = placement.free_start_by(so_far.plan, order, view, picture.start)
+    later = placement.free_start_from(so_far.plan, order, view, picture.start + 1)
     for start in [earlier, later] { offer(edit candidates, picture.start, start, index) }
   }
 
@@ -116,44 +103,47 @@ fn Refill.add_nearest(edit self, picture: Span<Picture>) -> Span<Picture> {
   while candidates.pop((a, b) => a < b) is some(Candidate { start, view: index, .. }) {
     invariant every it in candidates.items() { it.start >= order.not_before }
 
-    trial = moved(picture, start, @plan.views[index].what.roll)
-    failed = @add_or_rule_out(trial, edit shortfall) else return trial
+    trial = moved(picture, start, so_far.plan.views[index].what.roll)
+    failed = add_or_rule_out(edit so_far, trial, edit shortfall) else return trial
     next = if start <= picture.start {
-      placement.free_start_by(@plan, order, @plan.views[index], failed.first - 1)
+      placement.free_start_by(so_far.plan, order, so_far.plan.views[index], failed.first - 1)
     } else {
-      placement.free_start_from(@plan, order, @plan.views[index], failed.last + 1)
+      placement.free_start_from(so_far.plan, order, so_far.plan.views[index], failed.last + 1)
     }
 
     offer(edit candidates, picture.start, next, index)
   }
 
   (index, start) = first_free else fail obstacle
-  fault = @add(moved(picture, start, @plan.views[index].what.roll))
+  fault = so_far.fault_with(moved(picture, start, so_far.plan.views[index].what.roll))
   fail NoFit.fault(fault else panic("every free start has been ruled out"))
 }
 
 // Adds a picture that's at a free start, or else returns starts around that one which are all sure
 // to have a fault. In a month that's sold out, one shortfall rules out most of them.
-fn Refill.add_or_rule_out(
-  edit self,
+fn add_or_rule_out(
+  edit so_far: GrowingPlan,
   picture: Span<Picture>,
   edit shortfall: Shortfall?,
 ) -> Starts? {
-  if shortfall?.starts(@plan, @stops, picture) is some(starts) { return starts }
+  if shortfall?.starts(edit so_far, picture) is some(starts) { return starts }
 
-  Satellite { reserve, margin, .. } = @plan.satellite
-  fault = try @add(picture)
-  others = match fault {
-    :late(_) | :storage(_) => hopeless.starts_between_contacts(@plan, picture)
-    :battery(at) | :margin(at) if at >= picture.end => {
-      shortfall =
-        Shortfall(@plan, edit @stops, at, reserve + if fault is :margin(_) { margin } else { 0 })
-      shortfall?.starts(@plan, @stops, picture)
+  Satellite { reserve, margin, .. } = so_far.plan.satellite
+  so_far.add(picture) catch fault {
+    others = match fault {
+      :late(_) | :storage(_) => hopeless.starts_between_contacts(so_far.plan, picture)
+      :battery(at) | :margin(at) if at >= picture.end => {
+        shortfall =
+          Shortfall(edit so_far, at, reserve + if fault is :margin(_) { margin } else { 0 })
+        shortfall?.starts(edit so_far, picture)
+      }
+      else => none
     }
-    else => none
+
+    return others else Starts { first: picture.start, last: picture.start }
   }
 
-  others else Starts { first: picture.start, last: picture.start }
+  none
 }
 
 fn offer(edit candidates: Heap<Candidate>, old_start: Second, found: Second?, view: Size) {
