@@ -1,17 +1,50 @@
 // What a fault at one start says about a picture's other starts, so that a search needn't project
 // each of them. Every plan here can be flown, and doesn't have the picture, whose start leaves time
 // to turn. Each answer has that start, and only others that are between the same two pictures.
+import ./fault { Fault }
 import ./growing_plan { GrowingPlan }
 import ./placement { Starts }
 import ./plan { Level, Picture, Plan }
+import ./satellite { Satellite }
 import ./spans { Span }
 import ./units { Second }
 
+// Returns the starts that are ruled out along with the picture's own, which has this fault, or none
+// if the fault says nothing about any others. Notes a new shortfall if that's what the fault is.
+pub fn starts_after_fault(
+  edit so_far: GrowingPlan,
+  picture: Span<Picture>,
+  fault: Fault,
+  edit shortfall: Shortfall?,
+) -> Starts? {
+  Satellite { reserve, margin, .. } = so_far.plan.satellite
+  match fault {
+    :late(_) | :storage(_) => starts_between_contacts(so_far.plan, picture)
+    :battery(at) | :margin(at) if at >= picture.end => {
+      needed = reserve + if fault is :margin(_) { margin } else { 0 }
+      shortfall = Shortfall(edit so_far, at, needed)
+      shortfall?.starts(edit so_far, picture)
+    }
+    else => none
+  }
+}
+
+// Past another picture, the turns and the order of sending are different.
+fn in_gap(plan: Plan, index: Size, starts: Starts) -> Starts {
+  Starts {
+    first: max(starts.first, plan.pictures.get(index - 1)?.end else starts.first),
+    last: min(starts.last, plan.pictures.get(index)?.start else starts.last),
+  }
+}
+
+// ## Too little charge
+
 // A time at which the battery had too little for a picture, and what it has to spare without one.
+// It only holds until a picture is added to the plan.
 pub type Shortfall { at: Second, spare: Int, spilled: Int }
 
 // `needed` is the least that the battery may hold at this time.
-pub fn Shortfall.new(edit so_far: GrowingPlan, at: Second, needed: Int) -> Shortfall {
+fn Shortfall.new(edit so_far: GrowingPlan, at: Second, needed: Int) -> Shortfall {
   level = so_far.level_at(at)
   Shortfall { at, spare: level.charge - needed, spilled: spilled_by(level) }
 }
@@ -54,9 +87,11 @@ fn Shortfall.spilled_since(self, level: Level) -> Int { @spilled - spilled_by(le
 // This rises by whatever the sun offers that the battery has no room for.
 fn spilled_by(level: Level) -> Int { level.gained - level.drained - level.charge }
 
+// ## Too little downlink
+
 // Between two contacts nothing is sent, so every start there is as late and fills as much storage.
 // Returns those starts, unless the picture is during a contact.
-pub fn starts_between_contacts(plan: Plan, picture: Span<Picture>) -> Starts? {
+fn starts_between_contacts(plan: Plan, picture: Span<Picture>) -> Starts? {
   over = plan.contacts.partition_point(contact => contact.end <= picture.start)
   until = plan.contacts.get(over)?.start else Int.max_value()
   if until < picture.end { return none }
@@ -64,12 +99,4 @@ pub fn starts_between_contacts(plan: Plan, picture: Span<Picture>) -> Starts? {
   first = plan.contacts.get(over - 1)?.end else 0
   last = until - (picture.end - picture.start)
   in_gap(plan, placement.position(plan, picture.start), Starts { first, last })
-}
-
-// Past another picture, the turns and the order of sending are different.
-fn in_gap(plan: Plan, index: Size, starts: Starts) -> Starts {
-  Starts {
-    first: max(starts.first, plan.pictures.get(index - 1)?.end else starts.first),
-    last: min(starts.last, plan.pictures.get(index)?.start else starts.last),
-  }
 }

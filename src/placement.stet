@@ -5,7 +5,7 @@ import ./plan { Aim, Picture, Plan, Sale }
 import ./projection { Forecast }
 import ./spans { Span }
 import ./steady
-import ./units { Name, PictureSize, Second }
+import ./units { Name, PictureSize, Roll, Second }
 
 // A new picture's turn begins at least this many seconds from now, to leave time to commit it.
 const notice = 600
@@ -75,11 +75,10 @@ pub fn place(plan: Plan, order: Order, seller: Name) -> Placed {
   for view in plan.views {
     invariant trial == plan
 
-    if view.what.target != order.target { continue }
-    allowed = starts_in_view(plan, order, view)
-    if allowed.first > allowed.last { continue }
+    if not has_time_in(plan, order, view) { continue }
     if obstacle is :window { obstacle = :turn }
 
+    allowed = starts_in_view(plan, order, view)
     what = Picture { seller, aim: view.what, bytes: order.bytes, due: order.due }
     for index in position(plan, allowed.first)..=position(plan, allowed.last) {
       starts = starts_in_gap(plan, order, view.what, index, allowed)
@@ -122,22 +121,58 @@ fn starts_in_view(plan: Plan, order: Order, view: Span<Aim>) -> Starts {
   }
 }
 
-// Narrows `allowed` to the starts that leave time to turn from the picture before this position,
-// and on to the one that's there now.
-fn starts_in_gap(plan: Plan, order: Order, aim: Aim, index: Size, allowed: Starts) -> Starts {
-  free_from = max(plan.opening.at + notice, plan.pictures.get(index - 1)?.end else 0)
-  turn_in = plan.satellite.turn_seconds(plan.roll_before(index), aim.roll)
-  first = max(allowed.first, free_from + turn_in)
+// The starts at which a picture at this position has time to turn from the one before, and on to
+// the one that's there now. Its own turn can't begin before `earliest_turn`.
+fn starts_between_turns(
+  plan: Plan,
+  index: Size,
+  roll: Roll,
+  seconds: Int,
+  earliest_turn: Int,
+) -> Starts {
+  free_from = max(earliest_turn, plan.pictures.get(index - 1)?.end else 0)
+  first = free_from + plan.satellite.turn_seconds(plan.roll_before(index), roll)
 
-  next = plan.pictures.get(index) else return Starts { first, last: allowed.last }
-  turn_out = plan.satellite.turn_seconds(aim.roll, next.what.aim.roll)
-  Starts { first, last: min(allowed.last, next.start - turn_out - order.seconds) }
+  next = plan.pictures.get(index) else return Starts { first, last: Int.max_value() }
+  turn_out = plan.satellite.turn_seconds(roll, next.what.aim.roll)
+  Starts { first, last: next.start - turn_out - seconds }
+}
+
+// Narrows `allowed` to the order's starts at this position that leave notice and time to turn.
+fn starts_in_gap(plan: Plan, order: Order, aim: Aim, index: Size, allowed: Starts) -> Starts {
+  free = starts_between_turns(plan, index, aim.roll, order.seconds, plan.opening.at + notice)
+  Starts { first: max(allowed.first, free.first), last: min(allowed.last, free.last) }
+}
+
+// Says whether a picture that isn't in the plan has time to turn at the start that it has. One that
+// keeps its start needs no notice, but its turn can't begin in the past.
+pub fn fits_between_neighbors(plan: Plan, picture: Span<Picture>) -> Bool {
+  Span { start, end, what, .. } = picture
+  index = position(plan, start)
+  free = starts_between_turns(plan, index, what.aim.roll, end - start, plan.opening.at)
+  free.first <= start <= free.last
 }
 
 // Says whether this is a window of the order's target, with enough of the time that it allows.
 pub fn has_time_in(plan: Plan, order: Order, view: Span<Aim>) -> Bool {
+  if view.what.target != order.target { return false }
   allowed = starts_in_view(plan, order, view)
-  allowed.first <= allowed.last and view.what.target == order.target
+  allowed.first <= allowed.last
+}
+
+// Returns the start and the roll that `place` tries first. Fails as it would if there are none.
+pub fn first_free_start(plan: Plan, order: Order) -> (Second, Roll) {
+  var obstacle = NoFit.window
+  for view in plan.views {
+    if not has_time_in(plan, order, view) { continue }
+    if free_start_from(plan, order, view, view.start) is some(start) {
+      return (start, view.what.roll)
+    }
+
+    obstacle = :turn
+  }
+
+  fail obstacle
 }
 
 // Returns the order's first start in a window that leaves time to turn, and isn't before `from`.

@@ -6,7 +6,6 @@ import ./layout
 import ./placement { NoFit, Order, Starts }
 import ./plan { Picture, Plan, is_move, moved, sale_of }
 import ./projection
-import ./satellite { Satellite }
 import ./spans { Span }
 import ./units { Name, Second }
 
@@ -55,24 +54,16 @@ pub fn put_back(fixed: Plan, waiting: [Span<Picture>], ordered: Set<Name> = Set(
 // Puts a picture back just as it was, if CHECK would accept that. Returns whether it did.
 fn keep(edit so_far: GrowingPlan, picture: Span<Picture>) -> Bool {
   if not layout.is_in_view(so_far.plan, picture) { return false }
-  if not has_time_to_turn(so_far.plan, picture) { return false }
+  if not placement.fits_between_neighbors(so_far.plan, picture) { return false }
   so_far.add(picture) catch _ { return false }
   true
 }
 
-// A picture that keeps its start needs no notice, but its turn can't begin in the past.
-fn has_time_to_turn(plan: Plan, picture: Span<Picture>) -> Bool {
-  index = placement.position(plan, picture.start)
-  roll = picture.what.aim.roll
-  free_from = max(plan.opening.at, plan.pictures.get(index - 1)?.end else 0)
-  turn_in = plan.satellite.turn_seconds(plan.roll_before(index), roll)
-  if picture.start < free_from + turn_in { return false }
-
-  next = plan.pictures.get(index) else return true
-  picture.end + plan.satellite.turn_seconds(roll, next.what.aim.roll) <= next.start
-}
-
 // ## The nearest start
+//
+// The search works outward from the picture's old start. It holds two candidates for each window,
+// one on each side, and always tries the nearest. One that has a fault is replaced by the next free
+// start on its side, past any others that the fault rules out.
 
 // The next free start to try in one window, on one side of the picture's old start. The nearest
 // comes first, then the earliest, and then the first window.
@@ -80,70 +71,73 @@ data Candidate { distance: Int, start: Second, view: Size }
 
 Candidate is Ordered
 
+type Attempt =
+  | added
+  | ruled_out(Starts)  // These starts, which include the one that was tried, all have a fault.
+
 // Adds a picture at the nearest start that PICTURE would allow, and returns it as it is there.
-// Fails as PICTURE would.
+// Fails with the NoFit that PICTURE would.
 fn add_nearest(edit so_far: GrowingPlan, picture: Span<Picture>) -> Span<Picture> {
   claim if succeeds { is_move(picture, result) }
 
   order = order_for(picture)
-  var candidates = Heap<Candidate>(), obstacle = NoFit.window
-  var first_free: (Size, Second)? = none  // PICTURE gives the fault at this window and start.
-  for index, view in so_far.plan.views {
-    if not placement.has_time_in(so_far.plan, order, view) { continue }
-    obstacle = :turn
-    first = placement.free_start_from(so_far.plan, order, view, view.start) else continue
-    if first_free is none { first_free = (index, first) }
-
-    earlier = placement.free_start_by(so_far.plan, order, view, picture.start)
-    later = placement.free_start_from(so_far.plan, order, view, picture.start + 1)
-    for start in [earlier, later] { offer(edit candidates, picture.start, start, index) }
-  }
-
-  var shortfall: Shortfall? = none  // The latest one that a start has run into.
-  while candidates.pop((a, b) => a < b) is some(Candidate { start, view: index, .. }) {
+  var candidates = first_candidates(so_far.plan, order, picture.start), shortfall: Shortfall? = none
+  while candidates.pop((a, b) => a < b) is some(Candidate { start, view, .. }) {
     invariant every it in candidates.items() { it.start >= order.not_before }
 
-    trial = moved(picture, start, so_far.plan.views[index].what.roll)
-    failed = add_or_rule_out(edit so_far, trial, edit shortfall) else return trial
-    next = if start <= picture.start {
-      placement.free_start_by(so_far.plan, order, so_far.plan.views[index], failed.first - 1)
-    } else {
-      placement.free_start_from(so_far.plan, order, so_far.plan.views[index], failed.last + 1)
-    }
+    trial = moved(picture, start, so_far.plan.views[view].what.roll)
+    match attempt(edit so_far, trial, edit shortfall) {
+      :added => return trial
+      :ruled_out(starts) => {
+        next = if start <= picture.start {
+          placement.free_start_by(so_far.plan, order, so_far.plan.views[view], starts.first - 1)
+        } else {
+          placement.free_start_from(so_far.plan, order, so_far.plan.views[view], starts.last + 1)
+        }
 
-    offer(edit candidates, picture.start, next, index)
+        offer(edit candidates, picture.start, next, view)
+      }
+    }
   }
 
-  (index, start) = first_free else fail obstacle
-  fault = so_far.fault_with(moved(picture, start, so_far.plan.views[index].what.roll))
-  fail NoFit.fault(fault else panic("every free start has been ruled out"))
+  fail why_stuck(edit so_far, picture, order)
 }
 
-// Adds a picture that's at a free start, or else returns starts around that one which are all sure
-// to have a fault. In a month that's sold out, one shortfall rules out most of them.
-fn add_or_rule_out(
+fn first_candidates(plan: Plan, order: Order, old_start: Second) -> Heap<Candidate> {
+  claim every it in result.items() { it.start >= order.not_before }
+
+  var candidates = Heap<Candidate>()
+  for index, view in plan.views {
+    if not placement.has_time_in(plan, order, view) { continue }
+    earlier = placement.free_start_by(plan, order, view, old_start)
+    later = placement.free_start_from(plan, order, view, old_start + 1)
+    for start in [earlier, later] { offer(edit candidates, old_start, start, index) }
+  }
+
+  candidates
+}
+
+// Tries to add a picture that's at a free start. `shortfall` is the latest that this search has run
+// into. In a month that's sold out, it rules out most starts without projecting them.
+fn attempt(
   edit so_far: GrowingPlan,
   picture: Span<Picture>,
   edit shortfall: Shortfall?,
-) -> Starts? {
-  if shortfall?.starts(edit so_far, picture) is some(starts) { return starts }
-
-  Satellite { reserve, margin, .. } = so_far.plan.satellite
+) -> Attempt {
+  if shortfall?.starts(edit so_far, picture) is some(starts) { return :ruled_out(starts) }
   so_far.add(picture) catch fault {
-    others = match fault {
-      :late(_) | :storage(_) => hopeless.starts_between_contacts(so_far.plan, picture)
-      :battery(at) | :margin(at) if at >= picture.end => {
-        shortfall =
-          Shortfall(edit so_far, at, reserve + if fault is :margin(_) { margin } else { 0 })
-        shortfall?.starts(edit so_far, picture)
-      }
-      else => none
-    }
-
-    return others else Starts { first: picture.start, last: picture.start }
+    starts = hopeless.starts_after_fault(edit so_far, picture, fault, edit shortfall)
+    return :ruled_out(starts else Starts { first: picture.start, last: picture.start })
   }
 
-  none
+  :added
+}
+
+// PICTURE gives the fault at the first free start, which the search may have skipped.
+fn why_stuck(edit so_far: GrowingPlan, picture: Span<Picture>, order: Order) -> NoFit {
+  (start, roll) = placement.first_free_start(so_far.plan, order) catch obstacle { return obstacle }
+  fault = so_far.fault_with(moved(picture, start, roll))
+  :fault(fault else panic("every free start has been ruled out"))
 }
 
 fn offer(edit candidates: Heap<Candidate>, old_start: Second, found: Second?, view: Size) {
