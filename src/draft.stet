@@ -15,9 +15,6 @@ import ./satellite { Satellite }
 import ./spans { Span }
 import ./units { ByteRate, Joules, Name, Second, Watts }
 
-// A CHARGE can't be committed once it's older than this many seconds.
-const max_reading_age = 60
-
 pub type Kind = sun | contact | target | picture
 
 // What SATELLITE gives. With `keeps_margin`, the margin was left out, and stays as it is.
@@ -288,7 +285,7 @@ pub fn check_room_for(proposal: Plan, name: Name) {
 }
 
 pub fn Draft.check_reading_is_fresh(self, now: Second) {
-  if @reading is some(reading) and now - reading.at > max_reading_age { fail Refusal.stale_charge }
+  if @reading is some(reading) { reading.check_is_fresh(now) }
 }
 
 // Returns the plan as it would be if the draft were committed now. It has yet to be checked.
@@ -321,26 +318,20 @@ fn Draft.laid_over(self, current: Plan, horizon: Second) -> Plan {
     fail Refusal.conflict("satellite")
   }
 
-  if @reading is some(reading) and reading.readings != current.readings {
-    fail Refusal.conflict("charge")
-  }
+  if @reading is some(reading) { reading.check_no_conflict(current) }
 
   opens = current.opening.at
-  satellite = @figures?.after else current.satellite
-  charge = @reading?.charge_in(current, horizon, satellite) else current.opening.charge
-  proposal = Plan {
+  var proposal = Plan {
     ..current,
-    satellite,
-    opening: Level { ..current.opening, charge },
-    is_charge_known: current.is_charge_known or @reading is not none,
-    readings: current.readings + if @reading is none { 0 } else { 1 },
-    peaks: if @reading is none { current.peaks } else { [] },  // Any older reading now conflicts.
+    satellite: @figures?.after else current.satellite,
     sunlight: @sunlight.laid_over(current.sunlight, opens),
     contacts: @contacts.laid_over(current.contacts, opens),
     views: @views.laid_over(current.views, opens),
     // A picture whose time has passed is refused later, and not quietly left out like a window.
     pictures: @pictures.laid_over(current.pictures),
   }
+
+  if @reading is some(reading) { reading.put_into(edit proposal, horizon) }
 
   // A conflict comes first, since a contact that a colleague has moved may not have begun at all.
   @check_drops_are_in_time(opens)
@@ -428,7 +419,7 @@ pub spec fn Draft.is_saved_in(self, before: Plan, after: Plan) -> Bool {
     and match @reading {
       none => true
       some(reading) =>
-        has_charge_of(reading, before, after) and after.readings == reading.readings + 1
+        has_charge_of(reading, before, after) and after.readings == reading.charge_commits + 1
     }
 }
 
@@ -487,5 +478,5 @@ pub spec fn Draft.has_seen(self, before: Plan, now: Int) -> Bool {
     }
     and every picture: Span<Picture> { not @pictures.saw(picture) or before.pictures.has(picture) }
     and (@figures is none or @figures?.before == before.satellite)
-    and (@reading is none or @reading?.readings == before.readings)
+    and (@reading is none or @reading?.charge_commits == before.readings)
 }

@@ -1,5 +1,5 @@
 // The passing of time. Whatever is over is folded into the plan's opening levels, so a plan doesn't
-// grow with age.
+// grow with age. Those levels and the peaks keep as much of it as a CHARGE needs (reading.stet).
 import ./physics { turn_begins }
 import ./plan { Level, Picture, Plan, are_one_sale, is_same_but_for_due, with_due }
 import ./projection

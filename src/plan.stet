@@ -63,12 +63,14 @@ pub data Level {
   captured: Int = 0,
   delivered: Int = 0,
   aboard: Int = 0,
+
+  // reading.stet uses these two totals to bring a CHARGE up to date.
   drained: Int = 0,  // all the joules that have left the battery, whatever was put back
   gained: Int = 0,   // all that the sun has offered it beyond the loads, even while it was full
 }
 
-// A time when the battery had been gaining, and so may have been full. It has the level's counts
-// and the battery's size as they were then.
+// A time when the battery had been gaining, and so may have been full. It has the level's totals
+// and the battery's size as they were then. reading.stet says what it's for.
 pub data Peak { gained: Int, drained: Int, battery: Joules }
 
 // Each list is in order of time, and has its own names.
@@ -85,8 +87,8 @@ pub data Plan {
   retired_bytes: Int = 0,
   retired_roll: Roll = 0,  // how the last of them left the satellite leaning
 
-  // How many commits have given the charge. The charge itself moves with time, so it can't show
-  // whether someone has given it since a draft did.
+  // How many commits have given the charge (reading.stet). The charge itself moves with time, so it
+  // can't show whether someone has given it since a draft did.
   readings: Int = 0,
 
   // The peaks since the last of those commits, oldest first. One is only kept while it's higher
