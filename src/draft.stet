@@ -1,6 +1,7 @@
 // One seller's proposed changes. A draft may be in any state while it's being edited, so windows
 // can be loaded in any order. It's checked as a whole when it's committed.
 import ./changes { Changes }
+import ./contact_changes { ContactChanges }
 import ./fault { Fault }
 import ./history
 import ./physics
@@ -38,15 +39,12 @@ pub type Draft {
   figures: NewFigures? = none,
   reading: Reading? = none,
   sunlight: Changes<Watts> = Changes.new(),
-  contacts: Changes<ByteRate> = Changes.new(),
+  contacts: ContactChanges = ContactChanges.new(),
   views: Changes<Aim> = Changes.new(),
   pictures: Changes<Picture> = Changes.new(),
 
   // The names under which it has a picture of its own ordering, and not a committed one.
   ordered: Set<Name> = Set(),
-
-  // For each committed contact that it has dropped, the time from which that's too late to commit.
-  drop_deadlines: Map<Name, Int> = Map(),
 }
   // A draft only ever replaces or removes its own seller's pictures. It may move anyone's.
   claim every picture: Span<Picture> {
@@ -60,7 +58,7 @@ pub fn Draft.new(seller: Name) -> Draft { Draft { seller } }
 spec fn Draft.touches(self, kind: Kind, name: Name) -> Bool {
   match kind {
     :sun => @sunlight.touches(name)
-    :contact => @contacts.touches(name)
+    :contact => @contacts.changes.touches(name)
     :target => @views.touches(name)
     :picture => @pictures.touches(name)
   }
@@ -136,18 +134,15 @@ pub fn Draft.apply(edit self, committed: Plan, change: Edit, now: Second) {
     }
     :charge(charge) => @reading = Reading(charge, history.as_of(committed, now), now)
     :sun(window) => @sunlight.put(committed.sunlight, window)
-    :contact(window) => @contacts.put(committed.contacts, window)
+    :contact(window) => @contacts.put(committed, window)
     :target(window) => @views.put(committed.views, window)
     :due(name, due) => @set_due(history.as_of(committed, now), name, due)
     :drop(:sun, name) => @sunlight.remove(committed.sunlight, name)
-    :drop(:contact, name) => @drop_contact(committed, name, now)
+    :drop(:contact, name) => @drop_contact_unless_needed(committed, name, now)
     :drop(:target, name) => @views.remove(committed.views, name)
     :drop(:picture, name) => @drop_picture(history.as_of(committed, now), name)
     :undo(:sun, name) => @sunlight.undo(name)
-    :undo(:contact, name) => {
-      @contacts.undo(name)
-      @drop_deadlines.swap_remove(name)
-    }
+    :undo(:contact, name) => @contacts.undo(name)
     :undo(:target, name) => @views.undo(name)
     :undo(:picture, name) => {
       @pictures.undo(name)
@@ -162,10 +157,10 @@ pub fn Draft.apply(edit self, committed: Plan, change: Edit, now: Second) {
 
 // Refuses at once if pictures depend on the contact. Another fault can hide that, or a picture can
 // be committed later, and then it's the commit that's refused.
-fn Draft.drop_contact(edit self, committed: Plan, name: Name, now: Second) {
-  contact = @contacts.get(committed.contacts, name) else fail Refusal.missing(name)
+fn Draft.drop_contact_unless_needed(edit self, committed: Plan, name: Name, now: Second) {
+  contact = @contacts.changes.get(committed.contacts, name) else fail Refusal.missing(name)
   var without = self
-  without.remove_contact(committed, name, now)
+  without.contacts.drop(committed, name, now)
   if without.fault(committed, now) is some(fault) and @could_mend(committed, fault, contact.start) {
     if @fault(committed, now) != fault { fail fault }
   }
@@ -185,36 +180,9 @@ fn Draft.could_mend(self, committed: Plan, fault: Fault, contact_start: Second) 
   }
 }
 
-// Bytes that count as delivered can't be taken back. So a drop has to be committed before the
-// contact begins, or before it ends if it was under way already (rule 12).
-fn Draft.remove_contact(edit self, committed: Plan, name: Name, now: Second) {
-  opens = max(now, committed.opening.at)
-  shown = @contacts.get(committed.contacts, name) else fail Refusal.missing(name)
-  if shown.end <= opens { fail Refusal.missing(name) }
-  @contacts.remove(committed.contacts, name)
-
-  // If the draft has only taken back a contact that it added, a colleague's of that name stays.
-  if @contacts.get(committed.contacts, name) is not none { return }
-  dropped = committed.contacts.first_where(it => it.name == name) else return
-  if dropped.end <= opens { return }
-
-  deadline = if opens <= dropped.start { dropped.start + 1 } else { dropped.end }
-  @drop_deadlines[name] = min(deadline, @drop_deadlines.get(name) else deadline)
-}
-
 // By this time, it's too late to commit the draft's drop of this contact.
 pub spec fn Draft.is_too_late(self, contact: Name, time: Int) -> Bool {
-  @drop_deadlines.get(contact) is some(deadline) and deadline <= time
-}
-
-fn Draft.check_drops_are_in_time(self, opens: Second) {
-  claim if succeeds {
-    every name: Name { not @is_too_late(name, opens) }
-  }
-
-  for name, deadline in @drop_deadlines {
-    if deadline <= opens { fail Refusal.past(name) }
-  }
+  @contacts.is_too_late(contact, time)
 }
 
 // Returns none if there's no fault, or if a conflict leaves no plan to check.
@@ -325,7 +293,7 @@ fn Draft.laid_over(self, current: Plan, horizon: Second) -> Plan {
     ..current,
     satellite: @figures?.after else current.satellite,
     sunlight: @sunlight.laid_over(current.sunlight, opens),
-    contacts: @contacts.laid_over(current.contacts, opens),
+    contacts: @contacts.changes.laid_over(current.contacts, opens),
     views: @views.laid_over(current.views, opens),
     // A picture whose time has passed is refused later, and not quietly left out like a window.
     pictures: @pictures.laid_over(current.pictures),
@@ -334,7 +302,7 @@ fn Draft.laid_over(self, current: Plan, horizon: Second) -> Plan {
   if @reading is some(reading) { reading.put_into(edit proposal, horizon) }
 
   // A conflict comes first, since a contact that a colleague has moved may not have begun at all.
-  @check_drops_are_in_time(opens)
+  @contacts.check_drops_are_in_time(opens)
   proposal
 }
 
@@ -351,12 +319,7 @@ pub fn Draft.refitted(self, committed: Plan, contact: Name?, now: Second) -> Ref
 
   claim if succeeds { changes_only(@pictures, result.draft.pictures, result.moves) }
   claim if succeeds {
-    identical(self, Draft {
-      ..result.draft,
-      contacts: @contacts,
-      drop_deadlines: @drop_deadlines,
-      pictures: @pictures,
-    })
+    identical(self, Draft { ..result.draft, contacts: @contacts, pictures: @pictures })
   }
 
   // A plan that passes CHECK is left alone (rule 10).
@@ -365,7 +328,7 @@ pub fn Draft.refitted(self, committed: Plan, contact: Name?, now: Second) -> Ref
   }
 
   var edited = self
-  if contact is some(name) { edited.remove_contact(committed, name, now) }
+  if contact is some(name) { edited.contacts.drop(committed, name, now) }
 
   // Every picture would be kept, and this finds that out with one projection.
   if edited.passes_check(committed, now) { return Refitted { draft: edited, moves: [] } }
@@ -412,7 +375,7 @@ pub fn Draft.passes_check(self, committed: Plan, now: Second) -> Bool {
 pub spec fn Draft.is_saved_in(self, before: Plan, after: Plan) -> Bool {
   now = after.opening.at
   @sunlight.are_made_in(after.sunlight, now)
-    and @contacts.are_made_in(after.contacts, now)
+    and @contacts.changes.are_made_in(after.contacts, now)
     and @views.are_made_in(after.views, now)
     and @pictures.are_made_in(after.pictures, 0)
     and (@figures is none or @figures?.after == after.satellite)
@@ -445,7 +408,7 @@ spec fn has_charge_of(given: Reading, before: Plan, after: Plan) -> Bool {
 pub spec fn Draft.keeps_the_rest(self, before: Plan, after: Plan) -> Bool {
   now = after.opening.at
   @sunlight.keep_the_rest(before.sunlight, after.sunlight, now)
-    and @contacts.keep_the_rest(before.contacts, after.contacts, now)
+    and @contacts.changes.keep_the_rest(before.contacts, after.contacts, now)
     and @views.keep_the_rest(before.views, after.views, now)
     and every i, picture in before.pictures {
       @pictures.touches(picture.name) or history.keeps_picture(before, after, i)
@@ -469,7 +432,7 @@ spec fn Draft.keeps_levels(self, before: Plan, level: Level) -> Bool {
 // Whatever the draft touches is still as it was when the draft touched it.
 pub spec fn Draft.has_seen(self, before: Plan, now: Int) -> Bool {
   @sunlight.have_seen(before.sunlight, now)
-    and @contacts.have_seen(before.contacts, now)
+    and @contacts.changes.have_seen(before.contacts, now)
     and @views.have_seen(before.views, now)
     and every i, picture in before.pictures {
       not @pictures.touches(picture.name)
