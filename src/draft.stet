@@ -5,6 +5,7 @@ import ./contact_changes { ContactChanges }
 import ./fault { Fault }
 import ./history
 import ./physics
+import ./picture_changes { PictureChanges }
 import ./plan {
   Aim, Level, Picture, Plan, are_one_sale, is_move, is_same_but_for_due, moved, with_due,
 }
@@ -41,15 +42,12 @@ pub type Draft {
   sunlight: Changes<Watts> = Changes.new(),
   contacts: ContactChanges = ContactChanges.new(),
   views: Changes<Aim> = Changes.new(),
-  pictures: Changes<Picture> = Changes.new(),
-
-  // The names under which it has a picture of its own ordering, and not a committed one.
-  ordered: Set<Name> = Set(),
+  pictures: PictureChanges = PictureChanges.new(),
 }
   // A draft only ever replaces or removes its own seller's pictures. It may move anyone's.
   claim every picture: Span<Picture> {
-    if @pictures.saw(picture) and picture.what.seller != @seller {
-      @pictures.wanted(picture.name) is some(to) and is_move(picture, to)
+    if @pictures.changes.saw(picture) and picture.what.seller != @seller {
+      @pictures.changes.wanted(picture.name) is some(to) and is_move(picture, to)
     }
   }
 
@@ -60,7 +58,7 @@ spec fn Draft.touches(self, kind: Kind, name: Name) -> Bool {
     :sun => @sunlight.touches(name)
     :contact => @contacts.changes.touches(name)
     :target => @views.touches(name)
-    :picture => @pictures.touches(name)
+    :picture => @pictures.changes.touches(name)
   }
 }
 
@@ -103,9 +101,12 @@ pub fn Draft.apply(edit self, committed: Plan, change: Edit, now: Second) {
 
   // DUE does give that time, and leaves the rest of the draft alone.
   claim if succeeds and change is :due(name, due) {
-    @pictures.wanted(name)?.what.due == due
+    @pictures.changes.wanted(name)?.what.due == due
       and identical(self, Draft { ..old self, pictures: @pictures })
-      and every other: Name { other == name or @pictures.agree_on(old @pictures, other) }
+      and identical(@pictures.ordered, old @pictures.ordered)
+      and every other: Name {
+        other == name or @pictures.changes.agree_on(old @pictures.changes, other)
+      }
   }
 
   // As with a window, a second edit doesn't count as having seen what was committed since the
@@ -136,18 +137,15 @@ pub fn Draft.apply(edit self, committed: Plan, change: Edit, now: Second) {
     :sun(window) => @sunlight.put(committed.sunlight, window)
     :contact(window) => @contacts.put(committed, window)
     :target(window) => @views.put(committed.views, window)
-    :due(name, due) => @set_due(history.as_of(committed, now), name, due)
+    :due(name, due) => @pictures.set_due(history.as_of(committed, now), name, due, @seller)
     :drop(:sun, name) => @sunlight.remove(committed.sunlight, name)
     :drop(:contact, name) => @drop_contact_unless_needed(committed, name, now)
     :drop(:target, name) => @views.remove(committed.views, name)
-    :drop(:picture, name) => @drop_picture(history.as_of(committed, now), name)
+    :drop(:picture, name) => @pictures.drop(history.as_of(committed, now), name, @seller)
     :undo(:sun, name) => @sunlight.undo(name)
     :undo(:contact, name) => @contacts.undo(name)
     :undo(:target, name) => @views.undo(name)
-    :undo(:picture, name) => {
-      @pictures.undo(name)
-      @ordered.swap_remove(name)
-    }
+    :undo(:picture, name) => @pictures.undo(name)
     :undo_satellite => {
       if @figures is none { fail Refusal.missing("satellite") }
       @figures = none
@@ -172,7 +170,8 @@ fn Draft.drop_contact_unless_needed(edit self, committed: Plan, name: Name, now:
 fn Draft.could_mend(self, committed: Plan, fault: Fault, contact_start: Second) -> Bool {
   match fault {
     :late(name) => {
-      picture = @pictures.get(committed.pictures, name) else panic("the draft's plan has it")
+      picture =
+        @pictures.changes.get(committed.pictures, name) else panic("the draft's plan has it")
       picture.what.due > contact_start
     }
     :storage(at) => at > contact_start
@@ -192,34 +191,13 @@ fn Draft.fault(self, committed: Plan, now: Second) -> Fault? {
   none
 }
 
-fn Draft.drop_picture(edit self, current: Plan, name: Name) {
-  picture = @pictures.get(current.pictures, name) else fail Refusal.missing(name)
-  if picture.what.seller != @seller { fail Refusal.not_yours(name) }
-  if history.has_begun(current, picture) { fail Refusal.past(name) }
-  @pictures.remove(current.pictures, name)
-  @ordered.swap_remove(name)
+pub spec fn Draft.has_picture(self, picture: Span<Picture>) -> Bool {
+  @pictures.changes.wants(picture)
 }
-
-// The plan isn't checked, since this may be the cure for its fault.
-fn Draft.set_due(edit self, current: Plan, name: Name, due: Second) {
-  picture = @pictures.get(current.pictures, name) else fail Refusal.missing(name)
-  if @has_outlasted(current, picture) { fail Refusal.missing(name) }
-  if picture.what.seller != @seller { fail Refusal.not_yours(name) }
-  @pictures.put(current.pictures, with_due(picture, due))
-}
-
-// A draft still holds its version of a committed picture after that has arrived or been removed.
-fn Draft.has_outlasted(self, current: Plan, picture: Span<Picture>) -> Bool {
-  sold = @pictures.first_seen(picture.name) else return false
-  are_one_sale(sold, picture)
-    and not current.pictures.any(it => it.name == sold.name and are_one_sale(it, sold))
-}
-
-pub spec fn Draft.has_picture(self, picture: Span<Picture>) -> Bool { @pictures.wants(picture) }
 
 // The picture is the draft's own version, or else a committed one that it hasn't touched.
 spec fn Draft.shows_picture(self, committed: Plan, picture: Span<Picture>) -> Bool {
-  if @pictures.touches(picture.name) {
+  if @pictures.changes.touches(picture.name) {
     @has_picture(picture)
   } else {
     committed.pictures.has(picture)
@@ -233,18 +211,13 @@ pub fn Draft.add_picture(edit self, proposal: Plan, picture: Span<Picture>) {
     if @has_picture(other) { other == picture or (old self).has_picture(other) }
   }
 
-  claim identical(self, Draft { ..old self, pictures: @pictures, ordered: @ordered })
+  claim identical(self, Draft { ..old self, pictures: @pictures })
   claim every name: Name {
-    name == picture.name or @pictures.touches(name) == (old @pictures).touches(name)
+    name == picture.name or @pictures.changes.touches(name) == (old @pictures).changes.touches(name)
   }
 
   check_room_for(proposal, picture.name)
-  if @pictures.get(proposal.pictures, picture.name) is not none {
-    panic("the proposal has all of the draft's pictures")
-  }
-
-  @pictures.put(proposal.pictures, picture)
-  @ordered.add(picture.name)
+  @pictures.order(proposal, picture)
 }
 
 pub fn check_room_for(proposal: Plan, name: Name) {
@@ -296,7 +269,7 @@ fn Draft.laid_over(self, current: Plan, horizon: Second) -> Plan {
     contacts: @contacts.changes.laid_over(current.contacts, opens),
     views: @views.laid_over(current.views, opens),
     // A picture whose time has passed is refused later, and not quietly left out like a window.
-    pictures: @pictures.laid_over(current.pictures),
+    pictures: @pictures.changes.laid_over(current.pictures),
   }
 
   if @reading is some(reading) { reading.put_into(edit proposal, horizon) }
@@ -339,29 +312,25 @@ pub fn Draft.refitted(self, committed: Plan, contact: Name?, now: Second) -> Ref
   fixed = Plan { ..proposal, pictures: proposal.pictures.filter(it => begun.has(it.name)) }
   history.check_same_past(current, fixed)
 
-  moves = refit.put_back(fixed, proposal.pictures.filter(it => not begun.has(it.name)), @ordered)
+  moves =
+    refit.put_back(fixed, proposal.pictures.filter(it => not begun.has(it.name)), @pictures.ordered)
   for move in moves {
     invariant changes_only(@pictures, edited.pictures, moves)
 
-    edited.make_move(current, move)
+    edited.pictures.make_move(current, move)
   }
 
   Refitted { draft: edited, moves }
 }
 
-// Under each name, the draft has what it had or what a move gave it. So no picture is dropped.
-spec fn changes_only(before: Changes<Picture>, after: Changes<Picture>, moves: [Move]) -> Bool {
-  every name: Name {
-    (after.touches(name) == before.touches(name) and after.wanted(name) == before.wanted(name))
-      or any move in moves { after.wanted(name) == move.to }
+// Under each name, the draft has what it had or what a move gave it. So no picture is dropped, and
+// its own orders are the same ones.
+spec fn changes_only(before: PictureChanges, after: PictureChanges, moves: [Move]) -> Bool {
+  (was, now) = (before.changes, after.changes)
+  identical(after.ordered, before.ordered) and every name: Name {
+    (now.touches(name) == was.touches(name) and now.wanted(name) == was.wanted(name))
+      or any move in moves { now.wanted(name) == move.to }
   }
-}
-
-fn Draft.make_move(edit self, current: Plan, move: Move) {
-  require @pictures.get(current.pictures, move.from.name) == move.from
-  proved require is_move(move.from, move.to)
-
-  @pictures.put(current.pictures, move.to)
 }
 
 pub fn Draft.passes_check(self, committed: Plan, now: Second) -> Bool {
@@ -377,7 +346,7 @@ pub spec fn Draft.is_saved_in(self, before: Plan, after: Plan) -> Bool {
   @sunlight.are_made_in(after.sunlight, now)
     and @contacts.changes.are_made_in(after.contacts, now)
     and @views.are_made_in(after.views, now)
-    and @pictures.are_made_in(after.pictures, 0)
+    and @pictures.changes.are_made_in(after.pictures, 0)
     and (@figures is none or @figures?.after == after.satellite)
     and match @reading {
       none => true
@@ -411,10 +380,10 @@ pub spec fn Draft.keeps_the_rest(self, before: Plan, after: Plan) -> Bool {
     and @contacts.changes.keep_the_rest(before.contacts, after.contacts, now)
     and @views.keep_the_rest(before.views, after.views, now)
     and every i, picture in before.pictures {
-      @pictures.touches(picture.name) or history.keeps_picture(before, after, i)
+      @pictures.changes.touches(picture.name) or history.keeps_picture(before, after, i)
     }
     and every picture in after.pictures {
-      @pictures.touches(picture.name) or before.pictures.has(picture)
+      @pictures.changes.touches(picture.name) or before.pictures.has(picture)
     }
     and (@figures is not none or after.satellite == before.satellite)
     and (@reading is not none or after.readings == before.readings)
@@ -435,11 +404,13 @@ pub spec fn Draft.has_seen(self, before: Plan, now: Int) -> Bool {
     and @contacts.changes.have_seen(before.contacts, now)
     and @views.have_seen(before.views, now)
     and every i, picture in before.pictures {
-      not @pictures.touches(picture.name)
-        or @pictures.saw(picture)
+      not @pictures.changes.touches(picture.name)
+        or @pictures.changes.saw(picture)
         or physics.has_arrived(before, i, now)
     }
-    and every picture: Span<Picture> { not @pictures.saw(picture) or before.pictures.has(picture) }
+    and every picture: Span<Picture> {
+      not @pictures.changes.saw(picture) or before.pictures.has(picture)
+    }
     and (@figures is none or @figures?.before == before.satellite)
     and (@reading is none or @reading?.charge_commits == before.readings)
 }
