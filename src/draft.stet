@@ -20,10 +20,10 @@ import ./units { ByteRate, Joules, Name, Second, Watts }
 pub type Kind = sun | contact | target | picture
 
 // What SATELLITE gives. With `keeps_margin`, the margin was left out, and stays as it is.
-pub data Figures { satellite: Satellite, keeps_margin: Bool = false }
+pub data GivenSatellite { satellite: Satellite, keeps_margin: Bool = false }
 
 pub type Edit =
-  | satellite(Figures)
+  | satellite(GivenSatellite)
   | charge(Joules)
   | sun(Span<Watts>)
   | contact(Span<ByteRate>)
@@ -33,11 +33,12 @@ pub type Edit =
   | undo(Kind, Name)
   | undo_satellite
 
-data NewFigures { before: Satellite, after: Satellite }
+// `before` is what was committed when the draft first gave a satellite.
+data SatelliteChange { before: Satellite, after: Satellite }
 
 pub type Draft {
   pub readonly seller: Name,
-  figures: NewFigures? = none,
+  satellite: SatelliteChange? = none,
   reading: Reading? = none,
   sunlight: Changes<Watts> = Changes.new(),
   contacts: ContactChanges = ContactChanges.new(),
@@ -78,7 +79,7 @@ pub fn Draft.apply(edit self, committed: Plan, change: Edit, now: Second) {
   claim if fails { identical(self, old self) }
 
   // An edit touches only what it names.
-  claim change is :satellite(_) | :undo_satellite or @figures == old @figures
+  claim change is :satellite(_) | :undo_satellite or @satellite == old @satellite
   claim change is :charge(_) or @reading == old @reading
   claim every kind: Kind {
     every name: Name {
@@ -111,7 +112,7 @@ pub fn Draft.apply(edit self, committed: Plan, change: Edit, now: Second) {
 
   // As with a window, a second edit doesn't count as having seen what was committed since the
   // first.
-  claim if (old @figures) is some(earlier) and @figures is some(made) {
+  claim if (old @satellite) is some(earlier) and @satellite is some(made) {
     made.before == earlier.before
   }
 
@@ -128,10 +129,10 @@ pub fn Draft.apply(edit self, committed: Plan, change: Edit, now: Second) {
     :satellite(given) => {
       var after = given.satellite
       if given.keeps_margin {
-        after.margin = @figures?.after.margin else committed.satellite.margin
+        after.margin = @satellite?.after.margin else committed.satellite.margin
       }
 
-      @figures = NewFigures { before: @figures?.before else committed.satellite, after }
+      @satellite = SatelliteChange { before: @satellite?.before else committed.satellite, after }
     }
     :charge(charge) => @reading = Reading(charge, history.as_of(committed, now), now)
     :sun(window) => @sunlight.put(committed.sunlight, window)
@@ -147,8 +148,8 @@ pub fn Draft.apply(edit self, committed: Plan, change: Edit, now: Second) {
     :undo(:target, name) => @views.undo(name)
     :undo(:picture, name) => @pictures.undo(name)
     :undo_satellite => {
-      if @figures is none { fail Refusal.missing("satellite") }
-      @figures = none
+      if @satellite is none { fail Refusal.missing("satellite") }
+      @satellite = none
     }
   }
 }
@@ -255,7 +256,7 @@ pub fn Draft.proposal(self, committed: Plan, now: Second) -> Plan {
 
 // `current` is what's left of the committed plan, which ended at `horizon`.
 fn Draft.laid_over(self, current: Plan, horizon: Second) -> Plan {
-  if @figures is some(figures) and figures.before != current.satellite {
+  if @satellite is some(change) and change.before != current.satellite {
     fail Refusal.conflict("satellite")
   }
 
@@ -264,7 +265,7 @@ fn Draft.laid_over(self, current: Plan, horizon: Second) -> Plan {
   opens = current.opening.at
   var proposal = Plan {
     ..current,
-    satellite: @figures?.after else current.satellite,
+    satellite: @satellite?.after else current.satellite,
     sunlight: @sunlight.laid_over(current.sunlight, opens),
     contacts: @contacts.changes.laid_over(current.contacts, opens),
     views: @views.laid_over(current.views, opens),
@@ -347,7 +348,7 @@ pub spec fn Draft.is_saved_in(self, before: Plan, after: Plan) -> Bool {
     and @contacts.changes.are_made_in(after.contacts, now)
     and @views.are_made_in(after.views, now)
     and @pictures.changes.are_made_in(after.pictures, 0)
-    and (@figures is none or @figures?.after == after.satellite)
+    and (@satellite is none or @satellite?.after == after.satellite)
     and match @reading {
       none => true
       some(reading) =>
@@ -385,7 +386,7 @@ pub spec fn Draft.keeps_the_rest(self, before: Plan, after: Plan) -> Bool {
     and every picture in after.pictures {
       @pictures.changes.touches(picture.name) or before.pictures.has(picture)
     }
-    and (@figures is not none or after.satellite == before.satellite)
+    and (@satellite is not none or after.satellite == before.satellite)
     and (@reading is not none or after.readings == before.readings)
     and (now > before.horizon() or @keeps_levels(before, after.opening))
 }
@@ -411,6 +412,6 @@ pub spec fn Draft.has_seen(self, before: Plan, now: Int) -> Bool {
     and every picture: Span<Picture> {
       not @pictures.changes.saw(picture) or before.pictures.has(picture)
     }
-    and (@figures is none or @figures?.before == before.satellite)
+    and (@satellite is none or @satellite?.before == before.satellite)
     and (@reading is none or @reading?.charge_commits == before.readings)
 }

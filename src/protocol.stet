@@ -1,5 +1,5 @@
 // Reads a line as a request. README.md describes the protocol.
-import ./draft { Edit, Figures, Kind }
+import ./draft { Edit, GivenSatellite, Kind }
 import ./placement { Order, PictureSeconds }
 import ./plan { Aim }
 import ./refusal { Refusal }
@@ -111,7 +111,7 @@ fn number(word: Str, field: Str) -> Int { word.to_int() else fail bad(field) }
 const required_figures = 9
 
 // Each figure has to be given once, as `name=value`, in any order. The margin may be left out.
-fn parse_satellite(words: [Str]) -> Figures {
+fn parse_satellite(words: [Str]) -> GivenSatellite {
   has_margin = words.any(word => word.starts_with("margin="))
   if words.size > required_figures + if has_margin { 1 } else { 0 } { fail Refusal.unknown }
   battery = Joules.of(figure(words, "battery")) else fail bad("battery")
@@ -135,7 +135,7 @@ fn parse_satellite(words: [Str]) -> Figures {
     if satellite.margin > battery { fail bad("margin") }
   }
 
-  Figures { satellite, keeps_margin: not has_margin }
+  GivenSatellite { satellite, keeps_margin: not has_margin }
 }
 
 fn figure(words: [Str], name: Str) -> Int {
@@ -149,9 +149,8 @@ fn watts_figure(words: [Str], name: Str) -> Watts {
 }
 
 // Writes the figures as SATELLITE takes them.
-pub fn satellite_text(figures: Satellite) -> Text {
-  Satellite { battery, reserve, storage, idle, camera, wheels, radio, turn, settle, margin } =
-    figures
+pub fn satellite_text(craft: Satellite) -> Text {
+  Satellite { battery, reserve, storage, idle, camera, wheels, radio, turn, settle, margin } = craft
   "battery={battery} reserve={reserve} storage={storage} idle={idle} camera={camera} "
     + "wheels={wheels} radio={radio} turn={turn} settle={settle} margin={margin}"
 }

@@ -5,7 +5,7 @@ test "the satellite's figures read back as they're written" (given: Satellite) {
   if given.margin > given.battery {
     expect parse(line) fails :bad("margin")
   } else {
-    expect parse(line) == :change(:satellite(Figures { satellite: given }))
+    expect parse(line) == :change(:satellite(GivenSatellite { satellite: given }))
   }
 }
 

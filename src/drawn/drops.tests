@@ -1,6 +1,6 @@
 // Compares DROP CONTACT with the model.
 import random
-import /src/draft { Draft, Figures }
+import /src/draft { Draft, GivenSatellite }
 import /src/fault { Fault }
 import /src/plan { Plan }
 import /src/samples { fault_in, span }
@@ -86,7 +86,7 @@ test "a drop is refused just for a new fault that comes after its contact starts
 
     if rng.below(3) == 0 {
       satellite = Satellite { ..state.plan.satellite, storage: rng.below(100) }
-      open.apply(state.plan, :satellite(Figures { satellite }), 0)
+      open.apply(state.plan, :satellite(GivenSatellite { satellite }), 0)
     }
 
     // The replacement and a due time may start on the very second of a fault, or next to it.

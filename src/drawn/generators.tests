@@ -1,7 +1,7 @@
 // Draws the skies, orders and edits that the tests in this folder use, and takes them through the
 // planner.
 import random
-import /src/draft { Draft, Edit, Figures }
+import /src/draft { Draft, Edit, GivenSatellite }
 import /src/placement { Order }
 import /src/plan { Aim, Plan }
 import /src/samples { craft, empty_plan, span }
@@ -101,7 +101,7 @@ pub fn random_edit(edit rng: random.Rng) -> Edit {
     0 => :sun(span("s{rng.below(9)}", start, end, rng.below(9)))
     1 => :contact(span("c{rng.below(9)}", start, end, 1 + rng.below(9)))
     2 => :target(random_view(edit rng, "v{rng.below(9)}"))
-    3 => :satellite(Figures { satellite: random_satellite(edit rng) })
+    3 => :satellite(GivenSatellite { satellite: random_satellite(edit rng) })
     4 => :drop(:sun, "s{rng.below(9)}")
     5 | 6 => :drop(:contact, "c{rng.below(9)}")
     7 => :drop(:target, "v{rng.below(9)}")
@@ -128,7 +128,7 @@ pub fn random_prediction(edit rng: random.Rng, plan: Plan) -> List<Edit> {
 // ## Drafts and commits
 
 pub fn draft_sky(sky: Plan, charge: Joules, committed: Plan, now: Second) -> Draft {
-  var edits: List<Edit> = [:satellite(Figures { satellite: sky.satellite }), :charge(charge)]
+  var edits: List<Edit> = [:satellite(GivenSatellite { satellite: sky.satellite }), :charge(charge)]
   for window in sky.sunlight { edits.push(:sun(window)) }
   for window in sky.contacts { edits.push(:contact(window)) }
   for window in sky.views { edits.push(:target(window)) }
