@@ -1,14 +1,17 @@
 // One seller's proposed changes. A draft may be in any state while it's being edited, so windows
 // can be loaded in any order. It's checked as a whole when it's committed.
+//
+// This file has the draft and its edits. Its parts have the plan that it proposes, what REFIT does
+// to it, and the terms in which a commit's claims are stated.
+part draft/proposal, draft/refitting, draft/promises
+
 import ./changes { Changes }
 import ./contact_changes { ContactChanges }
 import ./fault { Fault }
 import ./history
 import ./physics
 import ./picture_changes { PictureChanges }
-import ./plan {
-  Aim, Level, Picture, Plan, are_one_sale, is_move, is_same_but_for_due, moved, with_due,
-}
+import ./plan { Aim, Level, Picture, Plan, is_move, is_same_but_for_due }
 import ./projection
 import ./reading { Reading }
 import ./refit { Move }
@@ -53,6 +56,8 @@ pub type Draft {
   }
 
 pub fn Draft.new(seller: Name) -> Draft { Draft { seller } }
+
+// ## Edits
 
 spec fn Draft.touches(self, kind: Kind, name: Name) -> Bool {
   match kind {
@@ -154,6 +159,8 @@ pub fn Draft.apply(edit self, committed: Plan, change: Edit, now: Second) {
   }
 }
 
+// ## Dropping a contact
+
 // Refuses at once if pictures depend on the contact. Another fault can hide that, or a picture can
 // be committed later, and then it's the commit that's refused.
 fn Draft.drop_contact_unless_needed(edit self, committed: Plan, name: Name, now: Second) {
@@ -180,17 +187,7 @@ fn Draft.could_mend(self, committed: Plan, fault: Fault, contact_start: Second) 
   }
 }
 
-// By this time, it's too late to commit the draft's drop of this contact.
-pub spec fn Draft.is_too_late(self, contact: Name, time: Int) -> Bool {
-  @contacts.is_too_late(contact, time)
-}
-
-// Returns none if there's no fault, or if a conflict leaves no plan to check.
-fn Draft.fault(self, committed: Plan, now: Second) -> Fault? {
-  proposal = @proposal(committed, now) catch _ { return none }
-  _ = projection.check(proposal) catch fault { return fault }
-  none
-}
+// ## Pictures
 
 pub spec fn Draft.has_picture(self, picture: Span<Picture>) -> Bool {
   @pictures.changes.wants(picture)
@@ -224,194 +221,4 @@ pub fn Draft.add_picture(edit self, proposal: Plan, picture: Span<Picture>) {
 pub fn check_room_for(proposal: Plan, name: Name) {
   if proposal.pictures.any(picture => picture.name == name) { fail Refusal.exists(name) }
   if proposal.pictures.size >= changes.max_spans { fail Refusal.full }
-}
-
-pub fn Draft.check_reading_is_fresh(self, now: Second) {
-  if @reading is some(reading) { reading.check_is_fresh(now) }
-}
-
-// Returns the plan as it would be if the draft were committed now. It has yet to be checked.
-pub fn Draft.proposal(self, committed: Plan, now: Second) -> Plan {
-  spec is_usual = succeeds and physics.is_flyable(committed) and committed.has_own_names()
-
-  claim if succeeds { result.opening.at == max(now, committed.opening.at) }
-  claim if is_usual { result.has_own_names() }
-  claim if succeeds { @is_saved_in(committed, result) }
-  claim if succeeds and result.is_charge_known and @reading is none {
-    @knows_the_charge(committed, now)
-  }
-
-  claim if is_usual { @keeps_the_rest(committed, result) }
-  claim if is_usual { @has_seen(committed, result.opening.at) }
-  claim if is_usual { history.keeps_the_past(committed, result) }
-  claim if succeeds {
-    every name: Name { not @is_too_late(name, result.opening.at) }
-  }
-
-  current = history.as_of(committed, now)
-  proposal = @laid_over(current, committed.horizon())
-  history.check_same_past(current, proposal)
-  proposal
-}
-
-// `current` is what's left of the committed plan, which ended at `horizon`.
-fn Draft.laid_over(self, current: Plan, horizon: Second) -> Plan {
-  if @satellite is some(change) and change.before != current.satellite {
-    fail Refusal.conflict("satellite")
-  }
-
-  if @reading is some(reading) { reading.check_no_conflict(current) }
-
-  opens = current.opening.at
-  var proposal = Plan {
-    ..current,
-    satellite: @satellite?.after else current.satellite,
-    sunlight: @sunlight.laid_over(current.sunlight, opens),
-    contacts: @contacts.changes.laid_over(current.contacts, opens),
-    views: @views.laid_over(current.views, opens),
-    // A picture whose time has passed is refused later, and not quietly left out like a window.
-    pictures: @pictures.changes.laid_over(current.pictures),
-  }
-
-  if @reading is some(reading) { reading.put_into(edit proposal, horizon) }
-
-  // A conflict comes first, since a contact that a colleague has moved may not have begun at all.
-  @contacts.check_drops_are_in_time(opens)
-  proposal
-}
-
-// ## Refitting
-
-pub data Refitted { draft: Draft, moves: List<Move> }
-
-// Returns the draft without this contact, and with its pictures moved so that it can be flown.
-pub fn Draft.refitted(self, committed: Plan, contact: Name?, now: Second) -> Refitted {
-  // Only starts and rolls change, and only as the moves say (rule 9).
-  claim if succeeds {
-    every move in result.moves { is_move(move.from, move.to) }
-  }
-
-  claim if succeeds { changes_only(@pictures, result.draft.pictures, result.moves) }
-  claim if succeeds {
-    identical(self, Draft { ..result.draft, contacts: @contacts, pictures: @pictures })
-  }
-
-  // A plan that passes CHECK is left alone (rule 10).
-  claim if contact is none and @passes_check(committed, now) {
-    succeeds and result.moves.is_empty() and identical(result.draft, self)
-  }
-
-  var edited = self
-  if contact is some(name) { edited.contacts.drop(committed, name, now) }
-
-  // Every picture would be kept, and this finds that out with one projection.
-  if edited.passes_check(committed, now) { return Refitted { draft: edited, moves: [] } }
-
-  current = history.as_of(committed, now)
-  proposal = edited.laid_over(current, committed.horizon())
-  begun = history.names_begun(current)
-  fixed = Plan { ..proposal, pictures: proposal.pictures.filter(it => begun.has(it.name)) }
-  history.check_same_past(current, fixed)
-
-  moves =
-    refit.put_back(fixed, proposal.pictures.filter(it => not begun.has(it.name)), @pictures.ordered)
-  for move in moves {
-    invariant changes_only(@pictures, edited.pictures, moves)
-
-    edited.pictures.make_move(current, move)
-  }
-
-  Refitted { draft: edited, moves }
-}
-
-// Under each name, the draft has what it had or what a move gave it. So no picture is dropped, and
-// its own orders are the same ones.
-spec fn changes_only(before: PictureChanges, after: PictureChanges, moves: [Move]) -> Bool {
-  (was, now) = (before.changes, after.changes)
-  identical(after.ordered, before.ordered) and every name: Name {
-    (now.touches(name) == was.touches(name) and now.wanted(name) == was.wanted(name))
-      or any move in moves { now.wanted(name) == move.to }
-  }
-}
-
-pub fn Draft.passes_check(self, committed: Plan, now: Second) -> Bool {
-  _ = projection.check(@proposal(committed, now)) catch _ { return false }
-  true
-}
-
-// ## What a commit owes the draft, and everyone else (rule 6)
-
-// All that the draft asks for is in the plan, apart from windows that are over.
-pub spec fn Draft.is_saved_in(self, before: Plan, after: Plan) -> Bool {
-  now = after.opening.at
-  @sunlight.are_made_in(after.sunlight, now)
-    and @contacts.changes.are_made_in(after.contacts, now)
-    and @views.are_made_in(after.views, now)
-    and @pictures.changes.are_made_in(after.pictures, 0)
-    and (@satellite is none or @satellite?.after == after.satellite)
-    and match @reading {
-      none => true
-      some(reading) =>
-        has_charge_of(reading, before, after) and after.readings == reading.charge_commits + 1
-    }
-}
-
-pub spec fn Draft.knows_the_charge(self, before: Plan, now: Int) -> Bool {
-  match @reading {
-    some(reading) => now <= reading.at + 60
-    none => before.is_charge_known and now <= before.horizon()
-  }
-}
-
-// The charge has lost what the plan drained, and the most that any seconds past its horizon can
-// have. It has gained no more than the sun gave, and no gain has overcharged it.
-spec fn has_charge_of(given: Reading, before: Plan, after: Plan) -> Bool {
-  level = after.opening
-  seconds_past = min(level.at - given.at, level.at - before.horizon())
-  watts = after.satellite.idle + after.satellite.radio
-  left = given.charge - max(level.drained - given.drained, 0) - max(seconds_past, 0) * watts
-  max(left, 0) <= level.charge <= max(left + max(level.gained - given.gained, 0), 0)
-    and level.charge <= max(left, after.satellite.battery)
-}
-
-// What the draft doesn't touch is as it was, apart from what time does to it.
-pub spec fn Draft.keeps_the_rest(self, before: Plan, after: Plan) -> Bool {
-  now = after.opening.at
-  @sunlight.keep_the_rest(before.sunlight, after.sunlight, now)
-    and @contacts.changes.keep_the_rest(before.contacts, after.contacts, now)
-    and @views.keep_the_rest(before.views, after.views, now)
-    and every i, picture in before.pictures {
-      @pictures.changes.touches(picture.name) or history.keeps_picture(before, after, i)
-    }
-    and every picture in after.pictures {
-      @pictures.changes.touches(picture.name) or before.pictures.has(picture)
-    }
-    and (@satellite is not none or after.satellite == before.satellite)
-    and (@reading is not none or after.readings == before.readings)
-    and (now > before.horizon() or @keeps_levels(before, after.opening))
-}
-
-spec fn Draft.keeps_levels(self, before: Plan, level: Level) -> Bool {
-  level.captured == physics.captured_at(before, level.at)
-    and level.delivered == physics.delivered_at(before, level.at)
-    and level.drained == physics.drained_at(before, level.at)
-    and level.gained == physics.gained_at(before, level.at)
-    and (@reading is not none or level.charge == physics.charge_at(before, level.at))
-}
-
-// Whatever the draft touches is still as it was when the draft touched it.
-pub spec fn Draft.has_seen(self, before: Plan, now: Int) -> Bool {
-  @sunlight.have_seen(before.sunlight, now)
-    and @contacts.changes.have_seen(before.contacts, now)
-    and @views.have_seen(before.views, now)
-    and every i, picture in before.pictures {
-      not @pictures.changes.touches(picture.name)
-        or @pictures.changes.saw(picture)
-        or physics.has_arrived(before, i, now)
-    }
-    and every picture: Span<Picture> {
-      not @pictures.changes.saw(picture) or before.pictures.has(picture)
-    }
-    and (@satellite is none or @satellite?.before == before.satellite)
-    and (@reading is none or @reading?.charge_commits == before.readings)
 }
