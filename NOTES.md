@@ -41,7 +41,6 @@ README.md has the rules for `CHARGE`, for dropping a contact and for `REFIT`.
 
 ### Pictures
 - A new picture's turn begins at least ten minutes after it's placed, which leaves time to commit.
-- Only its seller removes a picture or changes its due time.
 - The promise is the due time, as `DUE` last gave it. A later commit may put off a picture's arrival,
   but not past that.
 - `DUE` takes any time, even one that's past. If the picture can't arrive by then, the draft has the

@@ -124,7 +124,7 @@ These edit the open draft:
 | `PICTURE name target seconds bytes due [not-before]` | Places a picture, and replies `OK start arrival`. |
 | `DUE name time` | Gives your picture a new due time, earlier or later, and changes nothing else. It works until the picture has arrived, and in a draft with a fault. |
 | `REFIT [contact]` | Moves pictures so that the plan can be flown, and drops the contact in the same step. See [below](#moving-pictures-with-refit). |
-| `DROP kind name` | Removes a `SUN`, `CONTACT`, `TARGET` or `PICTURE`. For a contact, see [below](#dropping-a-contact). |
+| `DROP kind name` | Removes a `SUN`, `CONTACT` or `TARGET`, or a `PICTURE` that you sold. For a contact, see [below](#dropping-a-contact). |
 | `UNDO kind name`, `UNDO SATELLITE` | Forgets what the draft did to that one. |
 
 A refused request changes neither the plan nor your draft, which stays open even after a refused
@@ -262,105 +262,88 @@ is only in a backup.
   other picture is moved.
 
 ## What's proved, and what isn't
+In short, it's proved that a committed plan can be flown. The battery keeps its reserve, storage never
+overfills, every picture arrives by its due time, and bytes captured equal bytes delivered plus bytes
+aboard. It's also proved that a draft is saved whole or not at all.
+
+It's only tested that the server never refuses a plan that can be flown, that `PICTURE` and `REFIT` choose
+the best times, and that a commit survives a crash. So is the code around the proofs, which reads a
+request, signs a seller in, passes on the right draft, plan and time, and prints the answer. The store is
+trusted to give back what it saved.
+
 The proofs are about the model above, which src/physics.stet defines second by second. A picture is
 "on the ground" when the model says so, since the server hears nothing from the satellite.
 
-They cover the code that checks a plan, edits a draft and commits it. What feeds that code is only
-tested: reading a request, signing in, and handing it the right seller, draft, plan and time. So is
-printing its answers. The store is trusted to give back what it saved.
-
 ### Proved
-Every committed plan can be flown, from its commit to its horizon:
-- The battery is never below its reserve, and storage is never overfull, at any second.
-- At the horizon, the battery holds at least the reserve plus the margin, whichever windows were dropped.
-- Every picture is on the ground by its due time, whichever contacts were removed or changed.
-- Every picture still to be taken is inside a window of its target, with time to turn from the one
-  before. If that one has arrived and left the plan, remembering its roll is only tested.
-
-Of each commit (`State.commit` in src/state.stet):
-- All of the draft is saved, apart from windows that are over, or else nothing is.
-- What the draft didn't touch is kept exactly, and nothing is added. Time takes away only windows that
-  are over and pictures that have arrived.
-- Until the horizon, the byte counts carry on from the earlier plan. So does the charge, unless the
-  draft gives one.
-- A window, a picture or the figures are only replaced or removed if they're still as the draft noted
-  them. That it notes them at its first edit, and afresh after an `UNDO`, is only tested.
-- A charge is only saved if it's at most a minute old, and nobody has committed one since it was given.
-  Once the horizon has passed, a commit has to give one.
-- A charge loses all that the plan drained since the draft noted it, and gains no more than the sun gave.
-  That it's noted at its reading, and how much of the sun's gain it keeps, are only tested.
-- The clock is at most a minute behind the plan, and the new plan is dated within a minute of it.
-- Another seller's picture is never removed before it has arrived, or altered except by a move that's
-  in the draft.
-- No picture is added, moved or removed once the turn for it has begun. Only its due time can change.
-- A `DROP CONTACT` is never committed once that contact is over. If it was sent before the contact
-  began, it's never committed after a second of it has passed. That's proved for a drop that's the
-  draft's first edit, whatever edits but `PICTURE` and `REFIT` follow. Other drafts are only tested.
-
-Of what a seller is told:
-- `PICTURE` replies with the picture's start, and the very second at which it arrives in the draft's
-  plan. That's after its start, and no later than its due time. The arrival may move afterward, but no
-  commit puts it past the due time that the picture then has.
-- A cursor has an `arrival` for each picture, at that very second, and a `picture` row's `arrives` is
-  the same. The levels worked out for a row are the model's, with bytes captured equal to bytes
-  delivered plus bytes aboard.
-- A refused request leaves the draft as it was. Apart from `REFIT`, an edit brings nothing into the
-  draft that it doesn't name.
-- Only `COMMIT` writes to the store, and it gets `OK` only once the store has taken the change. The
-  compiler checks that sessions share no other state, which is what keeps a draft private.
-
-Of `REFIT` and `DUE`:
-- A move changes only a picture's start and roll, and never starts it before its `not-before`. Its
-  seller, target, length, bytes, due time and quote stay.
-- `REFIT` drops no picture, and changes none but by its list of moves. That it drops the contact that
-  it's given, and no other, is only tested.
-- With no contact, `REFIT` changes nothing in a draft that passes `CHECK`.
-- A `DUE` that gets `OK` gives the picture that due time, and changes nothing else about it or the
-  draft. It never alters another seller's picture.
-- No other request puts a picture in a draft, except that `PICTURE` adds the seller's own.
+- **The plan.** The battery and storage are within their limits at every second from a commit to its
+  horizon, and the battery has its margin then, whichever windows were dropped. Each picture that's still
+  to be taken is in view, with time to turn. Remembering the roll of one that has arrived is only tested.
+- **A commit.** It saves all of the draft but windows that are over. It keeps the rest exactly, apart from
+  what's over or has arrived, and replaces nothing that has changed since the draft noted it. Until the
+  horizon, the byte counts carry on, and so does the charge unless the draft gives one. The new plan is
+  dated within a minute of the clock.
+- **Drafts.** A refused request leaves the draft as it was, and an edit other than `REFIT` adds nothing that
+  it doesn't name. Only `COMMIT` writes to the store, and it gets `OK` only once the store has taken the
+  change. The compiler checks that sessions share nothing else, which keeps a draft private.
+- **Sold pictures.** No picture is added, moved or removed once its turn has begun. Another seller's stays
+  until it arrives, and changes only by a move in the draft. Apart from `REFIT`, a request only ever puts
+  the seller's own picture in a draft.
+- **`PICTURE` and the timeline.** The reply has the picture's start, and the very second of its arrival in
+  the draft's plan, which is by its due time. A cursor has each picture's exact arrival, and the model's levels.
+- **`CHARGE`.** A charge is only saved if it's at most a minute old, and nobody has committed one since. It
+  loses all that the plan drained since the draft noted it, and gains no more than the sun gave. Once the
+  horizon has passed, a commit has to give one.
+- **`DROP CONTACT`.** A drop is never committed once its contact is over, or has begun if it hadn't at the
+  drop. That's proved for a draft's first edit, whatever edits but `PICTURE` and `REFIT` follow.
+- **`REFIT`.** It drops no picture, and changes none but by its list of moves. A move changes only a start and
+  a roll, and keeps to the `not-before`. With no contact, it changes nothing in a draft that passes `CHECK`.
+- **`DUE`.** It gives the seller's own picture that due time, and changes nothing else in the draft.
 
 ### Checked each time, and not proved
-- On every commit: that the byte counts at the start of the plan agree with its pictures, that neither
-  they nor the time go back, and that a turn that's under way keeps its start.
-- On every move: that it starts from the picture as the draft has it. The rule for a move, above,
-  relies on that.
-- After every `REFIT` search: that the draft passes `CHECK`. If it doesn't, the search starts again. It's
-  proved that no `OK` skips this check. That it uses the latest plan and time is only tested.
+- Every commit checks that the opening byte counts agree with the pictures, that neither they nor the time
+  go back, and that a turn that's under way keeps its start.
+- Every move is checked to start from the picture as the draft has it, which the proof of `REFIT` relies on.
+- After each `REFIT` search the draft has to pass `CHECK`. It's proved that no `OK` skips this, and only
+  tested that it uses the latest plan and time.
 
 ### Only tested
-Against a separate satellite that flies each second (src/drawn/model.tests):
-- A plan that can be flown is never refused, before or during its flight.
-- `margin` is named only when there's no other fault, and the next day loads after a night that the
-  margin covers.
-- `PICTURE` finds the earliest time, and the arrival stays as quoted through its commit.
-- `REFIT` keeps what it can, finds the nearest time, and calls a picture stuck only if there's none.
-- A draft's own orders never make `REFIT` move a committed picture, or call it stuck.
-- `DUE` leaves every arrival the same.
-- A contact's drop gets `missing` or `past` only when it's too late, and no byte of a lost one is counted.
-- The rest of the plan's turns, levels and arrivals stay the same as time passes.
-- A charge that's committed after it was read is just what the battery holds, if the committed plan was
-  right about the time between, whatever else was committed meanwhile. Past the horizon, it's no more.
-
-Against a plain ledger of drafts (src/ledger.tests): each request makes the right edit, a draft without a
-conflict is accepted, and each seller sees the committed plan with their own draft.
-
-By other tests:
-- Commits that race, and that a commit survives crashes and power cuts.
-- A due time, quote and `not-before` survive a restart, and older data opens with a margin of 0.
-- Which pictures `DUE` is refused for, and when `DROP CONTACT` is refused at once.
-- Which requests get `ERR clock`, and that they change nothing.
-- A margin that's left out is kept.
-- A cursor's order and pages, and when a row has `quoted=`.
-- Replies are the same with and without someone else's draft.
-- A month's 1,400 pictures refit in time, and so do sold-out months that run short of charge or downlink.
+- **Against a separate satellite that flies each second** (src/drawn/). A plan that can be flown is never
+  refused, and its turns, rolls, levels and arrivals stay the same as time passes. `PICTURE` finds the
+  earliest time, and `DUE` moves no arrival. `REFIT` keeps what it can, finds the nearest time, calls a picture
+  stuck only if there's none, and puts sold pictures first. A late `CHARGE` is just what the battery holds if
+  the committed plan was right, and no more past the horizon. A contact's drop gets `missing` or `past`
+  only when it's too late, and no byte of a lost one is counted. `margin` is named only when there's no
+  other fault, and the next day loads after a night that it covers.
+- **Against a plain ledger of drafts** (src/ledger.tests). Each request makes the right edit, and a draft
+  notes a thing at its first edit and afresh after an `UNDO`. A draft without a conflict is accepted, and
+  each seller sees the committed plan with their own draft.
+- **By example.** Commits race and survive power cuts, older data opens, and a backup restores the plan.
+  No reply depends on someone else's draft, and a month's 1,400 pictures refit in time. Examples also cover
+  which contact `REFIT` drops, when a `DUE` or a drop is refused at once, what survives a restart, `ERR clock`,
+  a margin that's left out, the traps in naming windows, and a cursor's order, pages and `quoted=`.
 
 ## The code
-| In src/ | |
+`stet test` runs the tests, and `stet prove` proves the claims. .ci/run has all that a change has to pass.
+
+| In src/ | What's there |
 |-|-|
 | main, talk, protocol, session | The listener, one connection, its requests, and what each one does |
-| draft, changes, reading, state | A draft, how it and its charge are laid over the committed plan, and the commit |
+| draft, draft/ | A draft and its edits, the plan that it proposes, its `REFIT`, and what a commit owes it |
+| changes, contact_changes, picture_changes | What a draft does to each of the plan's lists |
+| reading | How a charge gets from its reading to its commit |
+| state | The stored plan, and the commit |
 | plan, spans, satellite, units, fault, refusal, clock | The data |
 | layout, conditions, projection | The check of a plan |
-| placement, refit, hopeless | Placing a picture, moving those that were sold, and the starts that a move can skip |
+| placement | Placing a picture |
+| refit, growing_plan, hopeless | Putting pictures back, the plan that they go into, and the starts that can be skipped |
 | timeline, history | The cursor, and the passing of time |
 | physics, steady | The definitions and lemmas that the proofs use |
+
+A module's own tests are in the .tests file of its name. The others are here:
+
+| Tests | What's there |
+|-|-|
+| src/main.tests, src/client.tests | Scenes that run the whole server, by subject, and the helpers that talk to it |
+| src/ledger.tests, src/samples.tests | A plain model of drafts for those scenes, and small plans for the other tests |
+| src/drawn/ | The slow satellite, generators of random plans, and the tests that compare the planner with it |
+| test/ | Scripts that run the built server on the largest plans and on a backup, and their shared harness |
